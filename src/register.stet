@@ -1,0 +1,87 @@
+// The national register, which says of each tag whether it's held, and the CSV that it's read from.
+import csv
+import ./tags { Status, Tag }
+
+// A register can have hundreds of millions of entries, so each is one number: twice the tag, plus
+// one if it's held.
+pub type Entry { code: Code }
+type Code = Int where 0 <= it < 2 * tags.tag_count
+
+pub fn Entry.new(tag: Tag, status: Status) -> Entry {
+  claim result.tag() == tag and result.status() == status
+
+  Entry { code: 2 * tag + Int(status == :held) }
+}
+
+pub fn Entry.tag(self) -> Tag { @code / 2 }
+
+pub fn Entry.status(self) -> Status {
+  if @code % 2 == 1 { :held } else { :clear }
+}
+
+pub spec fn is_in_order(entries: [Entry]) -> Bool {
+  every i in 0..entries.size {
+    every j in i + 1..entries.size { entries[i].tag() < entries[j].tag() }
+  }
+}
+
+pub type Register { pub readonly entries: List<Entry> }
+  claim is_in_order(@entries)
+
+pub type Problem = no_header | bad_row(line: Int, reason: Text) | conflict(Tag)
+
+Problem is Shown {
+  fn text(self) -> Text {
+    match self {
+      :no_header => "the first line has to name the columns tag and status"
+      :bad_row(line, reason) => "line {line}: {reason}"
+      :conflict(tag) => "{tags.show(tag)} is listed as both held and clear"
+    }
+  }
+}
+
+// Takes entries in any order. One may be repeated, but not contradicted.
+pub fn Register.of(take entries: List<Entry>) -> Register fails Problem {
+  claim if succeeds {
+    every entry in old entries { result.entries.has(entry) }
+  }
+
+  entries.sort_by_int(entry => entry.code)
+  entries.dedup()
+  for i in 1..entries.size {
+    if entries[i - 1].tag() == entries[i].tag() { fail :conflict(entries[i].tag()) }
+  }
+
+  Register { entries }
+}
+
+// Reads CSV a line at a time, so that only the entries are kept in memory.
+pub type Parser { rows: csv.LineReader, entries: List<Entry> }
+
+pub fn Parser.new() -> Parser { Parser { rows: csv.named_line_reader(','), entries: [] } }
+
+pub fn Parser.add_line(edit self, line: [u8]) fails Problem { @accept(@rows.add_line(line)) }
+
+pub fn Parser.finish(take self) -> Register fails Problem {
+  @accept(@rows.end())
+  if not (@rows.names.has("tag") and @rows.names.has("status")) { fail :no_header }
+  Register.of(take @entries)
+}
+
+fn Parser.accept(edit self, outcome: csv.LineResult) fails Problem {
+  match outcome {
+    :need_input => {}
+    :row => @entries.push(read_entry(@rows))
+    :invalid(kind) => fail :bad_row(@rows.error_line(), "{kind.message()}")
+  }
+}
+
+fn read_entry(row: csv.LineReader) -> Entry fails Problem {
+  tag_cell = row.get("tag") else fail :no_header
+  status_cell = row.get("status") else fail :no_header
+  tag = tags.parse(tag_cell) else fail :bad_row(row.line, "a tag has to be 15 digits")
+  status = Status.from_name(status_cell.trim())
+    else fail :bad_row(row.line, "a status has to be held or clear")
+
+  Entry(tag, status)
+}

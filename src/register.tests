@@ -1,0 +1,39 @@
+fn parse(text: Str) -> List<(Tag, Status)> {
+  var parser = Parser()
+  for line in text.lines() { parser.add_line(line) }
+  parser.finish().entries.map(entry => (entry.tag(), entry.status()))
+}
+
+test "rows are sorted, and a repeated one counts once" {
+  expect parse("tag,status\n000000000000009,held\n\n000000000000002,clear\n000000000000009,held")
+    == [(2, :clear), (9, :held)]
+}
+
+test "columns are found by name, and others are ignored" {
+  expect parse("keeper,status,tag\r\n\"Hill, J\", held ,000 000000000007\r\n") == [(7, :held)]
+}
+
+test "a register may have no animals, but needs its header" {
+  expect parse("tag,status\n") == []
+  text = each("", "000000000000007,held\n", "tag,state\n000000000000007,held\n")
+  expect parse(text) fails :no_header
+}
+
+test "a doubtful row is refused, and not skipped" {
+  row = each(
+    "00000000000007,held",
+    "000000000000007,hel",
+    "000000000000007,",
+    "000000000000007",
+    "000000000000007,clear,held",
+    "000000000000007,\"held",
+  )
+
+  expect parse("tag,status\n000000000000001,held\n{row}\n") fails :bad_row(3, _)
+}
+
+test "a tag can't be both held and clear" {
+  expect parse(
+    "tag,status\n000000000000007,held\n000000000000001,held\n000000000000007,clear"
+  ) fails :conflict(7)
+}

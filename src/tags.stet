@@ -1,0 +1,47 @@
+// Ear tags, and the two states that a registered one can be in.
+
+// The 15 digits of an electronic ear tag (ISO 11784): 3 for the country, and 12 for the animal.
+pub type Tag = Int where 0 <= it < tag_count
+
+pub type Status = clear | held
+
+pub const tag_count = 1_000_000_000_000_000
+const tag_digits = 15
+const tags_per_country = 1_000_000_000_000
+
+// Scanners and printed tags group the digits with spaces, so those are skipped. The digits are
+// counted, so that a tag which has lost one isn't taken for another animal's.
+pub fn parse(text: [u8]) -> Tag? {
+  if text.has(' ') { from_digits(text.filter(byte => byte != ' ')) } else { from_digits(text) }
+}
+
+fn from_digits(digits: [u8]) -> Tag? {
+  if digits.size != tag_digits { return none }
+  Tag.of(try digits.parse_digits(10))
+}
+
+pub fn show(tag: Tag) -> Text { tag.zero_pad(tag_digits) }
+
+pub fn country(tag: Tag) -> Int { tag / tags_per_country }
+
+pub fn Status.opposite(self) -> Status {
+  claim result != self
+
+  match self {
+    :clear => :held
+    :held => :clear
+  }
+}
+
+test "a tag is 15 digits, with any spaces" {
+  expect parse("826012345600001") == 826_012_345_600_001
+  expect parse(" 826 0123456 00001 ") == 826_012_345_600_001
+  expect parse("008000000000001") == 8_000_000_000_001
+}
+
+test "anything else isn't a tag" {
+  text = each("", "82601234560000", "8260123456000012", "+82601234560000", "8.260123456E+14")
+  expect parse(text) is none
+}
+
+test "a tag reads back as it's shown" (tag: Tag) { expect parse(show(tag)) == tag }
