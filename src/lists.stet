@@ -1,0 +1,71 @@
+// Plain lists of tags.
+import ./tags
+import ./wire { Malformed }
+
+// A tag, counted from the first one in its section.
+pub type Offset = Int where 0 <= it < tags.tag_count
+
+pub type PlainList { pub readonly offsets: List<Offset> }
+  claim every i in 0..@offsets.size {
+    every j in i + 1..@offsets.size { @offsets[i] < @offsets[j] }
+  }
+
+pub fn PlainList.of(offsets: [Offset]) -> PlainList {
+  claim every offset: Offset { result.offsets.has(offset) == offsets.has(offset) }
+
+  var sorted = copy offsets
+  sorted.sort()
+  sorted.dedup()
+  PlainList { offsets: sorted }
+}
+
+pub fn PlainList.has(self, offset: Offset) -> Bool {
+  claim result == @offsets.has(offset)
+
+  at = @offsets.partition_point(listed => listed < offset)
+  at < @offsets.size and @offsets[at] == offset
+}
+
+// Writes the count, and then how many offsets are skipped before each one.
+pub fn PlainList.write(self, edit out: List<u8>) {
+  wire.put_number(edit out, @offsets.size)
+  for i, offset in @offsets {
+    wire.put_number(edit out, if i == 0 { offset } else { offset - @offsets[i - 1] - 1 })
+  }
+}
+
+pub fn PlainList.read(edit input: wire.Reader) -> PlainList fails Malformed {
+  var offsets = List<Offset>(), next = 0
+  for _ in 0..input.count() {
+    invariant 0 <= next <= tags.tag_count
+
+    offset = next + input.number(0, tags.tag_count - 1 - next)
+    offsets.push(offset)
+    next = offset + 1
+  }
+
+  PlainList { offsets }
+}
+
+test "the format, worked by hand" {
+  var bytes = List<u8>()
+  PlainList.of([4, 3, 305, 3]).write(edit bytes)
+  expect bytes == [3, 3, 0, 0xac, 0x02]
+}
+
+test "a list reads back as it was written" (offsets: List<Offset>) {
+  list = PlainList.of(offsets)
+  var bytes = List<u8>()
+  list.write(edit bytes)
+  var input = wire.Reader(bytes)
+  expect PlainList.read(edit input) == list
+  input.expect_end()
+}
+
+test "a list can't run past the last tag" {
+  var bytes: List<u8> = [2]
+  wire.put_number(edit bytes, tags.tag_count - 1)
+  bytes.push(0)
+  var input = wire.Reader(bytes)
+  expect PlainList.read(edit input) fails Malformed {}
+}

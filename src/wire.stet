@@ -1,0 +1,50 @@
+// Reads and writes the numbers that both kinds of file are made of.
+import cursor
+import leb128
+
+// The bytes don't follow the format.
+pub data Malformed {}
+
+pub type Reader { input: cursor.Cursor }
+
+pub fn Reader.new(bytes: [u8]) -> Reader { Reader { input: cursor.new(bytes) } }
+
+pub fn put_number(edit out: List<u8>, number: Size) { leb128.put(edit out, u64(number)) }
+
+// Reads a varint, which has to be between the limits.
+pub fn Reader.number(edit self, least: Int, most: Int) -> Int fails Malformed {
+  claim if succeeds { least <= result <= most }
+
+  raw = @input.varint() catch _ { fail Malformed {} }
+  number = Int.of(raw) else fail Malformed {}
+  if number < least or number > most { fail Malformed {} }
+  number
+}
+
+// Reads how many items follow. Each takes a byte or more, so a false count can't fill the memory.
+pub fn Reader.count(edit self) -> Size fails Malformed { @number(0, @input.remaining()) }
+
+pub fn Reader.bytes(edit self, count: Int) -> [u8] fails Malformed {
+  claim if succeeds { result.size == count }
+
+  @input.bytes(count) catch _ { fail Malformed {} }
+}
+
+pub fn Reader.expect_end(self) fails Malformed {
+  if not @input.is_at_end() { fail Malformed {} }
+}
+
+test "a number reads back, unless it's out of range" (number: Size) {
+  var bytes = List<u8>()
+  put_number(edit bytes, number)
+  var reader = Reader(bytes), too_high = Reader(bytes), too_low = Reader(bytes)
+  expect reader.number(number, number) == number
+  reader.expect_end()
+  expect too_high.number(0, number - 1) fails Malformed {}
+  expect too_low.number(number + 1, Int.max_value()) fails Malformed {}
+}
+
+test "a count can't be more than the bytes that are left" {
+  var reader = Reader([9, 1, 1])
+  expect reader.count() fails Malformed {}
+}
