@@ -1,0 +1,106 @@
+// A section answers for one range of tags.
+import ./cascade { Cascade }
+import ./lists { Offset, PlainList }
+import ./register { Entry, is_in_order }
+import ./tags { Status, Tag }
+import ./wire { Malformed }
+
+pub data Range { first: Tag, last: Tag } where first <= last
+
+pub fn Range.covers(self, tag: Tag) -> Bool { @first <= tag <= @last }
+
+Range is Shown {
+  fn text(self) -> Text { "{tags.show(@first)}-{tags.show(@last)}" }
+}
+
+// The cascade's members have the status `listed`, and all other tags have the opposite one.
+pub data Filter { listed: Status, cascade: Cascade }
+
+pub fn Filter.status_at(self, offset: Offset) -> Status {
+  if @cascade.has(offset) { @listed } else { @listed.opposite() }
+}
+
+// Chooses the smaller of a cascade of the rarer status, and a plain list of the commoner one. The
+// cascade is itself a plain list, if that's smaller.
+fn Filter.of(held: [Offset], clear: [Offset]) -> Filter {
+  proved require every offset in held { not clear.has(offset) }
+
+  claim every offset in held { result.status_at(offset) == :held }
+  claim every offset in clear { result.status_at(offset) == :clear }
+
+  rarer: Status = if held.size <= clear.size { :held } else { :clear }
+  (few, many) = if rarer == :held { (held, clear) } else { (clear, held) }
+  of_few = Cascade.of(few, many)
+  of_many = Cascade.list(PlainList.of(many))
+  if of_many.byte_count() < of_few.byte_count() {
+    Filter { listed: rarer.opposite(), cascade: of_many }
+  } else {
+    Filter { listed: rarer, cascade: of_few }
+  }
+}
+
+pub fn Filter.encode(self) -> List<u8> {
+  var out = List<u8>()
+  wire.put_number(edit out, Int(@listed == :held))
+  @cascade.write(edit out)
+  out
+}
+
+pub fn Filter.decode(bytes: [u8]) -> Filter fails Malformed {
+  var input = wire.Reader(bytes)
+  listed: Status = if input.number(0, 1) == 1 { :held } else { :clear }
+  cascade = Cascade.read(edit input)
+  input.expect_end()
+  Filter { listed, cascade }
+}
+
+// A section that was damaged on its way to a reader keeps its range, and has no filter.
+pub data Section { range: Range, filter: Filter? }
+
+pub type Answer = clear | held | unknown | damaged
+
+pub fn Answer.of(status: Status) -> Answer {
+  claim (result == :clear) == (status == :clear) and (result == :held) == (status == :held)
+
+  match status {
+    :clear => :clear
+    :held => :held
+  }
+}
+
+pub fn Section.answer(self, tag: Tag) -> Answer {
+  if not @range.covers(tag) { return :unknown }
+  filter = @filter else return :damaged
+  Answer.of(filter.status_at(tag - @range.first))
+}
+
+pub fn Section.of(entries: [Entry]) -> Section {
+  require not entries.is_empty()
+  proved require is_in_order(entries)
+
+  claim result.range.first == entries[0].tag()
+  claim result.range.last == entries[entries.size - 1].tag()
+  claim result.filter is not none
+  claim every entry in entries { result.answer(entry.tag()) == Answer.of(entry.status()) }
+
+  range = Range { first: entries[0].tag(), last: entries[entries.size - 1].tag() }
+  held = offsets_with(:held, entries, range)
+  clear = offsets_with(:clear, entries, range)
+  Section { range, filter: Filter.of(held, clear) }
+}
+
+fn offsets_with(status: Status, entries: [Entry], range: Range) -> List<Offset> {
+  proved require every entry in entries { range.covers(entry.tag()) }
+
+  claim every entry in entries {
+    if entry.status() == status { result.has(entry.tag() - range.first) }
+  }
+
+  claim every offset in result {
+    any entry in entries {
+      entry.status() == status and entry.tag() == range.first + offset
+    }
+  }
+
+  entries.filter(entry => entry.status() == status).map(entry => Offset(entry.tag() - range.first))
+}
