@@ -17,6 +17,14 @@ pub spec fn are_in_order(sections: [Section]) -> Bool {
 pub type Edition { pub readonly number: u32, pub readonly sections: List<Section> }
   claim are_in_order(@sections)
 
+pub fn Edition.new(number: u32, take sections: List<Section>) -> Edition {
+  proved require are_in_order(sections)
+
+  Edition { number, sections }
+}
+
+pub fn Edition.is_intact(self) -> Bool { @sections.all(section => section.filter is not none) }
+
 pub fn Edition.answer(self, tag: Tag) -> Answer {
   // A tag is unknown if it's outside every range, and otherwise its own section answers.
   claim (result == :unknown) == every section in @sections { not section.range.covers(tag) }

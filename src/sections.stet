@@ -13,6 +13,19 @@ Range is Shown {
   fn text(self) -> Text { "{tags.show(@first)}-{tags.show(@last)}" }
 }
 
+// Ranges are written in order, and `floor` is the lowest tag that the one before has left free.
+pub fn Range.write(self, edit out: List<u8>, floor: Int) {
+  wire.put_number(edit out, @first - floor)
+  wire.put_number(edit out, @last - @first)
+}
+
+pub fn Range.read(edit input: wire.Reader, floor: Size) -> Range fails Malformed {
+  claim if succeeds { result.first >= floor }
+
+  first = floor + input.number(0, tags.tag_count - 1 - floor)
+  Range { first, last: first + input.number(0, tags.tag_count - 1 - first) }
+}
+
 // The cascade's members have the status `listed`, and all other tags have the opposite one.
 pub data Filter { listed: Status, cascade: Cascade }
 

@@ -1,4 +1,5 @@
-// Reads and writes the numbers that both kinds of file are made of.
+// Reads and writes the numbers and checksums that both kinds of file are made of.
+import crc
 import cursor
 import leb128
 
@@ -30,8 +31,21 @@ pub fn Reader.bytes(edit self, count: Int) -> [u8] fails Malformed {
   @input.bytes(count) catch _ { fail Malformed {} }
 }
 
+pub fn Reader.le32(edit self) -> u32 fails Malformed {
+  @input.le32() catch _ { fail Malformed {} }
+}
+
 pub fn Reader.expect_end(self) fails Malformed {
   if not @input.is_at_end() { fail Malformed {} }
+}
+
+pub const seal_size = 4
+
+// Appends a seal, which is the checksum of all the bytes before it.
+pub fn seal(edit out: List<u8>) { out.put_le32(crc.crc32(0, out)) }
+
+pub fn is_sealed_at(bytes: [u8], at: Int) -> Bool {
+  0 <= at <= bytes.size - seal_size and bytes.load_le32(at) == crc.crc32(0, bytes[..at])
 }
 
 test "a number reads back, unless it's out of range" (number: Size) {

@@ -1,0 +1,43 @@
+# File formats
+
+A *number* is an unsigned LEB128 varint, a *u32* is four bytes with the lowest first, and a
+*checksum* is gzip's CRC-32, as a u32. A *seal* is the checksum of every byte of the file before it.
+
+A *range* is two numbers: its first tag minus the floor, and its last tag minus its first. The floor
+starts at 0, and after each range it's that range's last tag plus one.
+
+An *offset* is a tag minus the first tag of its section's range. A *list* of offsets is a number
+that counts them, and then for each, in rising order, the number of offsets skipped before it.
+
+## An edition
+
+| Part | Contents |
+|-|-|
+| Start | `TAGF1`, a u32 with the position of the second seal, and a seal |
+| Directory | A u32 with the edition's number, and the number of sections |
+| | For each section: its range, the number of bytes in its filter, and the filter's checksum |
+| | A seal |
+| Filters | Each section's filter, in order, with nothing between or after them |
+
+A filter is:
+
+1. A number for the *listed* status: 1 for held, or 0 for clear.
+2. The number of layers, from 0 to 64.
+3. Each layer: its number of probes (1 to 64), its number of bytes (1 or more), and those bytes.
+4. A list.
+
+## Looking up a tag
+
+1. If either seal is wrong, refuse the file.
+2. If no range covers the tag, it's **unknown**.
+3. If the section's filter is cut short or fails its checksum, the tag is **damaged**.
+4. Count how many of the layers, and then the list, match the tag's offset before the first that
+   doesn't. If the count is odd, the tag has the listed status, and otherwise it has the other one.
+
+Layer `d` matches if its bit `position` is set for every probe `p`. Both count from 0, and bit `n` is
+`bytes[n / 8] >> (n % 8) & 1`. With arithmetic that wraps at 64 bits, this is SplitMix64:
+
+    x = ((offset * 64 + d) * 64 + p) * 0x9e3779b97f4a7c15
+    x = (x ^ (x >> 30)) * 0xbf58476d1ce4e5b9
+    x = (x ^ (x >> 27)) * 0x94d049bb133111eb
+    position = (x ^ (x >> 31)) % (8 * number of bytes)

@@ -1,0 +1,115 @@
+// The file that readers carry: a header that lists the sections, and then each section's filter.
+// FORMAT.md has the layout.
+import crc
+import ./editions { Edition }
+import ./sections { Filter, Range, Section }
+import ./wire { Malformed, is_sealed_at, seal_size }
+
+const magic = "TAGF1"
+
+// The header's size has a seal of its own, so that damage to it can't move the header's seal.
+const header_size_at = 5
+const first_seal_at = 9
+const directory_at = 13
+
+const max_file_size = 1 << 48
+
+pub table Unreadable | message: Str {
+  wrong_kind         | "it isn't an edition file that this version can read"
+  bad_header         | "its header is damaged"
+  too_long           | "it's longer than its header says"
+}
+
+// What the header says of a section. The checksum is kept here and not beside the filter, so that
+// a filter from another place or another edition doesn't pass for this one.
+data Listing { range: Range, start: Size, end: Size, checksum: u32 }
+
+data Directory { number: u32, listings: List<Listing>, file_size: Size }
+
+pub fn encode(edition: Edition) -> List<u8> {
+  var directory = List<u8>(), filters = List<u8>(), floor = 0
+  directory.put_le32(edition.number)
+  wire.put_number(edit directory, edition.sections.size)
+  for section in edition.sections {
+    filter = section.filter else panic("only an intact edition is written")
+    bytes = filter.encode()
+    section.range.write(edit directory, floor)
+    wire.put_number(edit directory, bytes.size)
+    directory.put_le32(crc.crc32(0, bytes))
+    filters.extend(bytes)
+    floor = section.range.last + 1
+  }
+
+  var out = copy magic.bytes
+  out.put_le32(u32(directory_at + directory.size))
+  wire.seal(edit out)
+  out.extend(directory)
+  wire.seal(edit out)
+  out + filters
+}
+
+// Damage to a section costs only that section. So does the loss of the file's end.
+pub fn decode(bytes: [u8]) -> Edition fails Unreadable {
+  // Each section that the header lists is there, and has a filter only if its checksum is right.
+  claim if succeeds {
+    directory = read_directory(header_of(bytes))
+    result.sections.size == directory.listings.size and every i, listing in directory.listings {
+      result.sections[i].range == listing.range
+        and result.sections[i].filter == read_filter(bytes, listing)
+    }
+  }
+
+  directory = read_directory(header_of(bytes)) catch Malformed {} { fail :bad_header }
+  if bytes.size > directory.file_size { fail :too_long }
+  Edition(directory.number, directory.listings.map(listing => Section {
+    range: listing.range,
+    filter: read_filter(bytes, listing),
+  }))
+}
+
+// Returns the header, without its last seal.
+fn header_of(bytes: [u8]) -> [u8] fails Unreadable {
+  if not bytes.starts_with(magic) { fail :wrong_kind }
+  if not is_sealed_at(bytes, first_seal_at) { fail :bad_header }
+  size = Int(bytes.load_le32(header_size_at))
+  if size < directory_at or not is_sealed_at(bytes, size) { fail :bad_header }
+  bytes[..size]
+}
+
+fn read_directory(header: [u8]) -> Directory fails Malformed {
+  claim if succeeds { are_in_order(result.listings) }
+
+  var input = wire.Reader(header)
+  _ = input.bytes(directory_at)
+  number = input.le32()
+  var listings = List<Listing>(), floor: Size = 0, start: Size = header.size + seal_size
+  for _ in 0..input.count() {
+    invariant are_in_order(listings)
+    invariant every listing in listings { listing.range.last < floor }
+
+    range = Range.read(edit input, floor)
+    end = start + input.number(0, max_file_size - start)
+    listings.push(Listing { range, start, end, checksum: input.le32() })
+    (floor, start) = (range.last + 1, end)
+  }
+
+  input.expect_end()
+  Directory { number, listings, file_size: start }
+}
+
+spec fn are_in_order(listings: [Listing]) -> Bool {
+  every i in 0..listings.size {
+    every j in i + 1..listings.size { listings[i].range.last < listings[j].range.first }
+  }
+}
+
+fn read_filter(bytes: [u8], listing: Listing) -> Filter? {
+  claim if result is not none {
+    listing.start <= listing.end <= bytes.size
+      and crc.crc32(0, bytes[listing.start..listing.end]) == listing.checksum
+  }
+
+  stored = try bytes.slice(listing.start, listing.end)
+  if crc.crc32(0, stored) != listing.checksum { return none }
+  Filter.decode(stored) catch Malformed {} { none }
+}

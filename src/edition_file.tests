@@ -1,0 +1,81 @@
+import ./register { Entry, Register }
+import ./samples { Animal, herd, ireland, register_of, uk }
+
+// Three sections: a plain list, and two cascades.
+fn sample() -> Edition {
+  Edition.build(Register.of(herd(ireland, 5, 1, 50) + herd(uk, 120, 1_000_000, 30)), 7, 60)
+}
+
+// Which sections have lost their filters. All else has to be as it was.
+fn lost_sections(read: Edition, original: Edition) -> List<Int> {
+  expect read.number == original.number and read.sections.size == original.sections.size
+  var lost = List<Int>()
+  for i, section in read.sections {
+    if section == original.sections[i] { continue }
+    expect section == Section { range: original.sections[i].range, filter: none }
+    lost.push(i)
+  }
+
+  lost
+}
+
+fn listings_of(bytes: [u8]) -> List<Listing> { read_directory(header_of(bytes)).listings }
+
+test "an edition reads back as it was written" (animals: List<Animal>, number: u32) {
+  edition = Edition.build(register_of(animals), number, section_size: each(2, 100))
+  expect decode(encode(edition)) == edition
+}
+
+test "a flipped bit costs the header or just its own section" {
+  edition = sample()
+  good = encode(edition)
+  expect decode(good) == edition
+  listings = listings_of(good)
+  for bit in 0..8 * good.size {
+    var bytes = copy good
+    bytes[bit / 8] ^= u8(1) << (bit % 8)
+    if listings.find_where(listing => listing.start <= bit / 8 < listing.end) is some(hit) {
+      expect lost_sections(decode(bytes), edition) == [hit]
+    } else if bit / 8 < magic.size {
+      expect decode(bytes) fails :wrong_kind
+    } else {
+      expect decode(bytes) fails :bad_header
+    }
+  }
+}
+
+test "a file that's cut short, or ends in zeros, keeps the sections before that" {
+  edition = sample()
+  good = encode(edition)
+  listings = listings_of(good)
+  for size in magic.size..good.size {
+    cut = good[..size]
+    zeroed = cut + List.filled(good.size - size, u8(0))
+    if size < listings[0].start {
+      expect decode(cut) fails :bad_header
+      expect decode(zeroed) fails :bad_header
+      continue
+    }
+
+    expect lost_sections(decode(cut), edition) == [0, 1, 2].filter(i => listings[i].end > size)
+    changed = [0, 1, 2].filter(i => {
+      zeroed[listings[i].start..listings[i].end] != good[listings[i].start..listings[i].end]
+    })
+
+    expect lost_sections(decode(zeroed), edition) == changed
+  }
+}
+
+test "a sound section from an older edition counts as damaged" {
+  older = encode(Edition.build(Register.of([Entry(5, :clear)]), 1))
+  newer = encode(Edition.build(Register.of([Entry(5, :held)]), 2))
+  start = listings_of(newer)[0].start
+  expect older.size == newer.size
+  expect decode(newer[..start] + older[start..]).answer(5) == :damaged
+}
+
+test "other files are refused" {
+  expect decode([]) fails :wrong_kind
+  expect decode("tag,status\n") fails :wrong_kind
+  expect decode(encode(sample()) + [0]) fails :too_long
+}
