@@ -3,7 +3,10 @@
 import crc
 import ./editions { Edition }
 import ./sections { Filter, Range, Section }
+import ./tags
 import ./wire { Malformed, is_sealed_at, seal_size }
+
+part proofs/damage
 
 const magic = "TAGF1"
 
