@@ -3,6 +3,7 @@ import cli
 import io
 import printf
 import system
+import ./checker
 import ./edition_file
 import ./editions { Edition }
 import ./register { Register }
@@ -10,8 +11,9 @@ import ./tags
 
 // Tells offline readers which cattle tags are under a movement hold.
 type Command =
-  | build(register: cli.FileOrDash, Build)   // build an edition from the register's CSV
-  | lookup(file: cli.File, tag: List<Text>)  // look up tags, or each line of standard input
+  | build(register: cli.FileOrDash, Build)           // build an edition from the register's CSV
+  | lookup(file: cli.File, tag: List<Text>)          // look up tags, or each line of standard input
+  | check(file: cli.File, register: cli.FileOrDash)  // test an edition against the register
 
 data Build {
   out: cli.File,     // where to save the edition
@@ -46,6 +48,7 @@ fn run(command: Command) -> u8 {
   match command {
     :build(source, options) => build(source.path(), options.out.path(), options.edition)
     :lookup(file, given) => lookup(file.path(), given)
+    :check(file, source) => check(file.path(), source.path())
   }
 }
 
@@ -53,7 +56,7 @@ fn build(source: Path?, out: Path, number: u32) -> u8 {
   refuse_to_overwrite(source, out)
   register = read_register(source)
   edition = Edition.build(register, number)
-  bytes = edition_file.encode(edition)
+  bytes = checker.encode_checked(edition, register)
   io.save(out, bytes)
   Console.print(
     "built edition {number}: {counted(register.entries.size, "tag")} in "
@@ -94,6 +97,30 @@ fn print_answer(edition: Edition, text: [u8]) -> Bool {
   answer = edition.answer(tag)
   Console.print("{tags.show(tag)} {answer.name}")
   answer == :clear
+}
+
+fn check(file: Path, source: Path?) -> u8 {
+  edition = decode_edition(io.read(file), file)
+  register = read_register(source)
+  for section in edition.sections {
+    if section.filter is none { Console.print("section {section.range} is damaged") }
+  }
+
+  findings = checker.check(edition, register)
+  for entry in findings.examples {
+    answer = edition.answer(entry.tag())
+    Console.print("{tags.show(entry.tag())} is {entry.status().name}, but reads as {answer.name}")
+  }
+
+  has_passed = findings.wrong_count == 0 and edition.is_intact()
+  Console.print(
+    "{if has_passed { "passed" } else { "FAILED" }}: "
+      + "{counted(register.entries.size, "tag")} checked, "
+      + "{findings.wrong_count.with_commas()} wrong, "
+      + "{findings.cleared_count.with_commas()} cleared while held"
+  )
+
+  if has_passed { exit_yes } else { exit_no }
 }
 
 // Reads standard input if there's no path.

@@ -116,3 +116,31 @@ test "a build that's refused changes no file" with scenarios {
 test "a build that's interrupted leaves the old file or the new one" with scenarios {
   with_tool(() => check_all_or_nothing("build monday.csv -o holds --edition 2"))
 }
+
+test "check passes an edition against its own register, and not against a later one"
+    with scenarios {
+  with_tool(() => {
+    expect run_command("check holds monday.csv")
+      == CommandResult { stdout: "passed: 5 tags checked, 0 wrong, 0 cleared while held\n" }
+
+    later = monday.replace("20,clear", "20,held") + "\n826000000000021,clear"
+    expect run_command("check holds -", input: later) == CommandResult {
+      exit_code: 1,
+      stdout: "826000000000020 is held, but reads as clear\n"
+        + "826000000000021 is clear, but reads as unknown\n"
+        + "FAILED: 6 tags checked, 2 wrong, 1 cleared while held\n",
+    }
+  })
+}
+
+test "check fails a damaged section, even if no registered tag is in it" with scenarios {
+  with_tool(() => {
+    damage("holds", -1)
+    expect run_command("check holds -", input: "tag,status\n372000000000001,clear")
+      == CommandResult {
+        exit_code: 1,
+        stdout: "section 826000000000010-826000000000020 is damaged\n"
+          + "FAILED: 1 tag checked, 0 wrong, 0 cleared while held\n",
+      }
+  })
+}
