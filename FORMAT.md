@@ -24,15 +24,17 @@ A filter is:
 1. A number for the *listed* status: 1 for held, or 0 for clear.
 2. The number of layers, from 0 to 64.
 3. Each layer: its number of probes (1 to 64), its number of bytes (1 or more), and those bytes.
-4. A list.
+4. The list that ends the cascade.
+5. A list of the offsets that updates have *flipped*.
 
 ## Looking up a tag
 
 1. If either seal is wrong, refuse the file.
 2. If no range covers the tag, it's **unknown**.
 3. If the section's filter is cut short or fails its checksum, the tag is **damaged**.
-4. Count how many of the layers, and then the list, match the tag's offset before the first that
+4. Count how many of the layers, and then their list, match the tag's offset before the first that
    doesn't. If the count is odd, the tag has the listed status, and otherwise it has the other one.
+5. If the offset is among the flipped ones, reverse that answer.
 
 Layer `d` matches if its bit `position` is set for every probe `p`. Both count from 0, and bit `n` is
 `bytes[n / 8] >> (n % 8) & 1`. With arithmetic that wraps at 64 bits, this is SplitMix64:

@@ -26,6 +26,17 @@ pub fn PlainList.has(self, offset: Offset) -> Bool {
   at < @offsets.size and @offsets[at] == offset
 }
 
+// Returns the offsets that are in just one of the two lists.
+pub fn PlainList.toggled(self, other: PlainList) -> PlainList {
+  claim every offset: Offset {
+    result.offsets.has(offset) == (@offsets.has(offset) != other.offsets.has(offset))
+  }
+
+  kept = @offsets.filter(offset => not other.has(offset))
+  added = other.offsets.filter(offset => not @has(offset))
+  PlainList.of(kept + added)
+}
+
 // Writes the count, and then how many offsets are skipped before each one.
 pub fn PlainList.write(self, edit out: List<u8>) {
   wire.put_number(edit out, @offsets.size)

@@ -59,7 +59,7 @@ test "lookup agrees with the register" (animals: List<Animal>) with scenarios {
 test "build says what it made" with scenarios {
   with_tool(() => {
     expect run_command("build monday.csv --out other --edition 9")
-      == CommandResult { stdout: "built edition 9: 5 tags in 2 sections, 56 bytes\n" }
+      == CommandResult { stdout: "built edition 9: 5 tags in 2 sections, 58 bytes\n" }
   })
 }
 

@@ -27,10 +27,20 @@ pub fn Range.read(edit input: wire.Reader, floor: Size) -> Range fails Malformed
 }
 
 // The cascade's members have the status `listed`, and all other tags have the opposite one.
-pub data Filter { listed: Status, cascade: Cascade }
+// Updates leave the cascade alone, and collect in `flipped` the tags that it's now wrong about.
+pub data Filter { listed: Status, cascade: Cascade, flipped: PlainList = PlainList.of([]) }
 
 pub fn Filter.status_at(self, offset: Offset) -> Status {
-  if @cascade.has(offset) { @listed } else { @listed.opposite() }
+  if @cascade.has(offset) != @flipped.has(offset) { @listed } else { @listed.opposite() }
+}
+
+pub fn Filter.with_flips(self, flips: PlainList) -> Filter {
+  // Just those tags change their status.
+  claim every offset: Offset {
+    (result.status_at(offset) != @status_at(offset)) == flips.has(offset)
+  }
+
+  Filter { ..self, flipped: @flipped.toggled(flips) }
 }
 
 // Chooses the smaller of a cascade of the rarer status, and a plain list of the commoner one. The
@@ -56,6 +66,7 @@ pub fn Filter.encode(self) -> List<u8> {
   var out = List<u8>()
   wire.put_number(edit out, Int(@listed == :held))
   @cascade.write(edit out)
+  @flipped.write(edit out)
   out
 }
 
@@ -63,8 +74,9 @@ pub fn Filter.decode(bytes: [u8]) -> Filter fails Malformed {
   var input = wire.Reader(bytes)
   listed: Status = if input.number(0, 1) == 1 { :held } else { :clear }
   cascade = Cascade.read(edit input)
+  flipped = PlainList.read(edit input)
   input.expect_end()
-  Filter { listed, cascade }
+  Filter { listed, cascade, flipped }
 }
 
 // A section that was damaged on its way to a reader keeps its range, and has no filter.

@@ -7,7 +7,7 @@ fn filter_of(entries: [Entry]) -> Filter {
 // Works out the size of a plain list's filter from the format, with none of the program's code.
 fn list_size(entries: [Entry], status: Status) -> Int {
   listed = entries.filter(entry => entry.status() == status)
-  var size = 2 + varint_size(listed.size), next = entries[0].tag()
+  var size = 3 + varint_size(listed.size), next = entries[0].tag()
   for entry in listed {
     size += varint_size(entry.tag() - next)
     next = entry.tag() + 1
@@ -39,6 +39,19 @@ test "scattered holds use layers, and a standstill lists the few that are clear"
 test "the commoner status is listed if that's smaller" {
   entries = herd(uk, 2, 1, 0) + herd(uk + 1_000_000_000, 1, 1, 100)
   expect filter_of(entries) == Filter { listed: :clear, cascade: :list(PlainList.of([0, 1])) }
+}
+
+test "a flip changes one tag, reads back, and leaves no trace once it's undone" {
+  filter = filter_of(herd(uk, 100, 1000, 10))
+  flips = PlainList.of([0, 7000])
+  flipped = filter.with_flips(flips)
+  changed = List
+    .filled_by(100, i => Offset(i * 1000))
+    .filter(offset => flipped.status_at(offset) != filter.status_at(offset))
+
+  expect changed == [0, 7000]
+  expect Filter.decode(flipped.encode()) == flipped
+  expect flipped.with_flips(flips) == filter
 }
 
 test "a section that has lost its filter clears nothing" {
