@@ -1,0 +1,72 @@
+import ./samples { Animal, herd, ireland, register_of, statuses, uk }
+
+fn read_back(changes: [Change]) -> List<Change> {
+  var bytes = List<u8>()
+  write(changes, edit bytes)
+  var input = wire.Reader(bytes)
+  read_changes = read(edit input)
+  input.expect_end()
+  read_changes
+}
+
+// Each day keeps most of the day before's animals, so that sections are flipped as well as rebuilt.
+data Day { removed: Size, changed: List<Animal> }
+
+test "day after day, every registered tag gets its status" (first: List<Animal>, days: List<Day>) {
+  section_size: SectionSize = each(2, 100)
+  var animals = copy first
+  var edition = Edition.build(register_of(animals), 1, section_size)
+  for day in days {
+    animals = animals[min(day.removed, animals.size)..] + day.changed
+    changes = plan(edition, register_of(animals), section_size)
+    expect read_back(changes) == changes
+    edition = follow(edition, changes, 1)
+    for tag, status in statuses(animals) { expect edition.answer(tag).name == status.name }
+    expect plan(edition, register_of(animals), section_size).all(change => change == :keep)
+  }
+}
+
+test "one hold is one flip, and lifting it restores the edition" {
+  var entries = herd(ireland, 10, 1, 0) + herd(uk, 1000, 1000, 10)
+  entries[15] = Entry(uk + 5000, :clear)
+  before = Register.of(entries)
+  entries[15] = Entry(uk + 5000, :held)
+  edition = Edition.build(before, 1)
+  changes = plan(edition, Register.of(entries))
+  expect changes == [:keep, :flip(PlainList.of([5000]))]
+
+  held = follow(edition, changes, 2)
+  expect follow(held, plan(held, before), 1) == edition
+}
+
+test "calves born inside a range get their status" {
+  cows = herd(uk, 2000, 1000, 10)
+  calves = herd(uk + 1, 100, 1000, 10)
+  edition = Edition.build(Register.of(cows), 1)
+  changes = plan(edition, Register.of(cows + calves))
+  expect changes is [:flip(_)]
+
+  updated = follow(edition, changes, 2)
+  expect (cows + calves).all(entry => updated.answer(entry.tag()) == Answer.of(entry.status()))
+}
+
+test "a standstill replaces the section in a few bytes" {
+  edition = Edition.build(Register.of(herd(uk, 2000, 1000, 1)), 1)
+  changes = plan(edition, Register.of(herd(uk, 2000, 1000, 100)))
+  expect changes is [:drop, :add(_, _)] and byte_count(changes) <= 20
+}
+
+test "new tags get their own range, and a range with no tags left is forgotten" {
+  edition = Edition.build(Register.of(herd(ireland, 2, 1, 0) + herd(uk, 2, 1, 0)), 1)
+  today = Register.of(herd(uk, 2, 1, 0) + herd(uk + 10, 1, 1, 100))
+  updated = follow(edition, plan(edition, today), 2)
+  expect [ireland, uk, uk + 2, uk + 9, uk + 10].map(tag => updated.answer(tag))
+    == [:unknown, :clear, :unknown, :unknown, :held]
+}
+
+test "changes that don't fit the edition are refused" {
+  edition = Edition.build(Register.of(herd(uk, 2, 1, 0)), 1)
+  expect follow(edition, [], 2) fails Malformed {}
+  expect follow(edition, [:keep, :keep], 2) fails Malformed {}
+  expect follow(edition, [:keep, addition(Section.of(herd(uk + 1, 2, 1, 0)))], 2) fails Malformed {}
+}
