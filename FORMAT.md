@@ -43,3 +43,25 @@ Layer `d` matches if its bit `position` is set for every probe `p`. Both count f
     x = (x ^ (x >> 30)) * 0xbf58476d1ce4e5b9
     x = (x ^ (x >> 27)) * 0x94d049bb133111eb
     position = (x ^ (x >> 31)) % (8 * number of bytes)
+
+## An update
+
+| Part | Contents |
+|-|-|
+| Start | `TAGU1` |
+| Base | The edition that it applies to: a u32 with its number, and the SHA-256 of its file |
+| Next | The edition that it makes, in the same form |
+| Changes | The number of changes, and each change |
+| End | A seal |
+
+The changes go through the base's sections in order, and each but *add* uses up one of them.
+
+| Number | Change | Followed by |
+|-|-|-|
+| 0 | Keep the section | |
+| 1 | Flip tags: each offset joins the section's flipped list, or leaves it if it's there | A list |
+| 2 | Drop the section | |
+| 3 | Add a section | Its range, with a floor of 0, the number of bytes in its filter, and the filter |
+
+The next edition is written with every number in its shortest form, and has to have the promised
+SHA-256.
