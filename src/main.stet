@@ -8,20 +8,28 @@ import ./edition_file
 import ./editions { Edition }
 import ./register { Register }
 import ./tags
+import ./updates { Name }
 
 // Tells offline readers which cattle tags are under a movement hold.
 type Command =
-  | build(register: cli.FileOrDash, Build)           // build an edition from the register's CSV
-  | lookup(file: cli.File, tag: List<Text>)          // look up tags, or each line of standard input
+  | build(register: cli.FileOrDash, Build)  // build an edition from the register's CSV
+  | lookup(file: cli.File, tag: List<Text>)  // look up tags, or each line of standard input
   | check(file: cli.File, register: cli.FileOrDash)  // test an edition against the register
+  | diff(file: cli.File, register: cli.FileOrDash, Diff)  // make the update that an edition needs
+  | apply(file: cli.File, update: cli.File)  // turn an edition into the next, in place
 
 data Build {
   out: cli.File,     // where to save the edition
   edition: u32 = 1,  // the edition's number
 }
 
+data Diff {
+  out: cli.File,  // where to save the update
+}
+
 Command is cli.Cli
 Build is cli.Cli { out as "-o --out FILE", edition as "--edition NUMBER" }
+Diff is cli.Cli { out as "-o --out FILE" }
 
 const exit_yes: u8 = 0
 const exit_no: u8 = 1
@@ -35,6 +43,7 @@ fn main() -> u8 {
   run(command) catch e {
     match e {
       Trouble(trouble) => report(exit_trouble, trouble.message)
+      updates.Refusal(refusal) => report(exit_no, "{refusal}")
       io.Error(error) => report(exit_trouble, "{error.unquoted()}")
     }
   }
@@ -49,6 +58,8 @@ fn run(command: Command) -> u8 {
     :build(source, options) => build(source.path(), options.out.path(), options.edition)
     :lookup(file, given) => lookup(file.path(), given)
     :check(file, source) => check(file.path(), source.path())
+    :diff(file, source, options) => diff(file.path(), source.path(), options.out.path())
+    :apply(file, update) => apply(file.path(), update.path())
   }
 }
 
@@ -57,9 +68,9 @@ fn build(source: Path?, out: Path, number: u32) -> u8 {
   register = read_register(source)
   edition = Edition.build(register, number)
   bytes = checker.encode_checked(edition, register)
-  io.save(out, bytes)
+  io.update(out, _ => copy bytes)  // Unlike a plain save, this waits for an `apply` to finish.
   Console.print(
-    "built edition {number}: {counted(register.entries.size, "tag")} in "
+    "built {Name.of(edition, bytes)}: {counted(register.entries.size, "tag")} in "
       + "{counted(edition.sections.size, "section")}, {counted(bytes.size, "byte")}"
   )
 
@@ -121,6 +132,23 @@ fn check(file: Path, source: Path?) -> u8 {
   )
 
   if has_passed { exit_yes } else { exit_no }
+}
+
+fn diff(file: Path, source: Path?, out: Path) -> u8 {
+  refuse_to_overwrite(file, out)
+  refuse_to_overwrite(source, out)
+  bytes = updates.make(io.read(file), read_register(source))
+  io.save(out, bytes)
+  update = updates.decode(bytes)
+  Console.print("made an update from {update.base} to {update.next}: {counted(bytes.size, "byte")}")
+  exit_yes
+}
+
+fn apply(file: Path, update_path: Path) -> u8 {
+  update = io.read(update_path)
+  io.update(file, contents => updates.apply(update, contents else fail io.error(file, :missing)))
+  Console.print("updated to {updates.decode(update).next}")
+  exit_yes
 }
 
 // Reads standard input if there's no path.

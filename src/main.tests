@@ -1,6 +1,9 @@
 // These tests run the real main on a simulated machine.
+import codec
+import sha256
 import server/scenarios {
-  CommandResult, check_all_or_nothing, read_file, read_file_bytes, run_command, write_file,
+  CommandResult, check_all_or_nothing, check_concurrent, read_file, read_file_bytes, run_command,
+  write_file,
 }
 import ./samples { Animal, statuses }
 
@@ -22,6 +25,10 @@ fn with_tool(scene: fn()) {
 }
 
 fn bytes_of(path: Str) -> List<u8> { read_file_bytes(path) else panic("{path} is missing") }
+
+fn name_of(number: Int, path: Str) -> Text {
+  "edition {number} ({codec.hex(sha256.sha256(bytes_of(path)))[..12]})"
+}
 
 // Flips a bit, counting bytes from the end if `at` is negative.
 fn damage(path: Str, at: Int) {
@@ -59,7 +66,7 @@ test "lookup agrees with the register" (animals: List<Animal>) with scenarios {
 test "build says what it made" with scenarios {
   with_tool(() => {
     expect run_command("build monday.csv --out other --edition 9")
-      == CommandResult { stdout: "built edition 9: 5 tags in 2 sections, 58 bytes\n" }
+      == CommandResult { stdout: "built {name_of(9, "other")}: 5 tags in 2 sections, 58 bytes\n" }
   })
 }
 
@@ -143,4 +150,94 @@ test "check fails a damaged section, even if no registered tag is in it" with sc
           + "FAILED: 1 tag checked, 0 wrong, 0 cleared while held\n",
       }
   })
+}
+
+// One hold is lifted, another begins, and a held calf is registered outside every range.
+const tuesday: Text =
+  monday.replace("11,held", "11,clear").replace("20,clear", "20,held") + "\n826000000000030,held"
+
+fn with_update(scene: fn()) {
+  with_tool(() => {
+    expect run_command("diff holds - -o update", input: tuesday).exit_code == 0
+    scene()
+  })
+}
+
+fn refusal(message: Str) -> CommandResult { CommandResult { ..trouble(message), exit_code: 1 } }
+
+test "after an update, lookup agrees with the new register" (
+  before: List<Animal>,
+  after: List<Animal>,
+) with scenarios {
+  with_tool(() => {
+    expect run_command("build - -o holds", input: csv_of(before)).exit_code == 0
+    expect run_command("diff holds - -o update", input: csv_of(after)).exit_code == 0
+    expect run_command("apply holds update").exit_code == 0
+    expect_answers(after)
+  })
+}
+
+test "a day's work" with scenarios {
+  with_tool(() => {
+    first = name_of(1, "holds")
+    made = run_command("diff holds - -o update", input: tuesday)
+    applied = run_command("apply holds update")
+    second = name_of(2, "holds")
+    size = bytes_of("update").size
+    expect made
+      == CommandResult { stdout: "made an update from {first} to {second}: {size} bytes\n" }
+    expect applied == CommandResult { stdout: "updated to {second}\n" }
+    expect run_command("lookup holds 826000000000011 826000000000020 826000000000030").stdout
+      == "826000000000011 clear\n826000000000020 held\n826000000000030 held\n"
+
+    expect run_command("apply holds update")
+      == refusal("the update was already applied, and made this {second}")
+    expect name_of(2, "holds") == second
+  })
+}
+
+test "an update leaves any other edition alone" with scenarios {
+  with_update(() => {
+    expect run_command("build - -o other", input: tuesday).exit_code == 0
+    other = name_of(1, "other")
+    expect run_command("apply other update")
+      == refusal("the update is for {name_of(1, "holds")}, but this is {other}")
+    expect name_of(1, "other") == other
+    expect run_command("apply x update") == trouble("x: no such file or folder")
+    expect read_file_bytes("x") is none
+  })
+}
+
+test "damage to either file stops an update, and changes nothing" with scenarios {
+  with_update(() => {
+    (path, what) = each(("holds", "edition"), ("update", "update"))
+    damage(path, -1)
+    before = bytes_of("holds")
+    expect run_command("apply holds update")
+      == refusal("the {what} is damaged, or isn't one that this version can read")
+    expect bytes_of("holds") == before
+  })
+}
+
+test "diff doesn't overwrite its inputs" with scenarios {
+  with_tool(() => {
+    input = each("holds", "monday.csv")
+    expect run_command("diff holds monday.csv -o {input}")
+      == trouble("--out would overwrite the input {input}")
+  })
+}
+
+test "an update that's interrupted leaves the old file or the new one" with scenarios {
+  with_update(
+    () => check_all_or_nothing(each("apply holds update", "diff holds monday.csv -o update"))
+  )
+}
+
+test "two commands at once act as if one ran after the other" with scenarios {
+  commands = [
+    "apply holds update",
+    "build monday.csv -o holds --edition 5",
+    "lookup holds 826000000000020",
+  ]
+  with_update(() => check_concurrent(commands[each(0..3)], commands[each(0..3)]))
 }
