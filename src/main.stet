@@ -4,6 +4,7 @@ import io
 import printf
 import system
 import ./checker
+import ./describe { counted }
 import ./edition_file
 import ./editions { Edition }
 import ./register { Register }
@@ -17,6 +18,7 @@ type Command =
   | check(file: cli.File, register: cli.FileOrDash)  // test an edition against the register
   | diff(file: cli.File, register: cli.FileOrDash, Diff)  // make the update that an edition needs
   | apply(file: cli.File, update: cli.File)  // turn an edition into the next, in place
+  | info(file: cli.File)  // describe an edition or an update
 
 data Build {
   out: cli.File,     // where to save the edition
@@ -60,6 +62,7 @@ fn run(command: Command) -> u8 {
     :check(file, source) => check(file.path(), source.path())
     :diff(file, source, options) => diff(file.path(), source.path(), options.out.path())
     :apply(file, update) => apply(file.path(), update.path())
+    :info(file) => info(file.path())
   }
 }
 
@@ -151,6 +154,18 @@ fn apply(file: Path, update_path: Path) -> u8 {
   exit_yes
 }
 
+fn info(file: Path) -> u8 {
+  bytes = io.read(file)
+  if updates.has_magic(bytes) {
+    Console.print(describe.update_line(updates.decode(bytes), bytes))
+    return exit_yes
+  }
+
+  edition = decode_edition(bytes, file)
+  for line in describe.edition_lines(edition, bytes) { Console.print(line) }
+  if edition.is_intact() { exit_yes } else { exit_no }
+}
+
 // Reads standard input if there's no path.
 fn read_register(source: Path?) -> Register {
   var parser = register.Parser()
@@ -170,8 +185,4 @@ fn refuse_to_overwrite(input: Path?, out: Path) {
   if input is some(path) and io.is_same_file(path, out) {
     fail Trouble { message: "--out would overwrite the input {path}" }
   }
-}
-
-fn counted(count: Int, noun: Str) -> Text {
-  "{count.with_commas()} {noun}{if count == 1 { "" } else { "s" }}"
 }

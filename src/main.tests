@@ -241,3 +241,27 @@ test "two commands at once act as if one ran after the other" with scenarios {
   ]
   with_update(() => check_concurrent(commands[each(0..3)], commands[each(0..3)]))
 }
+
+test "info describes an update, and each section of an edition" with scenarios {
+  with_update(() => {
+    first = name_of(1, "holds")
+    expect run_command("apply holds update").exit_code == 0
+    expect run_command("info update") == CommandResult {
+      stdout: "update from {first} to {name_of(2, "holds")}: "
+        + "2 tags flipped, 0 sections dropped, 1 added, 102 bytes\n",
+    }
+
+    expect run_command("info holds").exit_code == 0
+    damage("holds", -1)
+    expect run_command("info holds") == CommandResult {
+      exit_code: 1,
+      stdout: """
+        {name_of(2, "holds")}: 3 sections, 71 bytes
+        372000000000001-372000000000002 held tags in a plain list, 0 flipped, 5 bytes
+        826000000000010-826000000000020 held tags in a plain list, 2 flipped, 7 bytes
+        826000000000030-826000000000030 damaged
+
+        """,
+    }
+  })
+}

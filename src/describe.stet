@@ -1,0 +1,34 @@
+// Says in words what's in an edition or an update.
+import ./editions { Edition }
+import ./sections { Filter }
+import ./updates { Name, Update }
+
+pub fn counted(count: Int, noun: Str) -> Text {
+  "{count.with_commas()} {noun}{if count == 1 { "" } else { "s" }}"
+}
+
+pub fn edition_lines(edition: Edition, file: [u8]) -> List<Text> {
+  heading = "{Name.of(edition, file)}: {counted(edition.sections.size, "section")}, {counted(file.size, "byte")}"
+  [heading] + edition.sections.map(section => {
+    if section.filter is some(filter) {
+      "{section.range} {filter_text(filter)}"
+    } else {
+      "{section.range} damaged"
+    }
+  })
+}
+
+fn filter_text(filter: Filter) -> Text {
+  layer_count = filter.cascade.layer_count()
+  form: Text = if layer_count == 0 { "a plain list" } else { counted(layer_count, "layer") }
+  "{filter.listed.name} tags in {form}, {filter.flipped.offsets.size.with_commas()} flipped, "
+    + counted(filter.encode().size, "byte")
+}
+
+pub fn update_line(update: Update, file: [u8]) -> Text {
+  flips = update.changes.sum(change => if change is :flip(list) { list.offsets.size } else { 0 })
+  dropped = update.changes.count(change => change is :drop)
+  added = update.changes.count(change => change is :add(_, _))
+  "update from {update.base} to {update.next}: {counted(flips, "tag")} flipped, "
+    + "{counted(dropped, "section")} dropped, {added.with_commas()} added, {counted(file.size, "byte")}"
+}
