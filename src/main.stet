@@ -104,7 +104,8 @@ fn each_tag(given: [Text], visit: fn([u8])) {
 // Returns whether the animal may travel.
 fn print_answer(edition: Edition, text: [u8]) -> Bool {
   tag = tags.parse(text) else {
-    Console.print("{printf.replace_control_chars(text.utf8_lossy())} invalid")
+    // The quotes keep input such as "826000000000010 clear" from looking like an answer.
+    Console.print("\"{printf.replace_control_chars(text.utf8_lossy())}\" invalid")
     return false
   }
 

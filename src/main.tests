@@ -79,11 +79,15 @@ test "lookup succeeds only if every tag is clear" with scenarios {
       ("372000000000002", "held"),
       ("826000000000021", "unknown"),
       ("528000000000001", "unknown"),
-      ("37200000000001", "invalid"),
     )
 
     expect run_command("lookup holds {text} 372000000000001")
       == CommandResult { exit_code: 1, stdout: "{text} {answer}\n372000000000001 clear\n" }
+    expect run_command("lookup holds 37200000000001 372000000000001") == CommandResult {
+      exit_code: 1,
+      stdout: "\"37200000000001\" invalid\n372000000000001 clear\n",
+    }
+
     expect run_command("lookup holds", input: "\n") == trouble("no tag was given")
   })
 }
@@ -91,7 +95,7 @@ test "lookup succeeds only if every tag is clear" with scenarios {
 test "a misread scan doesn't stop the next" with scenarios {
   with_tool(() => {
     expect run_command("lookup holds", input: "82?\r\n\r\n826 000000000010\r\n")
-      == CommandResult { exit_code: 1, stdout: "82? invalid\n826000000000010 clear\n" }
+      == CommandResult { exit_code: 1, stdout: "\"82?\" invalid\n826000000000010 clear\n" }
   })
 }
 
