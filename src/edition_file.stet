@@ -53,6 +53,8 @@ pub fn encode(edition: Edition) -> List<u8> {
 
 // Damage to a section costs only that section. So does the loss of the file's end.
 pub fn decode(bytes: [u8]) -> Edition fails Unreadable {
+  claim never panics
+
   // Each section that the header lists is there, and has a filter only if its checksum is right.
   claim if succeeds {
     directory = read_directory(header_of(bytes))

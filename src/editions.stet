@@ -37,6 +37,9 @@ pub fn Edition.answer(self, tag: Tag) -> Answer {
     any section in @sections { section.range.covers(tag) and section.filter is not none }
   }
 
+  // The recursion is one call for each layer, and a file has at most 64.
+  claim never panics except ["deep recursion"]
+
   at = @sections.partition_point(section => section.range.last < tag)
   if at < @sections.size { @sections[at].answer(tag) } else { :unknown }
 }
