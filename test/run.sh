@@ -25,6 +25,24 @@ expect_text out '826000000000010 clear'
 expect_exit 1 "$PROGRAM" lookup holds 826000000000011
 expect_text out '826000000000011 held'
 
+printf 'tag,status\n826000000000010,held\n826000000000011,held\n' > tuesday.csv
+expect_exit 1 "$PROGRAM" check holds tuesday.csv
+expect_exit 0 "$PROGRAM" diff holds tuesday.csv -o update
+expect_exit 0 "$PROGRAM" apply holds update
+expect_exit 0 "$PROGRAM" check holds tuesday.csv
+expect_exit 1 "$PROGRAM" apply holds update
+expect_text err 'already applied'
+
+# A scanner gets each answer while its pipe is still open.
+mkfifo scans answers
+timeout 20 "$PROGRAM" lookup holds < scans > answers &
+exec 3> scans 4< answers
+echo 826000000000010 >&3
+read -r answer <&4
+[ "$answer" = '826000000000010 held' ]
+exec 3>&-
+wait
+
 expect_exit 2 "$PROGRAM" lookup missing 826000000000011
 expect_text err 'no such file or folder'
 

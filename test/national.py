@@ -1,0 +1,150 @@
+#!/usr/bin/env python3
+"""Runs a national register of ten million tags through every command of $PROGRAM, and reads the
+files with a second reader that's written from FORMAT.md."""
+import bisect
+import hashlib
+import io
+import os
+import random
+import subprocess
+import zlib
+
+COUNT = 10_000_000
+MASK = 2**64 - 1
+ROW_ENDS = [[f"{3 * i:03},{status}\n" for i in range(100)] for status in ("clear", "held")]
+
+
+def number(stream):
+    value = shift = 0
+    while True:
+        byte = stream.read(1)[0]
+        value |= (byte & 127) << shift
+        shift += 7
+        if byte < 128:
+            return value
+
+
+def u32(stream):
+    return int.from_bytes(stream.read(4), "little")
+
+
+def offsets(stream):
+    found, last = set(), -1
+    for _ in range(number(stream)):
+        last += 1 + number(stream)
+        found.add(last)
+    return found
+
+
+def check_seal(stream):
+    expected = zlib.crc32(stream.getvalue()[: stream.tell()])
+    assert u32(stream) == expected
+
+
+def read_sections(data):
+    stream = io.BytesIO(data)
+    assert stream.read(5) == b"TAGF1"
+    second_seal = u32(stream)
+    check_seal(stream)
+    u32(stream)
+    listings, floor = [], 0
+    for _ in range(number(stream)):
+        first = floor + number(stream)
+        floor = first + number(stream) + 1
+        listings.append((first, floor - 1, number(stream), u32(stream)))
+    assert stream.tell() == second_seal
+    check_seal(stream)
+
+    sections = []
+    for first, last, size, checksum in listings:
+        body = io.BytesIO(stream.read(size))
+        assert zlib.crc32(body.getvalue()) == checksum
+        lists_held = number(body) == 1
+        layers = [(number(body), body.read(number(body))) for _ in range(number(body))]
+        sections.append((first, last, lists_held, layers, offsets(body), offsets(body)))
+        assert not body.read()
+    assert not stream.read()
+    return sections
+
+
+def bit_is_set(bits, offset, depth, probe):
+    x = ((offset * 64 + depth) * 64 + probe) * 0x9E3779B97F4A7C15 & MASK
+    x = (x ^ x >> 30) * 0xBF58476D1CE4E5B9 & MASK
+    x = (x ^ x >> 27) * 0x94D049BB133111EB & MASK
+    position = (x ^ x >> 31) % (8 * len(bits))
+    return bits[position // 8] >> position % 8 & 1
+
+
+def is_held(section, tag):
+    first, last, lists_held, layers, final_list, flipped = section
+    assert first <= tag <= last
+    offset = tag - first
+    for depth, (probes, bits) in enumerate(layers):
+        if not all(bit_is_set(bits, offset, depth, probe) for probe in range(probes)):
+            matched = depth
+            break
+    else:
+        matched = len(layers) + (offset in final_list)
+    return ((matched % 2 == 1) == lists_held) != (offset in flipped)
+
+
+def tag_of(animal):
+    """Herds have a hundred animals each."""
+    return 826 * 10**12 + animal // 100 * 100_000 + animal % 100 * 3
+
+
+def write_register(count, held):
+    with open("register.csv", "w") as out:
+        out.write("tag,status\n")
+        for first in reversed(range(0, count, 100)):
+            herd = str(tag_of(first))[:-3]
+            rows = [ROW_ENDS[first + i in held][i] for i in range(100)]
+            out.write(herd + herd.join(rows))
+
+
+def run(command, exit_code=0, stdin=""):
+    done = subprocess.run(
+        [os.environ["PROGRAM"], *command.split()], input=stdin, capture_output=True, text=True
+    )
+    assert done.returncode == exit_code, (command, done.returncode, done.stderr)
+    return done.stdout
+
+
+def contents(path):
+    with open(path, "rb") as file:
+        return file.read()
+
+
+def compare_readers(animals, held):
+    expected = "".join(f"{tag_of(a)} {'held' if a in held else 'clear'}\n" for a in animals)
+    assert run("lookup holds", 1, "".join(f"{tag_of(a)}\n" for a in animals)) == expected
+    sections = read_sections(contents("holds"))
+    lasts = [section[1] for section in sections]
+    for animal in animals:
+        tag = tag_of(animal)
+        assert is_held(sections[bisect.bisect_left(lasts, tag)], tag) == (animal in held), tag
+
+
+rng = random.Random(1)
+held = set(rng.sample(range(COUNT), COUNT // 100))
+write_register(COUNT, held)
+run("build register.csv -o holds")
+base = contents("holds")
+assert len(base) < 185_000, len(base)
+compare_readers(list(held) + rng.sample(range(COUNT), 50_000), held)
+
+# The next day brings scattered changes, a regional standstill and some new herds.
+changed = rng.sample(range(COUNT), 5_000)
+standstill = range(2_000_000, 2_500_000)
+held = held.symmetric_difference(changed).union(standstill)
+write_register(COUNT + 1_000, held)
+run("diff holds register.csv -o update")
+run("apply holds update")
+update = contents("update")
+# The scattered changes take 17 KB, and the two sections at the standstill's edges about 27 KB.
+assert len(update) < 45_000, len(update)
+assert update[9:41] == hashlib.sha256(base).digest()
+assert update[45:77] == hashlib.sha256(contents("holds")).digest()
+assert run("check holds register.csv").startswith("passed: 10,001,000 tags")
+assert "plain list" in run("info holds")
+compare_readers(changed + list(standstill[::50]) + list(range(COUNT, COUNT + 1_000)), held)
