@@ -7,6 +7,8 @@
   narrow this, a range never spans two countries. Is that enough?
 - **What is a tag?** The spec doesn't say. Here it's the 15 digits of an electronic ear tag (ISO
   11784). Printed numbers with letters, such as UK123456700001, are refused.
+- **Should an edition expire?** It has a number and no date, so a reader that has missed its updates
+  goes on giving the old answers.
 - **Must files be signed?** Checksums and fingerprints catch accidents, and not forgery.
 
 ## Rules that must always hold
@@ -17,3 +19,21 @@
 5. After an update, every tag in the register that it was made from gets the right answer.
 6. A section is never built larger than a plain list would make it.
 7. A crash leaves the old file or the new one, never a part.
+
+## Other rules
+- The register's rows can be in any order, and other columns are ignored. Spaces in a tag are
+  skipped. A repeated row counts once, but one bad row, or a tag that's both held and clear, stops
+  the command.
+- `diff` takes the whole register, and not just the day's changes.
+- A section has up to 65,536 tags when it's first built, and its range runs from its first
+  registered tag to its last. An update adds sections for new tags outside the ranges, and drops a
+  section that has no registered tags left.
+- An update replaces a section where that takes fewer bytes than listing its changes. Otherwise the
+  edition grows by about the update's size, until a new `build` is handed out.
+- `build` numbers an edition 1 unless `--edition` is given, and each update adds 1. The same
+  register and number always give the same file.
+- Updates have to be applied in order, and applying one twice is refused.
+- A damaged header, or extra bytes at the end, makes the whole file unreadable. A file with a
+  damaged section still answers for the others, but takes no updates.
+- `lookup` with no tag at all fails, so that it can't pass for "all clear".
+- `--out` replaces an existing file, unless that's one of the command's inputs.
