@@ -27,7 +27,8 @@ pub fn Edition.is_intact(self) -> Bool { @sections.all(section => section.filter
 
 pub fn Edition.answer(self, tag: Tag) -> Answer {
   // A tag is unknown if it's outside every range, and otherwise its own section answers.
-  claim (result == :unknown) == every section in @sections { not section.range.covers(tag) }
+  claim (result == :unknown)
+    == every section in @sections { tag < section.range.first or tag > section.range.last }
   claim every section in @sections {
     if section.range.covers(tag) { result == section.answer(tag) }
   }

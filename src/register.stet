@@ -46,6 +46,10 @@ pub fn Register.of(take entries: List<Entry>) -> Register fails Problem {
     every entry in old entries { result.entries.has(entry) }
   }
 
+  claim if succeeds {
+    every entry in result.entries { (old entries).has(entry) }
+  }
+
   entries.sort_by_int(entry => entry.code)
   entries.dedup()
   for i in 1..entries.size {

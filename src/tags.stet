@@ -22,7 +22,12 @@ fn from_digits(digits: [u8]) -> Tag? {
 
 pub fn show(tag: Tag) -> Text { tag.zero_pad(tag_digits) }
 
-pub fn country(tag: Tag) -> Int { tag / tags_per_country }
+pub fn country(tag: Tag) -> Int {
+  // It's the first 3 of the 15 digits.
+  claim 0 <= tag - result * 1_000_000_000_000 <= 999_999_999_999
+
+  tag / tags_per_country
+}
 
 pub fn Status.opposite(self) -> Status {
   claim result != self
