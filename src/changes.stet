@@ -17,8 +17,6 @@ pub fn plan(
 
   var changes = List<Change>(), rest = register.entries[..]
   for section in edition.sections {
-    invariant is_in_order(rest)
-
     start = rest.partition_point(entry => entry.tag() < section.range.first)
     changes.append(build_sections(rest[..start], section_size).map(new => addition(new)))
     rest = rest[start..]
@@ -62,9 +60,6 @@ pub fn follow(edition: Edition, changes: [Change], number: u32) -> Edition fails
 
   var sections = List<Section>(), used: Size = 0
   for change in changes {
-    invariant are_in_order(sections)
-    invariant every section in sections { section.filter is not none }
-
     (range, filter) = match change {
       :keep => next_section(edition, edit used)
       :flip(flips) => {

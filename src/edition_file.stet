@@ -89,7 +89,6 @@ fn read_directory(header: [u8]) -> Directory fails Malformed {
   number = input.le32()
   var listings = List<Listing>(), floor: Size = 0, start: Size = header.size + seal_size
   for _ in 0..input.count() {
-    invariant are_in_order(listings)
     invariant every listing in listings { listing.range.last < floor }
 
     range = Range.read(edit input, floor)

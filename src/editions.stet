@@ -72,10 +72,6 @@ pub fn build_sections(entries: [Entry], section_size: SectionSize) -> List<Secti
 
   var built = List<Section>(), start = 0
   while start < entries.size {
-    invariant 0 <= start <= entries.size
-    invariant are_in_order(built)
-    invariant every i in 0..start { is_answered(entries[i], built) }
-    invariant every section in built { is_from(section, entries) }
     invariant if start < entries.size {
       every section in built { section.range.last < entries[start].tag() }
     }

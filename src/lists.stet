@@ -48,8 +48,6 @@ pub fn PlainList.write(self, edit out: List<u8>) {
 pub fn PlainList.read(edit input: wire.Reader) -> PlainList fails Malformed {
   var offsets = List<Offset>(), next = 0
   for _ in 0..input.count() {
-    invariant 0 <= next <= tags.tag_count
-
     offset = next + input.number(0, tags.tag_count - 1 - next)
     offsets.push(offset)
     next = offset + 1

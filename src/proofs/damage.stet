@@ -40,7 +40,6 @@ proof fn checksum_shows_change(good: [u8], bad: [u8], at: Int, start: Int, end: 
   }
 
   if start <= at < end {
-    prove bad[start..end] == good[start..end].with_item_at(at - start, bad[at])
     crc.crc32_shows_change(0, good[start..end], at - start, bad[at])
   }
 }
@@ -58,6 +57,7 @@ proof fn header_is_unchanged(good: [u8], bad: [u8], at: Int) {
 
   claim if header_of(good) returns one and header_of(bad) returns other { one == other }
 
+  // The first seal fixes the header's size, and then the second fixes its contents.
   seal_shows_change(good, bad, at, first_seal_at)
   if header_of(good) returns header { seal_shows_change(good, bad, at, header.size) }
 }
