@@ -18,7 +18,19 @@ pub spec fn is_exact(edition: Edition, register: Register) -> Bool {
 }
 
 pub fn check(edition: Edition, register: Register) -> Report {
+  spec wrong =
+    register.entries.filter(entry => { edition.answer(entry.tag()) != Answer.of(entry.status()) })
+
   claim (result.wrong_count == 0) == is_exact(edition, register)
+
+  // It counts every wrong answer, and names the first ten.
+  claim result.wrong_count == wrong.size
+  claim result.examples == wrong[..min(wrong.size, 10)]
+
+  // It counts every held animal that would be let through, and no others.
+  claim result.cleared_count == register.entries.count(entry => {
+    entry.status() == :held and edition.answer(entry.tag()) == :clear
+  })
 
   var report = Report { wrong_count: 0, examples: [], cleared_count: 0 }
   for entry in register.entries {
