@@ -1,9 +1,15 @@
 // The changes that bring an edition up to date with the register.
-import ./editions { Edition, SectionSize, are_in_order, build_sections, tags_per_section }
+import ./checker { is_exact }
+import ./editions {
+  Edition, SectionSize, are_in_order, build_sections, stop_at_borders, tags_per_section,
+}
 import ./lists { Offset, PlainList }
 import ./register { Entry, Register, is_in_order }
 import ./sections { Answer, Filter, Range, Section }
+import ./tags
 import ./wire { Malformed }
+
+part proofs/pieces
 
 // Changes go through the old edition's sections in order. Each but `add` uses up one of them.
 pub type Change = keep | flip(PlainList) | drop | add(Range, Filter)
@@ -15,24 +21,73 @@ pub fn plan(
 ) -> List<Change> {
   require edition.is_intact()
 
+  // A plan fits its edition, so `follow` accepts it.
+  claim fit(result, edition)
+
+  // Then every registered tag gets exactly the right answer, a section that has no registered tags
+  // left is gone, and no range has come to span two countries.
+  claim every number: u32 {
+    if follow(edition, result, number) returns next {
+      is_exact(next, register)
+        and every section in next.sections { section.range.has_any(register.entries) }
+        and (stop_at_borders(next.sections) or not stop_at_borders(edition.sections))
+    }
+  }
+
   var changes = List<Change>(), rest = register.entries[..]
-  for section in edition.sections {
+  spec var planned = register.entries[..0]
+  for at, section in edition.sections {
+    spec done = edition.sections[..at]
+    spec floor = if at == 0 { 0 } else { edition.sections[at - 1].range.last + 1 }
+
+    invariant register.entries == planned + rest and is_in_order(rest)
+    invariant every entry in rest { entry.tag() >= floor }
+    invariant correct(changes, done, planned) and stay_between(changes, done, 0, floor)
+
+    spec (first, last) = (section.range.first, section.range.last)
     start = rest.partition_point(entry => entry.tag() < section.range.first)
-    changes.append(build_sections(rest[..start], section_size).map(new => addition(new)))
+    added = additions(rest[..start], section_size)
+    proof plan_grows(changes, done, planned, added, [], rest[..start], floor, first)
+    changes.append(added)
+    spec planned = planned + rest[..start]
     rest = rest[start..]
 
     end = rest.partition_point(entry => entry.tag() <= section.range.last)
-    changes.append(revise(section, rest[..end]))
+    revised = revise(section, rest[..end])
+    proof plan_grows(changes, done, planned, revised, [section], rest[..end], first, last + 1)
+    changes.append(revised)
+    spec planned = planned + rest[..end]
     rest = rest[end..]
+    prove edition.sections[..at + 1] == done + [section]
   }
 
-  changes + build_sections(rest, section_size).map(new => addition(new))
+  beyond = additions(rest, section_size)
+  spec top = if edition.sections.last() is some(section) { section.range.last + 1 } else { 0 }
+  proof plan_grows(changes, edition.sections, planned, beyond, [], rest, top, tags.tag_count)
+  changes + beyond
+}
+
+// `entries` are outside every range that the edition has.
+fn additions(entries: [Entry], section_size: SectionSize) -> List<Change> {
+  proved require is_in_order(entries)
+
+  claim correct(result, [], entries)
+  claim every piece in pieces_after([], result) { piece.section.range.ends_at(entries) }
+
+  built = build_sections(entries, section_size)
+  changes = built.map(section => addition(section))
+  proof additions_are_pieces(changes, built)
+  changes
 }
 
 // `entries` are those that the register now has in the section's range. After a mass change, such
 // as a regional standstill, a new section is much smaller than a list of all that changed.
 fn revise(section: Section, entries: [Entry]) -> List<Change> {
-  proved require is_in_order(entries)
+  proved require is_in_order(entries) and section.filter is not none
+  proved require every entry in entries { section.range.covers(entry.tag()) }
+
+  claim correct(result, [section], entries)
+  claim stay_between(result, [section], section.range.first, section.range.last + 1)
 
   if entries.is_empty() { return [:drop] }
   flips = wrong_offsets(section, entries)
@@ -46,6 +101,14 @@ fn revise(section: Section, entries: [Entry]) -> List<Change> {
 // This asks the section and not yesterday's register, so it also finds the new calves that the
 // cascade happens to be wrong about.
 fn wrong_offsets(section: Section, entries: [Entry]) -> PlainList {
+  proved require is_in_order(entries)
+  proved require every entry in entries { section.range.covers(entry.tag()) }
+
+  claim every entry in entries {
+    result.offsets.has(entry.tag() - section.range.first)
+      == (section.answer(entry.tag()) != Answer.of(entry.status()))
+  }
+
   wrong = entries.filter(entry => section.answer(entry.tag()) != Answer.of(entry.status()))
   PlainList.of(wrong.map(entry => Offset(entry.tag() - section.range.first)))
 }
@@ -54,12 +117,36 @@ fn addition(section: Section) -> Change {
   :add(section.range, section.filter else panic("a new section is intact"))
 }
 
-// Fails unless the changes account for every section, and leave the ranges in order.
+// Whether the changes account for every section, and leave the ranges in order.
+pub spec fn fit(changes: [Change], edition: Edition) -> Bool {
+  edition.is_intact()
+    and used_by(changes) == edition.sections.size
+    and are_apart(pieces_after(edition.sections, changes))
+}
+
 pub fn follow(edition: Edition, changes: [Change], number: u32) -> Edition fails Malformed {
+  spec pieces = pieces_after(edition.sections, changes)
+
+  claim succeeds == fit(changes, edition)
   claim if succeeds { result.is_intact() and result.number == number }
+  claim if succeeds {
+    result.sections.size == pieces.size
+      and every i, piece in pieces { is_made_from(result.sections[i], piece) }
+  }
 
   var sections = List<Section>(), used: Size = 0
-  for change in changes {
+  for at, change in changes {
+    spec done = pieces_after(edition.sections, changes[..at])
+
+    invariant used == used_by(changes[..at]) and used <= edition.sections.size
+    invariant every i in 0..used { edition.sections[i].filter is not none }
+    invariant are_in_order(sections)
+    invariant sections.size == done.size
+      and every i, piece in done { is_made_from(sections[i], piece) }
+
+    proof pieces_only_grow(edition.sections, changes, at + 1)
+    prove pieces_after(edition.sections, changes[..at + 1])
+      == done + pieces_of(change, edition.sections.get(used))
     (range, filter) = match change {
       :keep => next_section(edition, edit used)
       :flip(flips) => {

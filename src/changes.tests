@@ -64,6 +64,13 @@ test "new tags get their own range, and a range with no tags left is forgotten" 
     == [:unknown, :clear, :unknown, :unknown, :held]
 }
 
+test "neighbors on either side of a border don't share a range" {
+  edition = Edition.build(Register.of(herd(uk + 1, 1, 1, 0)), 1)
+  updated = follow(edition, plan(edition, Register.of(herd(uk - 2, 4, 1, 0))), 2)
+  expect updated.sections.map(section => (section.range.first, section.range.last))
+    == [(uk - 2, uk - 1), (uk, uk), (uk + 1, uk + 1)]
+}
+
 test "changes that don't fit the edition are refused" {
   edition = Edition.build(Register.of(herd(uk, 2, 1, 0)), 1)
   expect follow(edition, [], 2) fails Malformed {}

@@ -14,6 +14,11 @@ pub spec fn are_in_order(sections: [Section]) -> Bool {
   }
 }
 
+// Whether no range spans two countries.
+pub spec fn stop_at_borders(sections: [Section]) -> Bool {
+  every section in sections { section.range.is_in_one_country() }
+}
+
 pub type Edition { pub readonly number: u32, pub readonly sections: List<Section> }
   claim are_in_order(@sections)
 
@@ -53,6 +58,10 @@ pub fn Edition.build(
   // Every registered tag gets exactly the right answer.
   claim every entry in register.entries { result.answer(entry.tag()) == Answer.of(entry.status()) }
 
+  // Each range runs from one registered tag to another of the same country.
+  claim stop_at_borders(result.sections)
+  claim every section in result.sections { section.range.ends_at(register.entries) }
+
   // An animal from a country that has no tag in the register is unknown.
   claim every tag: Tag {
     if result.answer(tag) != :unknown {
@@ -88,11 +97,11 @@ spec fn is_answered(entry: Entry, sections: [Section]) -> Bool {
   any section in sections { section.answer(entry.tag()) == Answer.of(entry.status()) }
 }
 
-// Whether the section is intact, and lies within the country of one of the entries.
+// Whether the section is intact, and runs from one of the entries to another of the same country.
 spec fn is_from(section: Section, entries: [Entry]) -> Bool {
   section.filter is not none
-    and tags.country(section.range.first) == tags.country(section.range.last)
-    and any entry in entries { entry.tag() == section.range.first }
+    and section.range.is_in_one_country()
+    and section.range.ends_at(entries)
 }
 
 // A section stops at a border, so that its range can't take in a country that lies between.

@@ -9,6 +9,17 @@ pub data Range { first: Tag, last: Tag } where first <= last
 
 pub fn Range.covers(self, tag: Tag) -> Bool { @first <= tag <= @last }
 
+pub spec fn Range.has_any(self, entries: [Entry]) -> Bool {
+  any entry in entries { @first <= entry.tag() <= @last }
+}
+
+// Whether the range starts at one of the entries, and ends at one.
+pub spec fn Range.ends_at(self, entries: [Entry]) -> Bool {
+  any entry in entries { entry.tag() == @first } and any entry in entries { entry.tag() == @last }
+}
+
+pub spec fn Range.is_in_one_country(self) -> Bool { tags.country(@first) == tags.country(@last) }
+
 Range is Shown {
   fn text(self) -> Text { "{tags.show(@first)}-{tags.show(@last)}" }
 }
