@@ -1,7 +1,7 @@
 // One layer of a cascade: a Bloom filter, which matches all of its members and a few other tags.
 import splitmix
 import ./lists { Offset }
-import ./wire { Malformed }
+import ./wire { Malformed, number_bytes }
 
 // A layer's number and a probe's number are hashed together with the tag, and get six bits each.
 pub const max_layers = 64
@@ -12,7 +12,7 @@ type Probe = Int where 0 <= it < max_probes
 type ProbeCount = Int where 1 <= it <= max_probes
 
 // Each tag has one bit for each probe, and matches if all of them are set.
-pub type Layer { depth: Depth, probes: ProbeCount, bits: List<u8> } where bits.size > 0
+pub type Layer { pub readonly depth: Depth, probes: ProbeCount, bits: List<u8> } where bits.size > 0
 
 // Makes a layer that's sized to tell `members` from `other_count` other tags.
 pub fn Layer.of(members: [Offset], other_count: Size, depth: Depth) -> Layer {
@@ -20,6 +20,7 @@ pub fn Layer.of(members: [Offset], other_count: Size, depth: Depth) -> Layer {
 
   // A layer never misses one of its members.
   claim every member in members { result.matches(member) }
+  claim result.depth == depth
 
   probes = best_probe_count(members.size, other_count)
   var bits = List.filled(best_byte_count(members.size, probes), u8(0))
@@ -81,13 +82,27 @@ fn set_bit(edit bits: [u8], at: Int) {
   bits[at / 8] |= u8(1) << (at % 8)
 }
 
+// The depth isn't written, since it's the layer's place in its cascade.
+pub spec fn Layer.bytes(self) -> List<u8> {
+  number_bytes(@probes) + number_bytes(@bits.size) + @bits
+}
+
 pub fn Layer.write(self, edit out: List<u8>) {
+  claim out == old out + @bytes()
+
   wire.put_number(edit out, @probes)
   wire.put_number(edit out, @bits.size)
   out.extend(@bits)
 }
 
 pub fn Layer.read(edit input: wire.Reader, depth: Depth) -> Layer fails Malformed {
+  claim if succeeds { result.depth == depth }
+  claim every layer: Layer {
+    if (old input).rest().starts_with(layer.bytes()) and layer.depth == depth {
+      succeeds and result == layer and (old input).rest() == layer.bytes() + input.rest()
+    }
+  }
+
   probes = input.number(1, max_probes)
   byte_count = input.count()
   if byte_count == 0 { fail Malformed {} }

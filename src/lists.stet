@@ -1,6 +1,6 @@
 // Plain lists of tags.
 import ./tags
-import ./wire { Malformed }
+import ./wire { Malformed, number_bytes }
 
 // A tag, counted from the first one in its section.
 pub type Offset = Int where 0 <= it < tags.tag_count
@@ -37,17 +37,67 @@ pub fn PlainList.toggled(self, other: PlainList) -> PlainList {
   PlainList.of(kept + added)
 }
 
-// Writes the count, and then how many offsets are skipped before each one.
+// A list is its count, and then how many offsets are skipped before each one.
+pub spec fn list_bytes(offsets: [Offset]) -> List<u8> {
+  number_bytes(offsets.size) + gap_bytes(offsets)
+}
+
+spec fn gap_bytes(offsets: [Offset]) -> List<u8> {
+  claim result.size >= offsets.size
+
+  last = offsets.last() else return []
+  earlier = offsets[..offsets.size - 1]
+  gap_bytes(earlier) + number_bytes(last - first_after(earlier))
+}
+
+spec fn first_after(offsets: [Offset]) -> Int {
+  if offsets.last() is some(last) { last + 1 } else { 0 }
+}
+
+proof fn gaps_only_grow(offsets: [Offset], count: Int) {
+  require 0 <= count <= offsets.size
+
+  claim gap_bytes(offsets).starts_with(gap_bytes(offsets[..count]))
+}
+
 pub fn PlainList.write(self, edit out: List<u8>) {
+  claim out == old out + list_bytes(@offsets)
+
   wire.put_number(edit out, @offsets.size)
   for i, offset in @offsets {
+    invariant out == old out + number_bytes(@offsets.size) + gap_bytes(@offsets[..i])
+
     wire.put_number(edit out, if i == 0 { offset } else { offset - @offsets[i - 1] - 1 })
   }
 }
 
 pub fn PlainList.read(edit input: wire.Reader) -> PlainList fails Malformed {
+  claim every list: PlainList {
+    if (old input).rest().starts_with(list_bytes(list.offsets)) {
+      succeeds and result == list and (old input).rest() == list_bytes(list.offsets) + input.rest()
+    }
+  }
+
+  count = input.count()
   var offsets = List<Offset>(), next = 0
-  for _ in 0..input.count() {
+  for i in 0..count {
+    invariant next == first_after(offsets) and offsets.size == i
+    invariant every list: PlainList {
+      if (old input).rest().starts_with(list_bytes(list.offsets)) {
+        count == list.offsets.size
+          and offsets == list.offsets[..i]
+          and (old input).rest() == number_bytes(count) + gap_bytes(offsets) + input.rest()
+      }
+    }
+
+    prove every list: PlainList {
+      if (old input).rest().starts_with(list_bytes(list.offsets)) {
+        input.rest().starts_with(number_bytes(list.offsets[i] - next))
+      }
+    } by {
+      gaps_only_grow(list.offsets, i + 1)
+    }
+
     offset = next + input.number(0, tags.tag_count - 1 - next)
     offsets.push(offset)
     next = offset + 1
