@@ -1,7 +1,7 @@
 // A cascade tells one known set of tags, its members, from another.
 import ./bloom { Layer, max_layers }
-import ./lists { Offset, PlainList }
-import ./wire { Malformed }
+import ./lists { Offset, PlainList, list_bytes }
+import ./wire { Malformed, number_bytes }
 
 // A layer matches every member, and some other tags too. What follows it is a cascade whose
 // members are those false matches. It always ends in a plain list, which may be all that there is.
@@ -15,6 +15,25 @@ pub spec fn Cascade.includes(self, offset: Offset) -> Bool {
     :list(list) => list.offsets.has(offset)
     :layer(layer, false_matches) => layer.matches(offset) and not false_matches.includes(offset)
   }
+}
+
+pub spec fn Cascade.layers(self) -> List<Layer> {
+  match self {
+    :list(_) => []
+    :layer(layer, rest) => [layer] + rest.layers()
+  }
+}
+
+pub spec fn Cascade.last_list(self) -> PlainList {
+  match self {
+    :list(list) => list
+    :layer(_, rest) => rest.last_list()
+  }
+}
+
+// A file doesn't record a layer's depth, so it can only hold layers that are numbered in order.
+pub spec fn Cascade.is_numbered_from(self, depth: Int) -> Bool {
+  depth + @layers().size <= max_layers and every i, layer in @layers() { layer.depth == depth + i }
 }
 
 pub fn Cascade.has(self, offset: Offset) -> Bool {
@@ -32,6 +51,7 @@ pub fn Cascade.of(members: [Offset], others: [Offset], depth: LayerCount = 0) ->
 
   claim every member in members { result.includes(member) }
   claim every other in others { not result.includes(other) }
+  claim result.is_numbered_from(depth)
   claim terminates
   decreases max_layers - depth
 
@@ -45,6 +65,8 @@ pub fn Cascade.of(members: [Offset], others: [Offset], depth: LayerCount = 0) ->
 }
 
 pub fn Cascade.layer_count(self) -> Size {
+  claim result == @layers().size
+
   match self {
     :list(_) => 0
     :layer(_, rest) => 1 + rest.layer_count()
@@ -57,13 +79,23 @@ pub fn Cascade.byte_count(self) -> Size {
   bytes.size
 }
 
-// Writes how many layers there are, then each layer, and then the list.
+// A cascade is how many layers there are, then each layer, and then the list.
+pub spec fn Cascade.bytes(self) -> List<u8> {
+  number_bytes(@layers().size) + layer_bytes(@layers()) + list_bytes(@last_list().offsets)
+}
+
+spec fn layer_bytes(layers: [Layer]) -> List<u8> { layers.flat_map(layer => layer.bytes()) }
+
 pub fn Cascade.write(self, edit out: List<u8>) {
+  claim out == old out + @bytes()
+
   wire.put_number(edit out, @layer_count())
   @write_parts(edit out)
 }
 
 fn Cascade.write_parts(self, edit out: List<u8>) {
+  claim out == old out + layer_bytes(@layers()) + list_bytes(@last_list().offsets)
+
   match self {
     :list(list) => list.write(edit out)
     :layer(layer, rest) => {
@@ -74,10 +106,62 @@ fn Cascade.write_parts(self, edit out: List<u8>) {
 }
 
 pub fn Cascade.read(edit input: wire.Reader) -> Cascade fails Malformed {
-  var layers = List<Layer>()
-  for depth in 0..input.number(0, max_layers) { layers.push(Layer.read(edit input, depth)) }
+  claim if succeeds { result.is_numbered_from(0) }
+  claim every cascade: Cascade {
+    if (old input).rest().starts_with(cascade.bytes()) and cascade.is_numbered_from(0) {
+      succeeds and result == cascade and (old input).rest() == cascade.bytes() + input.rest()
+    }
+  }
 
-  var cascade = Cascade.list(PlainList.read(edit input))
-  while layers.pop() is some(layer) { cascade = :layer(layer, cascade) }
+  count = input.number(0, max_layers)
+  var layers = List<Layer>()
+  for depth in 0..count {
+    invariant layers.size == depth and every i, layer in layers { layer.depth == i }
+    invariant every cascade: Cascade {
+      if (old input).rest().starts_with(cascade.bytes()) and cascade.is_numbered_from(0) {
+        count == cascade.layers().size
+          and layers == cascade.layers()[..depth]
+          and (old input).rest() == number_bytes(count) + layer_bytes(layers) + input.rest()
+      }
+    }
+
+    prove every cascade: Cascade {
+      if (old input).rest().starts_with(cascade.bytes()) and cascade.is_numbered_from(0) {
+        input.rest().starts_with(cascade.layers()[depth].bytes())
+      }
+    }
+
+    spec (earlier, before) = (layers, input.rest())
+    layers.push(Layer.read(edit input, depth))
+    prove layer_bytes(layers) == layer_bytes(earlier) + layers[depth].bytes()
+    prove every cascade: Cascade {
+      if (old input).rest().starts_with(cascade.bytes()) and cascade.is_numbered_from(0) {
+        layers[depth] == cascade.layers()[depth] and before == layers[depth].bytes() + input.rest()
+      }
+    }
+  }
+
+  stacked(layers, PlainList.read(edit input))
+}
+
+fn stacked(take layers: List<Layer>, take list: PlainList) -> Cascade {
+  claim result.layers() == layers and result.last_list() == list
+
+  var cascade = Cascade.list(list)
+  while layers.pop() is some(layer) {
+    invariant old layers == layers + cascade.layers() and cascade.last_list() == old list
+
+    cascade = :layer(layer, cascade)
+  }
+
   cascade
+}
+
+proof fn parts_make_the_cascade(one: Cascade, other: Cascade) {
+  about one.layers(), other.layers()
+  claim if one.layers() == other.layers() and one.last_list() == other.last_list() { one == other }
+
+  if one is :layer(_, rest) and other is :layer(_, other_rest) {
+    parts_make_the_cascade(rest, other_rest)
+  }
 }

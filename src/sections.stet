@@ -1,9 +1,9 @@
 // A section answers for one range of tags.
 import ./cascade { Cascade }
-import ./lists { Offset, PlainList }
+import ./lists { Offset, PlainList, list_bytes }
 import ./register { Entry, is_in_order }
 import ./tags { Status, Tag }
-import ./wire { Malformed }
+import ./wire { Malformed, number_bytes }
 
 pub data Range { first: Tag, last: Tag } where first <= last
 
@@ -25,13 +25,24 @@ Range is Shown {
 }
 
 // Ranges are written in order, and `floor` is the lowest tag that the one before has left free.
+pub spec fn Range.bytes(self, floor: Int) -> List<u8> {
+  number_bytes(@first - floor) + number_bytes(@last - @first)
+}
+
 pub fn Range.write(self, edit out: List<u8>, floor: Int) {
+  claim out == old out + @bytes(floor)
+
   wire.put_number(edit out, @first - floor)
   wire.put_number(edit out, @last - @first)
 }
 
 pub fn Range.read(edit input: wire.Reader, floor: Size) -> Range fails Malformed {
   claim if succeeds { result.first >= floor }
+  claim every range: Range {
+    if (old input).rest().starts_with(range.bytes(floor)) and range.first >= floor {
+      succeeds and result == range and (old input).rest() == range.bytes(floor) + input.rest()
+    }
+  }
 
   first = floor + input.number(0, tags.tag_count - 1 - floor)
   Range { first, last: first + input.number(0, tags.tag_count - 1 - first) }
@@ -39,7 +50,12 @@ pub fn Range.read(edit input: wire.Reader, floor: Size) -> Range fails Malformed
 
 // The cascade's members have the status `listed`, and all other tags have the opposite one.
 // Updates leave the cascade alone, and collect in `flipped` the tags that it's now wrong about.
-pub data Filter { listed: Status, cascade: Cascade, flipped: PlainList = PlainList.of([]) }
+pub type Filter {
+  pub readonly listed: Status,
+  pub readonly cascade: Cascade,
+  pub readonly flipped: PlainList = PlainList.of([]),
+}
+  claim @cascade.is_numbered_from(0)
 
 pub fn Filter.status_at(self, offset: Offset) -> Status {
   if @cascade.has(offset) != @flipped.has(offset) { @listed } else { @listed.opposite() }
@@ -73,7 +89,15 @@ fn Filter.of(held: [Offset], clear: [Offset]) -> Filter {
   }
 }
 
+pub spec fn Filter.bytes(self) -> List<u8> {
+  number_bytes(if @listed == :held { 1 } else { 0 })
+    + @cascade.bytes()
+    + list_bytes(@flipped.offsets)
+}
+
 pub fn Filter.encode(self) -> List<u8> {
+  claim result == @bytes()
+
   var out = List<u8>()
   wire.put_number(edit out, Int(@listed == :held))
   @cascade.write(edit out)
@@ -82,6 +106,10 @@ pub fn Filter.encode(self) -> List<u8> {
 }
 
 pub fn Filter.decode(bytes: [u8]) -> Filter fails Malformed {
+  claim every filter: Filter {
+    if bytes == filter.bytes() { succeeds and result == filter }
+  }
+
   var input = wire.Reader(bytes)
   listed: Status = if input.number(0, 1) == 1 { :held } else { :clear }
   cascade = Cascade.read(edit input)
