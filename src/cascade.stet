@@ -1,6 +1,6 @@
 // A cascade tells one known set of tags, its members, from another.
 import ./bloom { Layer, max_layers }
-import ./lists { Offset, PlainList, list_bytes }
+import ./lists { Offset, PlainList, are_rising, list_bytes }
 import ./wire { Malformed, number_bytes }
 
 // A layer matches every member, and some other tags too. What follows it is a cascade whose
@@ -52,6 +52,7 @@ pub fn Cascade.of(members: [Offset], others: [Offset], depth: LayerCount = 0) ->
   claim every member in members { result.includes(member) }
   claim every other in others { not result.includes(other) }
   claim result.is_numbered_from(depth)
+  claim if are_rising(members) { result.bytes().size <= 1 + list_bytes(members).size }
   claim terminates
   decreases max_layers - depth
 
@@ -74,6 +75,8 @@ pub fn Cascade.layer_count(self) -> Size {
 }
 
 pub fn Cascade.byte_count(self) -> Size {
+  claim result == @bytes().size
+
   var bytes = List<u8>()
   @write(edit bytes)
   bytes.size

@@ -5,7 +5,7 @@ import ./editions {
 }
 import ./lists { Offset, PlainList }
 import ./register { Entry, Register, is_in_order }
-import ./sections { Answer, Filter, Range, Section }
+import ./sections { Answer, Filter, Range, Section, compact_in_whole }
 import ./tags
 import ./wire { Malformed }
 
@@ -34,6 +34,9 @@ pub fn plan(
     }
   }
 
+  // No section that it adds is larger than a plain list would make it.
+  claim add_compactly(result, register.entries)
+
   var changes = List<Change>(), rest = register.entries[..]
   spec var planned = register.entries[..0]
   for at, section in edition.sections {
@@ -43,11 +46,13 @@ pub fn plan(
     invariant register.entries == planned + rest and is_in_order(rest)
     invariant every entry in rest { entry.tag() >= floor }
     invariant correct(changes, done, planned) and stay_between(changes, done, 0, floor)
+    invariant add_compactly(changes, register.entries)
 
     spec (first, last) = (section.range.first, section.range.last)
     start = rest.partition_point(entry => entry.tag() < section.range.first)
     added = additions(rest[..start], section_size)
     proof plan_grows(changes, done, planned, added, [], rest[..start], floor, first)
+    proof additions_stay_compact(added, register.entries, planned.size, planned.size + start)
     changes.append(added)
     spec planned = planned + rest[..start]
     rest = rest[start..]
@@ -55,6 +60,7 @@ pub fn plan(
     end = rest.partition_point(entry => entry.tag() <= section.range.last)
     revised = revise(section, rest[..end])
     proof plan_grows(changes, done, planned, revised, [section], rest[..end], first, last + 1)
+    proof additions_stay_compact(revised, register.entries, planned.size, planned.size + end)
     changes.append(revised)
     spec planned = planned + rest[..end]
     rest = rest[end..]
@@ -64,14 +70,24 @@ pub fn plan(
   beyond = additions(rest, section_size)
   spec top = if edition.sections.last() is some(section) { section.range.last + 1 } else { 0 }
   proof plan_grows(changes, edition.sections, planned, beyond, [], rest, top, tags.tag_count)
+  proof additions_stay_compact(beyond, register.entries, planned.size, register.entries.size)
   changes + beyond
+}
+
+// Whether each added section runs from one entry to another, and is no larger than a plain list.
+pub spec fn add_compactly(changes: [Change], entries: [Entry]) -> Bool {
+  every change in changes {
+    if change is :add(range, filter) {
+      range.ends_at(entries) and filter.is_compact(range, entries)
+    }
+  }
 }
 
 // `entries` are outside every range that the edition has.
 fn additions(entries: [Entry], section_size: SectionSize) -> List<Change> {
   proved require is_in_order(entries)
 
-  claim correct(result, [], entries)
+  claim correct(result, [], entries) and add_compactly(result, entries)
   claim every piece in pieces_after([], result) { piece.section.range.ends_at(entries) }
 
   built = build_sections(entries, section_size)
@@ -86,7 +102,7 @@ fn revise(section: Section, entries: [Entry]) -> List<Change> {
   proved require is_in_order(entries) and section.filter is not none
   proved require every entry in entries { section.range.covers(entry.tag()) }
 
-  claim correct(result, [section], entries)
+  claim correct(result, [section], entries) and add_compactly(result, entries)
   claim stay_between(result, [section], section.range.first, section.range.last + 1)
 
   if entries.is_empty() { return [:drop] }

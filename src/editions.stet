@@ -1,6 +1,6 @@
 // An edition is everything that a reader knows: sections, in the order of their ranges.
 import ./register { Entry, Register, is_in_order }
-import ./sections { Answer, Section }
+import ./sections { Answer, Section, compact_in_whole }
 import ./tags { Tag }
 
 // Smaller sections lose fewer tags to one damaged byte, and larger ones waste less on headers.
@@ -62,6 +62,11 @@ pub fn Edition.build(
   claim stop_at_borders(result.sections)
   claim every section in result.sections { section.range.ends_at(register.entries) }
 
+  // No section is larger than a plain list would make it.
+  claim every section in result.sections {
+    section.filter is some(filter) and filter.is_compact(section.range, register.entries)
+  }
+
   // An animal from a country that has no tag in the register is unknown.
   claim every tag: Tag {
     if result.answer(tag) != :unknown {
@@ -86,7 +91,12 @@ pub fn build_sections(entries: [Entry], section_size: SectionSize) -> List<Secti
     }
 
     end = start + next_section_size(entries[start..], section_size)
-    built.push(Section.of(entries[start..end]))
+    section = Section.of(entries[start..end])
+    proof if section.filter is some(filter) {
+      compact_in_whole(filter, section.range, entries, start, end)
+    }
+
+    built.push(section)
     start = end
   }
 
@@ -97,9 +107,10 @@ spec fn is_answered(entry: Entry, sections: [Section]) -> Bool {
   any section in sections { section.answer(entry.tag()) == Answer.of(entry.status()) }
 }
 
-// Whether the section is intact, and runs from one of the entries to another of the same country.
+// Whether the section is compact, and runs from one of the entries to another in its country.
 spec fn is_from(section: Section, entries: [Entry]) -> Bool {
-  section.filter is not none
+  section.filter is some(filter)
+    and filter.is_compact(section.range, entries)
     and section.range.is_in_one_country()
     and section.range.ends_at(entries)
 }

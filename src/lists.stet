@@ -10,12 +10,20 @@ pub type PlainList { pub readonly offsets: List<Offset> }
     every j in i + 1..@offsets.size { @offsets[i] < @offsets[j] }
   }
 
+pub spec fn are_rising(offsets: [Offset]) -> Bool {
+  every i in 0..offsets.size {
+    every j in i + 1..offsets.size { offsets[i] < offsets[j] }
+  }
+}
+
 pub fn PlainList.of(offsets: [Offset]) -> PlainList {
   claim every offset: Offset { result.offsets.has(offset) == offsets.has(offset) }
+  claim if are_rising(offsets) { result.offsets == offsets }
 
   var sorted = copy offsets
   sorted.sort()
   sorted.dedup()
+  proof if are_rising(offsets) { same_members_sorted(sorted, offsets, (a, b) => a < b) }
   PlainList { offsets: sorted }
 }
 
@@ -38,11 +46,11 @@ pub fn PlainList.toggled(self, other: PlainList) -> PlainList {
 }
 
 // A list is its count, and then how many offsets are skipped before each one.
-pub spec fn list_bytes(offsets: [Offset]) -> List<u8> {
+pub spec fn list_bytes(offsets: [Int]) -> List<u8> {
   number_bytes(offsets.size) + gap_bytes(offsets)
 }
 
-spec fn gap_bytes(offsets: [Offset]) -> List<u8> {
+spec fn gap_bytes(offsets: [Int]) -> List<u8> {
   claim result.size >= offsets.size
 
   last = offsets.last() else return []
@@ -50,7 +58,7 @@ spec fn gap_bytes(offsets: [Offset]) -> List<u8> {
   gap_bytes(earlier) + number_bytes(last - first_after(earlier))
 }
 
-spec fn first_after(offsets: [Offset]) -> Int {
+spec fn first_after(offsets: [Int]) -> Int {
   if offsets.last() is some(last) { last + 1 } else { 0 }
 }
 

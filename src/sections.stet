@@ -1,6 +1,6 @@
 // A section answers for one range of tags.
 import ./cascade { Cascade }
-import ./lists { Offset, PlainList, list_bytes }
+import ./lists { Offset, PlainList, are_rising, list_bytes }
 import ./register { Entry, is_in_order }
 import ./tags { Status, Tag }
 import ./wire { Malformed, number_bytes }
@@ -70,13 +70,31 @@ pub fn Filter.with_flips(self, flips: PlainList) -> Filter {
   Filter { ..self, flipped: @flipped.toggled(flips) }
 }
 
+// The size of a filter that's only a list of these offsets. The status, the count of layers and the
+// empty list of flips take a byte each.
+spec fn plain_size(offsets: [Int]) -> Int { 3 + list_bytes(offsets).size }
+
+spec fn offsets_in(range: Range, status: Status, entries: [Entry]) -> List<Int> {
+  entries
+    .filter(entry => range.first <= entry.tag() <= range.last and entry.status() == status)
+    .map(entry => entry.tag() - range.first)
+}
+
+// Whether the filter is no larger than a plain list of the range's held tags, or of its clear ones.
+pub spec fn Filter.is_compact(self, range: Range, entries: [Entry]) -> Bool {
+  @bytes().size <= plain_size(offsets_in(range, :held, entries))
+    and @bytes().size <= plain_size(offsets_in(range, :clear, entries))
+}
+
 // Chooses the smaller of a cascade of the rarer status, and a plain list of the commoner one. The
 // cascade is itself a plain list, if that's smaller.
 fn Filter.of(held: [Offset], clear: [Offset]) -> Filter {
   proved require every offset in held { not clear.has(offset) }
+  proved require are_rising(held) and are_rising(clear)
 
   claim every offset in held { result.status_at(offset) == :held }
   claim every offset in clear { result.status_at(offset) == :clear }
+  claim result.bytes().size <= min(plain_size(held), plain_size(clear))
 
   rarer: Status = if held.size <= clear.size { :held } else { :clear }
   (few, many) = if rarer == :held { (held, clear) } else { (clear, held) }
@@ -144,7 +162,7 @@ pub fn Section.of(entries: [Entry]) -> Section {
 
   claim result.range.first == entries[0].tag()
   claim result.range.last == entries[entries.size - 1].tag()
-  claim result.filter is not none
+  claim result.filter is some(filter) and filter.is_compact(result.range, entries)
   claim every entry in entries { result.answer(entry.tag()) == Answer.of(entry.status()) }
 
   range = Range { first: entries[0].tag(), last: entries[entries.size - 1].tag() }
@@ -153,9 +171,33 @@ pub fn Section.of(entries: [Entry]) -> Section {
   Section { range, filter: Filter.of(held, clear) }
 }
 
+// The rest of the register has no tags in a range that ends at entries of one stretch of it.
+pub proof fn compact_in_whole(
+  filter: Filter,
+  range: Range,
+  entries: [Entry],
+  start: Int,
+  end: Int,
+) {
+  require is_in_order(entries), 0 <= start <= end <= entries.size
+  require range.ends_at(entries[start..end]), filter.is_compact(range, entries[start..end])
+
+  claim filter.is_compact(range, entries)
+
+  prove entries == entries[..start] + entries[start..end] + entries[end..]
+  prove every status: Status {
+    offsets_in(range, status, entries) == offsets_in(range, status, entries[start..end])
+  } by {
+    prove offsets_in(range, status, entries[..start]) == []
+    prove offsets_in(range, status, entries[end..]) == []
+  }
+}
+
 fn offsets_with(status: Status, entries: [Entry], range: Range) -> List<Offset> {
   proved require every entry in entries { range.covers(entry.tag()) }
+  proved require is_in_order(entries)
 
+  claim are_rising(result) and result == offsets_in(range, status, entries)
   claim every entry in entries {
     if entry.status() == status { result.has(entry.tag() - range.first) }
   }

@@ -127,3 +127,16 @@ proof fn additions_are_pieces(changes: [Change], added: [Section]) {
     additions_are_pieces(changes[..changes.size - 1], added[..added.size - 1])
   }
 }
+
+proof fn additions_stay_compact(changes: [Change], entries: [Entry], start: Int, end: Int) {
+  require is_in_order(entries), 0 <= start <= end <= entries.size
+  require add_compactly(changes, entries[start..end])
+
+  claim add_compactly(changes, entries)
+
+  prove every change in changes {
+    if change is :add(range, filter) { filter.is_compact(range, entries) }
+  } by {
+    if change is :add(range, filter) { compact_in_whole(filter, range, entries, start, end) }
+  }
+}
