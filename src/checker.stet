@@ -44,8 +44,12 @@ pub fn check(edition: Edition, register: Register) -> Report {
   report
 }
 
-// Encoding isn't proved, so this reads the bytes back and tests them before anyone can save them.
+// Reads the bytes back and tests them before anyone can save them. Encoding is proved, so this is a
+// second line of defense, as against a fault in the machine that builds a file for every reader.
 pub fn encode_checked(edition: Edition, register: Register) -> List<u8> {
+  proved require edition.is_intact() and is_exact(edition, register)
+
+  claim edition_file.is_file_of(result, edition)
   claim is_exact(edition_file.decode(result), register)
 
   bytes = edition_file.encode(edition)

@@ -4,9 +4,9 @@ import crc
 import ./editions { Edition }
 import ./sections { Filter, Range, Section }
 import ./tags
-import ./wire { Malformed, is_sealed_at, seal_size }
+import ./wire { Malformed, is_sealed_at, number_bytes, seal_size, sealed, u32_bytes }
 
-part proofs/damage
+part proofs/damage, proofs/layout
 
 const magic = "TAGF1"
 
@@ -29,11 +29,34 @@ data Listing { range: Range, start: Size, end: Size, checksum: u32 }
 
 data Directory { number: u32, listings: List<Listing>, file_size: Size }
 
+pub spec fn is_file_of(bytes: [u8], edition: Edition) -> Bool {
+  edition.is_intact()
+    and directory_at + directory_bytes(edition).size <= u32.max_value()
+    and bytes == sealed(header_bytes(edition)) + all_filter_bytes(edition.sections)
+}
+
+// An edition reads back as it was written.
+pub proof fn reads_back(edition: Edition) {
+  require edition.is_intact()
+
+  claim if encode(edition) returns bytes { decode(bytes) == edition }
+}
+
 pub fn encode(edition: Edition) -> List<u8> {
+  proved require edition.is_intact()
+
+  claim is_file_of(result, edition)
+
   var directory = List<u8>(), filters = List<u8>(), floor = 0
   directory.put_le32(edition.number)
   wire.put_number(edit directory, edition.sections.size)
-  for section in edition.sections {
+  spec heading = directory
+  for i, section in edition.sections {
+    spec done = edition.sections[..i]
+
+    invariant directory == heading + all_listing_bytes(done) and floor == floor_after(done)
+    invariant filters == all_filter_bytes(done)
+
     filter = section.filter else panic("only an intact edition is written")
     bytes = filter.encode()
     section.range.write(edit directory, floor)
@@ -54,6 +77,9 @@ pub fn encode(edition: Edition) -> List<u8> {
 // Damage to a section costs only that section. So does the loss of the file's end.
 pub fn decode(bytes: [u8]) -> Edition fails Unreadable {
   claim never panics
+  claim every edition: Edition {
+    if is_file_of(bytes, edition) { succeeds and result == edition }
+  }
 
   // Each section that the header lists is there, and has a filter only if its checksum is right.
   claim if succeeds {
@@ -66,6 +92,7 @@ pub fn decode(bytes: [u8]) -> Edition fails Unreadable {
 
   directory = read_directory(header_of(bytes)) catch Malformed {} { fail :bad_header }
   if bytes.size > directory.file_size { fail :too_long }
+  proof filters_read_back(bytes, directory.listings)
   Edition(directory.number, directory.listings.map(listing => Section {
     range: listing.range,
     filter: read_filter(bytes, listing),
@@ -74,6 +101,10 @@ pub fn decode(bytes: [u8]) -> Edition fails Unreadable {
 
 // Returns the header, without its last seal.
 fn header_of(bytes: [u8]) -> [u8] fails Unreadable {
+  claim every edition: Edition {
+    if is_file_of(bytes, edition) { succeeds and result == header_bytes(edition) }
+  }
+
   if not bytes.starts_with(magic) { fail :wrong_kind }
   if not is_sealed_at(bytes, first_seal_at) { fail :bad_header }
   size = Int(bytes.load_le32(header_size_at))
@@ -82,23 +113,70 @@ fn header_of(bytes: [u8]) -> [u8] fails Unreadable {
 }
 
 fn read_directory(header: [u8]) -> Directory fails Malformed {
+  spec filters_at = header.size + seal_size
+
   claim if succeeds { are_in_order(result.listings) }
+  claim every edition: Edition {
+    if is_header_of(header, edition) {
+      succeeds
+        and result.number == edition.number
+        and result.file_size == filters_at + all_filter_bytes(edition.sections).size
+        and result.listings.size == edition.sections.size
+        and every i, listing in result.listings { listing.is_for(edition.sections, i, filters_at) }
+    }
+  }
 
   var input = wire.Reader(header)
   _ = input.bytes(directory_at)
   number = input.le32()
   var listings = List<Listing>(), floor: Size = 0, start: Size = header.size + seal_size
-  for _ in 0..input.count() {
-    invariant every listing in listings { listing.range.last < floor }
+  count = input.count()
+  spec listed = input.rest()
+  for at in 0..count {
+    invariant listings.size == at and every listing in listings { listing.range.last < floor }
+    invariant every edition: Edition {
+      if is_header_of(header, edition) {
+        count == edition.sections.size
+          and listed == all_listing_bytes(edition.sections)
+          and listed == all_listing_bytes(edition.sections[..at]) + input.rest()
+          and floor == floor_after(edition.sections[..at])
+          and start == filters_at + all_filter_bytes(edition.sections[..at]).size
+          and every i, listing in listings { listing.is_for(edition.sections, i, filters_at) }
+      }
+    }
 
-    range = Range.read(edit input, floor)
-    end = start + input.number(0, max_file_size - start)
-    listings.push(Listing { range, start, end, checksum: input.le32() })
-    (floor, start) = (range.last + 1, end)
+    prove every edition: Edition {
+      if is_header_of(header, edition) {
+        is_listing_next(input.rest(), edition.sections[at], floor, start)
+      }
+    } by {
+      listings_only_grow(edition.sections, at + 1)
+      filter_is_in_place(edition.sections, at)
+    }
+
+    listing = read_listing(edit input, floor, start)
+    (floor, start) = (listing.range.last + 1, listing.end)
+    listings.push(listing)
   }
 
   input.expect_end()
   Directory { number, listings, file_size: start }
+}
+
+// `start` is where the filter before this one ends.
+fn read_listing(edit input: wire.Reader, floor: Size, start: Size) -> Listing fails Malformed {
+  claim if succeeds { result.range.first >= floor and result.start == start }
+  claim every section: Section {
+    if is_listing_next((old input).rest(), section, floor, start) {
+      succeeds
+        and result.describes(section)
+        and (old input).rest() == listing_bytes(section, floor) + input.rest()
+    }
+  }
+
+  range = Range.read(edit input, floor)
+  end = start + input.number(0, max_file_size - start)
+  Listing { range, start, end, checksum: input.le32() }
 }
 
 spec fn are_in_order(listings: [Listing]) -> Bool {

@@ -84,10 +84,18 @@ pub fn Reader.expect_end(self) fails Malformed {
 
 pub const seal_size = 4
 
-// Appends a seal, which is the checksum of all the bytes before it.
-pub fn seal(edit out: List<u8>) { out.put_le32(crc.crc32(0, out)) }
+// A seal is the checksum of all the bytes before it.
+pub spec fn sealed(bytes: [u8]) -> List<u8> { bytes + u32_bytes(crc.crc32_of(0, bytes)) }
+
+pub fn seal(edit out: List<u8>) {
+  claim out == sealed(old out)
+
+  out.put_le32(crc.crc32(0, out))
+}
 
 pub fn is_sealed_at(bytes: [u8], at: Int) -> Bool {
+  claim if 0 <= at <= bytes.size and bytes.starts_with(sealed(bytes[..at])) { result }
+
   0 <= at <= bytes.size - seal_size and bytes.load_le32(at) == crc.crc32(0, bytes[..at])
 }
 
