@@ -3,11 +3,11 @@ import ./checker { is_exact }
 import ./editions {
   Edition, SectionSize, are_in_order, build_sections, stop_at_borders, tags_per_section,
 }
-import ./lists { Offset, PlainList }
+import ./lists { Offset, PlainList, list_bytes }
 import ./register { Entry, Register, is_in_order }
 import ./sections { Answer, Filter, Range, Section, compact_in_whole }
 import ./tags
-import ./wire { Malformed }
+import ./wire { Malformed, number_bytes }
 
 part proofs/pieces
 
@@ -196,41 +196,102 @@ fn byte_count(changes: [Change]) -> Size {
   bytes.size
 }
 
+pub spec fn bytes_of(changes: [Change]) -> List<u8> {
+  claim result.size >= changes.size by { each_change_takes_a_byte(changes) }
+
+  number_bytes(changes.size) + changes.flat_map(change_bytes)
+}
+
+spec fn change_bytes(change: Change) -> List<u8> {
+  claim result.size >= 1
+
+  match change {
+    :keep => number_bytes(0)
+    :flip(flips) => number_bytes(1) + list_bytes(flips.offsets)
+    :drop => number_bytes(2)
+    :add(range, filter) => {
+      number_bytes(3) + range.bytes(0) + number_bytes(filter.bytes().size) + filter.bytes()
+    }
+  }
+}
+
+proof fn each_change_takes_a_byte(changes: [Change]) {
+  claim changes.flat_map(change_bytes).size >= changes.size
+
+  if changes.size > 0 { each_change_takes_a_byte(changes[..changes.size - 1]) }
+}
+
 pub fn write(changes: [Change], edit out: List<u8>) {
+  claim out == old out + bytes_of(changes)
+
   wire.put_number(edit out, changes.size)
-  for change in changes {
-    match change {
-      :keep => wire.put_number(edit out, 0)
-      :flip(flips) => {
-        wire.put_number(edit out, 1)
-        flips.write(edit out)
-      }
-      :drop => wire.put_number(edit out, 2)
-      :add(range, filter) => {
-        wire.put_number(edit out, 3)
-        range.write(edit out, floor: 0)
-        bytes = filter.encode()
-        wire.put_number(edit out, bytes.size)
-        out.extend(bytes)
-      }
+  for i, change in changes {
+    invariant out == old out + number_bytes(changes.size) + changes[..i].flat_map(change_bytes)
+
+    change.write(edit out)
+  }
+}
+
+fn Change.write(self, edit out: List<u8>) {
+  claim out == old out + change_bytes(self)
+
+  match self {
+    :keep => wire.put_number(edit out, 0)
+    :flip(flips) => {
+      wire.put_number(edit out, 1)
+      flips.write(edit out)
+    }
+    :drop => wire.put_number(edit out, 2)
+    :add(range, filter) => {
+      wire.put_number(edit out, 3)
+      range.write(edit out, floor: 0)
+      bytes = filter.encode()
+      wire.put_number(edit out, bytes.size)
+      out.extend(bytes)
     }
   }
 }
 
 pub fn read(edit input: wire.Reader) -> List<Change> fails Malformed {
-  var changes = List<Change>()
-  for _ in 0..input.count() {
-    changes.push(match input.number(0, 3) {
-      0 => :keep
-      1 => :flip(PlainList.read(edit input))
-      2 => :drop
-      else => {
-        range = Range.read(edit input, floor: 0)
-        size = input.count()
-        :add(range, Filter.decode(input.bytes(size)))
-      }
-    })
+  claim every changes: List<Change> {
+    if (old input).rest().starts_with(bytes_of(changes)) {
+      succeeds and result == changes and (old input).rest() == bytes_of(changes) + input.rest()
+    }
   }
 
-  changes
+  count = input.count()
+  var found = List<Change>()
+  for i in 0..count {
+    invariant every changes: List<Change> {
+      if (old input).rest().starts_with(bytes_of(changes)) {
+        count == changes.size
+          and found == changes[..i]
+          and (old input).rest()
+            == number_bytes(count) + changes[..i].flat_map(change_bytes) + input.rest()
+      }
+    }
+
+    found.push(Change.read(edit input))
+  }
+
+  found
+}
+
+fn Change.read(edit input: wire.Reader) -> Change fails Malformed {
+  claim every change: Change {
+    if (old input).rest().starts_with(change_bytes(change)) {
+      succeeds and result == change and (old input).rest() == change_bytes(change) + input.rest()
+    }
+  }
+
+  match input.number(0, 3) {
+    0 => :keep
+    1 => :flip(PlainList.read(edit input))
+    2 => :drop
+    else => {
+      range = Range.read(edit input, floor: 0)
+      size = input.count()
+      :add(range, Filter.decode(input.bytes(size)))
+    }
+  }
 }

@@ -4,9 +4,9 @@ import sha256 { sha256 }
 import ./changes { Change }
 import ./checker
 import ./edition_file
-import ./editions { Edition }
+import ./editions { Edition, stop_at_borders }
 import ./register { Register }
-import ./wire { Malformed }
+import ./wire { Malformed, sealed, u32_bytes }
 
 const magic = "TAGU1"
 
@@ -46,9 +46,31 @@ Refusal is Shown {
 
 // Returns the update that brings the edition in `file` up to date with the register.
 pub fn make(file: [u8], register: Register) -> List<u8> fails Refusal {
-  // After the update, every registered tag gets exactly the right answer.
+  // Any sound edition gets an update, until the numbers run out.
+  claim succeeds
+    == (edition_file.decode(file) returns edition
+      and edition.is_intact()
+      and edition.number < u32.max_value())
+
+  // That edition accepts the update, and then every registered tag gets exactly the right answer.
   claim if succeeds {
     checker.is_exact(edition_file.decode(apply(result, file)), register)
+  }
+
+  // The next edition has the next number, no damage, and no section without a registered tag. Its
+  // ranges stop at borders, unless one already spanned two countries.
+  claim if succeeds {
+    edition = edition_file.decode(file)
+    next = edition_file.decode(apply(result, file))
+    next.number == edition.number + 1
+      and next.is_intact()
+      and every section in next.sections { section.range.has_any(register.entries) }
+      and (stop_at_borders(next.sections) or not stop_at_borders(edition.sections))
+  }
+
+  // No section that it adds is larger than a plain list would make it.
+  claim if succeeds {
+    changes.add_compactly(decode(result).changes, register.entries)
   }
 
   edition = intact_edition(file)
@@ -78,6 +100,17 @@ pub fn apply(update_file: [u8], file: [u8]) -> List<u8> fails Refusal {
       and update.next.fingerprint == sha256(result)
   }
 
+  // It is applied if it names this edition, its changes fit, and they make what it promises.
+  claim if decode(update_file) returns update
+      and edition_file.decode(file) returns edition
+      and update.base == Name { number: edition.number, fingerprint: sha256(file) }
+      and update.next != update.base
+      and changes.follow(edition, update.changes, update.next.number) returns next
+      and edition_file.encode(next) returns next_file
+      and update.next.fingerprint == sha256(next_file) {
+    succeeds and result == next_file
+  }
+
   // It can't make a damaged section look sound.
   claim if succeeds { edition_file.decode(file).is_intact() }
 
@@ -99,7 +132,19 @@ fn intact_edition(file: [u8]) -> Edition fails Refusal {
   edition
 }
 
+spec fn name_bytes(name: Name) -> List<u8> { u32_bytes(name.number) + name.fingerprint }
+
+// An update's file, without its seal.
+spec fn body_bytes(update: Update) -> List<u8> {
+  magic.bytes + name_bytes(update.base) + name_bytes(update.next) + changes.bytes_of(update.changes)
+}
+
 fn encode(update: Update) -> List<u8> {
+  claim result == sealed(body_bytes(update))
+
+  // An update reads back as it was written.
+  claim decode(result) == update
+
   var out = copy magic.bytes
   for name in [update.base, update.next] {
     out.put_le32(name.number)
@@ -114,12 +159,20 @@ fn encode(update: Update) -> List<u8> {
 pub fn has_magic(bytes: [u8]) -> Bool { bytes.starts_with(magic) }
 
 pub fn decode(bytes: [u8]) -> Update fails Refusal {
+  claim every update: Update {
+    if bytes == sealed(body_bytes(update)) { succeeds and result == update }
+  }
+
   size = bytes.size - wire.seal_size
   if not has_magic(bytes) or not wire.is_sealed_at(bytes, size) { fail :damaged_update }
   read_update(bytes[..size]) catch Malformed {} { fail :damaged_update }
 }
 
 fn read_update(bytes: [u8]) -> Update fails Malformed {
+  claim every update: Update {
+    if bytes == body_bytes(update) { succeeds and result == update }
+  }
+
   var input = wire.Reader(bytes)
   _ = input.bytes(magic.size)
   base = read_name(edit input)
@@ -130,6 +183,12 @@ fn read_update(bytes: [u8]) -> Update fails Malformed {
 }
 
 fn read_name(edit input: wire.Reader) -> Name fails Malformed {
+  claim every name: Name {
+    if (old input).rest().starts_with(name_bytes(name)) {
+      succeeds and result == name and (old input).rest() == name_bytes(name) + input.rest()
+    }
+  }
+
   number = input.le32()
   var fingerprint = [u8(0); 32]
   fingerprint.copy_from(input.bytes(32))
