@@ -66,6 +66,8 @@ pub fn Cascade.of(members: [Offset], others: [Offset], depth: LayerCount = 0) ->
 }
 
 pub fn Cascade.layer_count(self) -> Size {
+  proved require @layers().size <= max_layers
+
   claim result == @layers().size
 
   match self {
@@ -75,6 +77,8 @@ pub fn Cascade.layer_count(self) -> Size {
 }
 
 pub fn Cascade.byte_count(self) -> Size {
+  proved require @layers().size <= max_layers
+
   claim result == @bytes().size
 
   var bytes = List<u8>()
@@ -90,6 +94,8 @@ pub spec fn Cascade.bytes(self) -> List<u8> {
 spec fn layer_bytes(layers: [Layer]) -> List<u8> { layers.flat_map(layer => layer.bytes()) }
 
 pub fn Cascade.write(self, edit out: List<u8>) {
+  proved require @layers().size <= max_layers
+
   claim out == old out + @bytes()
 
   wire.put_number(edit out, @layer_count())

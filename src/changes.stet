@@ -130,6 +130,8 @@ fn wrong_offsets(section: Section, entries: [Entry]) -> PlainList {
 }
 
 fn addition(section: Section) -> Change {
+  proved require section.filter is not none
+
   :add(section.range, section.filter else panic("a new section is intact"))
 }
 

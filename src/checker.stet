@@ -52,6 +52,10 @@ pub fn encode_checked(edition: Edition, register: Register) -> List<u8> {
   claim edition_file.is_file_of(result, edition)
   claim is_exact(edition_file.decode(result), register)
 
+  // The tests below never fail.
+  claim never panics except ["deep recursion", edition_file.header_is_too_large]
+  claim terminates
+
   bytes = edition_file.encode(edition)
   read = edition_file.decode(bytes) catch _ { panic("a new edition can't be read back") }
   if check(read, register).wrong_count > 0 { panic("a new edition disagrees with its register") }

@@ -67,12 +67,15 @@ pub fn encode(edition: Edition) -> List<u8> {
   }
 
   var out = copy magic.bytes
-  out.put_le32(u32(directory_at + directory.size))
+  out.put_le32(u32.of(directory_at + directory.size) else header_is_too_large())
   wire.seal(edit out)
   out.extend(directory)
   wire.seal(edit out)
   out + filters
 }
+
+// The format's one limit, which takes over a hundred million sections to reach.
+pub fn header_is_too_large() -> never { panic("an edition's header can't be over 4 GiB") }
 
 // Damage to a section costs only that section. So does the loss of the file's end.
 pub fn decode(bytes: [u8]) -> Edition fails Unreadable {

@@ -74,6 +74,10 @@ pub fn Edition.build(
     }
   }
 
+  // Every register gets an edition. The recursion is one call for each layer.
+  claim never panics except ["deep recursion"]
+  claim terminates
+
   Edition { number, sections: build_sections(register.entries, section_size) }
 }
 

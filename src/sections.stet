@@ -29,7 +29,9 @@ pub spec fn Range.bytes(self, floor: Int) -> List<u8> {
   number_bytes(@first - floor) + number_bytes(@last - @first)
 }
 
-pub fn Range.write(self, edit out: List<u8>, floor: Int) {
+pub fn Range.write(self, edit out: List<u8>, floor: Size) {
+  proved require floor <= @first
+
   claim out == old out + @bytes(floor)
 
   wire.put_number(edit out, @first - floor)

@@ -73,6 +73,10 @@ pub fn make(file: [u8], register: Register) -> List<u8> fails Refusal {
     changes.add_compactly(decode(result).changes, register.entries)
   }
 
+  // The tests below never fail.
+  claim never panics except ["deep recursion", edition_file.header_is_too_large]
+  claim terminates
+
   edition = intact_edition(file)
   number = edition.number.checked_add(1) else fail :last_number
   planned = changes.plan(edition, register)
@@ -113,6 +117,10 @@ pub fn apply(update_file: [u8], file: [u8]) -> List<u8> fails Refusal {
 
   // It can't make a damaged section look sound.
   claim if succeeds { edition_file.decode(file).is_intact() }
+
+  // No pair of files can crash it or hang it.
+  claim never panics except ["deep recursion", edition_file.header_is_too_large]
+  claim terminates
 
   update = decode(update_file)
   edition = intact_edition(file)
