@@ -64,7 +64,27 @@ pub type Parser { rows: csv.LineReader, entries: List<Entry> }
 
 pub fn Parser.new() -> Parser { Parser { rows: csv.named_line_reader(','), entries: [] } }
 
-pub fn Parser.add_line(edit self, line: [u8]) fails Problem { @accept(@rows.add_line(line)) }
+pub fn Parser.add_line(edit self, line: [u8]) fails Problem {
+  continues_row = @rows.is_mid_row()
+  outcome = @rows.add_line(line)
+  @accept(outcome)
+  if not continues_row or @rows.is_mid_row() { return }
+
+  cells = if outcome is :row { @rows.row } else { @rows.names }
+  if cells.any(cell => hides_a_row(cell)) {
+    fail :bad_row(@rows.line, "a quoted cell seems to have taken in another animal's row")
+  }
+}
+
+const separators = ascii_set(",\n")
+
+// Two stray quotes, such as ditto marks, make the lines between them into one valid cell. A held
+// animal there would be left out of the register, and could then read as clear.
+fn hides_a_row(cell: Str) -> Bool {
+  parts = cell.split_in(separators)
+  parts.any(part => tags.parse(part) is not none)
+    and parts.any(part => Status.from_name(part.trim()) is not none)
+}
 
 pub fn Parser.finish(take self) -> Register fails Problem {
   @accept(@rows.end())

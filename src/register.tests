@@ -32,6 +32,25 @@ test "a doubtful row is refused, and not skipped" {
   expect parse("tag,status\n000000000000001,held\n{row}\n") fails :bad_row(3, _)
 }
 
+test "stray quotes can't hide a held animal in another's row" {
+  text = each(
+    "tag,status,keeper\n000000000000001,clear,\"\n000000000000002,held,\"\n",
+    "keeper,tag,status\n\",000000000000002,held\n\",000000000000001,clear\n",
+    "tag,keeper,status\n000000000000002,\",held\n000000000000001,\",clear\n",
+  )
+
+  expect parse(text) fails :bad_row(2, _)
+}
+
+test "nor can they hide one in the header" {
+  expect parse("tag,status,\"\n000000000000002,held,\"\n") fails :bad_row(1, _)
+}
+
+test "an address may run over several lines" {
+  expect parse("keeper,tag,status\n\"Hill Farm,\nheld by J Hill\",000000000000007,held\n")
+    == [(7, :held)]
+}
+
 test "a tag can't be both held and clear" {
   expect parse(
     "tag,status\n000000000000007,held\n000000000000001,held\n000000000000007,clear"
