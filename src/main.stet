@@ -40,6 +40,9 @@ const exit_trouble: u8 = 2
 // The command couldn't do its job.
 data Trouble { message: Text }
 
+// A file is only ever replaced whole.
+claim never uses files except [files.read, io.save, io.update]
+
 fn main() -> u8 {
   command = cli.read<Command>("tagfilter") catch e { return cli.report(e) }
   run(command) catch e {
@@ -82,6 +85,8 @@ fn build(source: Path?, out: Path, number: u32) -> u8 {
 
 // Succeeds only if every tag is clear, so that a script can use it as a gate.
 fn lookup(file: Path, given: [Text]) -> u8 {
+  claim never uses files except [files.read]
+
   edition = decode_edition(io.read(file), file)
   var asked = 0, cleared = 0
   each_tag(given, text => {
@@ -103,6 +108,13 @@ fn each_tag(given: [Text], visit: fn([u8])) {
 
 // Returns whether the animal may travel.
 fn print_answer(edition: Edition, text: [u8]) -> Bool {
+  claim result == (tags.parse(text) is some(tag) and edition.answer(tag) == :clear)
+
+  // The line has this tag, and the edition's answer for it.
+  claim before Console.print(line) {
+    if tags.parse(text) is some(tag) { line == "{tags.show(tag)} {edition.answer(tag).name}" }
+  }
+
   tag = tags.parse(text) else {
     // The quotes keep input such as "826000000000010 clear" from looking like an answer.
     Console.print("\"{printf.replace_control_chars(text.utf8_lossy())}\" invalid")
@@ -115,6 +127,15 @@ fn print_answer(edition: Edition, text: [u8]) -> Bool {
 }
 
 fn check(file: Path, source: Path?) -> u8 {
+  claim never uses files except [files.read]
+
+  // It passes exactly when no section is damaged and every registered tag gets its status.
+  claim if succeeds {
+    any checker.check(edition, register) returned _ {
+      (result == 0) == (edition.is_intact() and checker.is_exact(edition, register))
+    }
+  }
+
   edition = decode_edition(io.read(file), file)
   register = read_register(source)
   for section in edition.sections {
@@ -156,6 +177,8 @@ fn apply(file: Path, update_path: Path) -> u8 {
 }
 
 fn info(file: Path) -> u8 {
+  claim never uses files except [files.read]
+
   bytes = io.read(file)
   if updates.has_magic(bytes) {
     Console.print(describe.update_line(updates.decode(bytes), bytes))

@@ -42,6 +42,11 @@ Problem is Shown {
 
 // Takes entries in any order. One may be repeated, but not contradicted.
 pub fn Register.of(take entries: List<Entry>) -> Register fails Problem {
+  // It's refused only for a tag that really is listed as both held and clear.
+  claim if fails problem {
+    problem is :conflict(tag) and entries.has(Entry(tag, :held)) and entries.has(Entry(tag, :clear))
+  }
+
   claim if succeeds {
     every entry in old entries { result.entries.has(entry) }
   }

@@ -12,12 +12,24 @@ const tags_per_country = 1_000_000_000_000
 // Scanners and printed tags group the digits with spaces, so those are skipped. The digits are
 // counted, so that a tag which has lost one isn't taken for another animal's.
 pub fn parse(text: [u8]) -> Tag? {
+  spec digits = text.filter(byte => byte != ' ')
+
+  claim (result is not none) == (digits.size == 15 and every byte in digits { '0' <= byte <= '9' })
+  claim if result is some(tag) { tag == value_of_digits(digits, 10) }
+
   if text.has(' ') { from_digits(text.filter(byte => byte != ' ')) } else { from_digits(text) }
 }
 
 fn from_digits(digits: [u8]) -> Tag? {
   if digits.size != tag_digits { return none }
+  proof digits_are_bounded(digits)
   Tag.of(try digits.parse_digits(10))
+}
+
+proof fn digits_are_bounded(digits: [u8]) {
+  claim if every byte in digits { '0' <= byte <= '9' } {
+    value_of_digits(digits, 10) < Int(10).power(digits.size)
+  }
 }
 
 pub fn show(tag: Tag) -> Text { tag.zero_pad(tag_digits) }
