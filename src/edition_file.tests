@@ -1,3 +1,4 @@
+import codec
 import ./register { Entry, Register }
 import ./samples { Animal, herd, ireland, register_of, uk }
 
@@ -78,4 +79,18 @@ test "other files are refused" {
   expect decode([]) fails :wrong_kind
   expect decode("tag,status\n") fails :wrong_kind
   expect decode(encode(sample()) + [0]) fails :too_long
+}
+
+// Readers in the field hold files that the first release wrote, like this one with its four layers.
+// The proofs would still pass if the writer and the reader changed together.
+test "a file from the first release keeps its meaning" {
+  hex = "544147463123000000c7f5eb5a020100000180c0d6e4e1e7bb01c089911c1930ba125f218b9d0e"
+    + "01040208d5cb207562c2f91c020332481501010b0201e80000"
+
+  bytes = codec.from_hex(hex) else panic("it's hex")
+  edition = decode(bytes)
+  expect edition.number == 258 and encode(edition) == bytes
+  for i in 0..60 {
+    expect edition.answer(uk + i * 1_000_000) == if i % 3 == 0 { :held } else { :clear }
+  }
 }

@@ -1,6 +1,9 @@
 import ./samples { herd, uk }
 
 fn filter_of(entries: [Entry]) -> Filter {
+  require not entries.is_empty()
+  proved require is_in_order(entries)
+
   Section.of(entries).filter else panic("a new section has a filter")
 }
 

@@ -1,5 +1,7 @@
+import ./lists { PlainList }
 import ./register { Entry }
 import ./samples { herd, ireland, uk }
+import ./sections { Filter, Range }
 
 // Each day holds one more Irish animal, and registers one more British one.
 fn register_on(day: Int) -> Register {
@@ -71,4 +73,25 @@ test "an update that's altered and sealed again is refused" {
 
 test "edition numbers don't wrap" {
   expect make(built(1, u32.max_value()), register_on(2)) fails :last_number
+}
+
+// The proofs show that the writer and the reader agree. This shows that they follow FORMAT.md.
+test "the format, worked by hand" {
+  filter = [u8(1), 0, 1, 2, 0]  // Held tags are listed, with no layers. Offset 2 is the only one.
+  update = Update {
+    base: Name { number: 1, fingerprint: [0xaa; 32] },
+    next: Name { number: 258, fingerprint: [0xbb; 32] },
+    changes: [
+      :keep,
+      :flip(PlainList.of([3, 4])),
+      :drop,
+      :add(Range { first: 300, last: 305 }, Filter.decode(filter)),
+    ],
+  }
+
+  base = "01000000" + "aa".repeat(32)
+  next = "02010000" + "bb".repeat(32)
+  listed = "04" + "00" + "01020300" + "02" + "03ac020505" + codec.hex(filter)
+  expect codec.hex(encode(update)) == codec.hex("TAGU1") + base + next + listed + "13f8c351"
+  expect decode(encode(update)) == update
 }

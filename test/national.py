@@ -131,6 +131,8 @@ write_register(COUNT, held)
 run("build register.csv -o holds")
 base = contents("holds")
 assert len(base) < 185_000, len(base)
+firsts = [section[0] for section in read_sections(base)]
+assert firsts == [tag_of(animal) for animal in range(0, COUNT, 65_536)]
 compare_readers(list(held) + rng.sample(range(COUNT), 50_000), held)
 
 # The next day brings scattered changes, a regional standstill and some new herds.
