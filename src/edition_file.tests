@@ -94,3 +94,28 @@ test "a file from the first release keeps its meaning" {
     expect edition.answer(uk + i * 1_000_000) == if i % 3 == 0 { :held } else { :clear }
   }
 }
+
+// Returns a file with one section, for tags 5 and 6, and with the right seals and checksum.
+fn file_around(filter: [u8], section_count: u8) -> List<u8> {
+  require filter.size < 128
+
+  var directory: List<u8> = [1, 0, 0, 0, section_count, 5, 1, u8(filter.size)]
+  directory.put_le32(crc.crc32(0, filter))
+  var out = copy magic.bytes
+  out.put_le32(u32(directory_at + directory.size))
+  wire.seal(edit out)
+  out.extend(directory)
+  wire.seal(edit out)
+  out + filter
+}
+
+test "a filter that passes its checksum but breaks the format is damaged" {
+  expect decode(file_around([1, 0, 0, 0], 1)).answer(5) == :clear
+
+  filter = each<List<u8>>([], [1, 0, 0], [1, 0, 0, 0, 0], [2, 0, 0, 0], [1, 65, 0, 0], [1, 0, 9, 0])
+  expect decode(file_around(filter, 1)).answer(5) == :damaged
+}
+
+test "a header that passes its seal but miscounts its sections is refused" {
+  expect decode(file_around([1, 0, 0, 0], each(0, 2, 255))) fails :bad_header
+}

@@ -28,7 +28,12 @@ pub fn Edition.new(number: u32, take sections: List<Section>) -> Edition {
   Edition { number, sections }
 }
 
-pub fn Edition.is_intact(self) -> Bool { @sections.all(section => section.filter is not none) }
+pub fn Edition.is_intact(self) -> Bool {
+  // Other claims rest on this, so it's tied to what a reader would see.
+  claim result == every section in @sections { section.answer(section.range.first) != :damaged }
+
+  @sections.all(section => section.filter is not none)
+}
 
 pub fn Edition.answer(self, tag: Tag) -> Answer {
   // A tag is unknown if it's outside every range, and otherwise its own section answers.
