@@ -158,6 +158,7 @@ fn stacked(take layers: List<Layer>, take list: PlainList) -> Cascade {
 
   var cascade = Cascade.list(list)
   while layers.pop() is some(layer) {
+    // The cascade grows from its list upward.
     invariant old layers == layers + cascade.layers() and cascade.last_list() == old list
 
     cascade = :layer(layer, cascade)

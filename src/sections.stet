@@ -186,7 +186,6 @@ pub proof fn compact_in_whole(
 
   claim filter.is_compact(range, entries)
 
-  prove entries == entries[..start] + entries[start..end] + entries[end..]
   prove every status: Status {
     offsets_in(range, status, entries) == offsets_in(range, status, entries[start..end])
   } by {

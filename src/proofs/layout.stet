@@ -97,6 +97,7 @@ proof fn filters_read_back(bytes: [u8], listings: [Listing]) {
       }
     }
   } by {
+    // Without this the proof takes a long search.
     filter_reads_back(bytes, edition, listing, i)
   }
 }

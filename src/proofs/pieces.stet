@@ -89,7 +89,6 @@ proof fn pieces_join(sections: [Section], changes: [Change], later: [Section], m
     unused_sections_are_ignored(sections, later, changes)
   } else {
     pieces_join(sections, changes, later, more[..more.size - 1])
-    prove (changes + more)[..changes.size + more.size - 1] == changes + more[..more.size - 1]
   }
 }
 
