@@ -57,21 +57,59 @@ trouble, such as a missing file or a bad register.
 
 ## How sure it is
 
-**Proved**
-- An edition, as it's built in memory, gives every registered tag exactly the right answer.
-- A tag is unknown exactly when it's outside every recorded range. In a newly built edition, that
-  includes every tag from a country that the register doesn't have.
+The proofs run from a register's entries to a file's bytes, and from those bytes to an answer. They
+assume that memory doesn't run out, and that there's stack for 64 layers.
+
+**Proved of a build**
+- Every register gets an edition, and its bytes read back as the same edition. That gives every
+  registered tag exactly the right answer.
+- Each range runs from one registered tag to another of the same country. So every tag from a
+  country that the register doesn't have is unknown.
+- No section's filter is larger than a plain list of its held tags, or of its clear ones.
+- A register keeps just the entries that it's made from. Those are refused only if a tag is both
+  held and clear.
+
+**Proved of a lookup**
+- A text is a tag exactly when it has 15 digits and nothing else but spaces.
+- A tag is unknown exactly when it's outside every recorded range.
 - A section that's cut short or fails its checksum never clears an animal.
 - If any one byte of a sound file is changed, the file is refused, or else each tag reads as damaged
   or keeps its answer. Wider damage relies on CRC-32, which misses about one case in four billion.
-- Decoding any bytes as an edition and looking up a tag can't crash, given stack for 64 layers.
+- Decoding any bytes as an edition and looking up a tag can't crash.
+
+**Proved of an update**
+- `diff` makes an update for any sound edition and any register, until the edition numbers run out.
+  That edition accepts it, and then gives every registered tag exactly the right answer.
+- The next edition has the next number, and no section without a registered tag. If no range spanned
+  two countries before, none does after.
+- No section that it adds or replaces is larger than a plain list. One that only has tags flipped
+  may grow past that.
 - An update is accepted only for the edition whose number and SHA-256 it names, and only if the
-  result has the SHA-256 that it promises.
-- The checker finds no wrong answers exactly when there are none.
+  result has the SHA-256 that it promises. It is accepted if both match, the two editions differ,
+  neither file is damaged, and its changes fit the edition's sections.
 
-**Checked on every run.** Before it saves, `build` reads its own bytes back and looks up every
-registered tag. `diff` applies its own update, and does the same with the result.
+**Proved of the checker.** Its counts of wrong answers and of animals cleared while held are exact,
+and its examples are the first ten wrong tags. It passes an edition exactly when no answer is wrong
+and no section is damaged.
 
-**Only tested.** Reading the CSV, the byte layout (against a second reader written from FORMAT.md),
-that no section is built larger than a plain list, what's printed and the exit codes, that a refused
-update changes nothing, and that a crash or two commands at once leave a whole file.
+Building an edition, making an update and applying any bytes as one are proved to end without a
+panic, but for one limit: an edition's header can't be over 4 GiB, which takes more than a hundred
+million sections. The compiler checks that `lookup`, `check` and `info` write no file, and that the
+other commands only write by the calls that replace a whole file.
+
+**Also checked on every run.** Before it saves, `build` reads its own bytes back and looks up every
+registered tag. `diff` applies its own update, and does the same with the result. These checks are
+proved to pass, and stay in case the machine is at fault.
+
+**Only tested**
+- Reading the CSV into entries.
+- That the bytes are the ones FORMAT.md describes. An edition is compared with a second reader and
+  with a file from the first release, and an update with one that was worked by hand.
+- That sections have the intended number of tags, and that a cascade or an update is as small as the
+  figures above say.
+- That damage to one section leaves the others readable.
+- That each command reads and saves the files that it's given, and that a refused update changes
+  nothing.
+- What's printed and the exit codes, apart from the answer in a line of `lookup` and the verdict of
+  `check`, which are proved.
+- That a crash, or two commands at once, leave a whole file.
