@@ -2,8 +2,8 @@
 import codec
 import sha256
 import server/scenarios {
-  CommandResult, check_all_or_nothing, check_concurrent, read_file, read_file_bytes, run_command,
-  write_file,
+  CommandResult, HostProcess, becomes_true, check_all_or_nothing, check_concurrent, read_file,
+  read_file_bytes, run_command, start_command, write_file,
 }
 import ./samples { Animal, statuses }
 
@@ -197,6 +197,25 @@ test "a day's work" with scenarios {
     expect run_command("apply holds update")
       == refusal("the update was already applied, and made this {second}")
     expect name_of(2, "holds") == second
+  })
+}
+
+// Gives a running `lookup` one line, and returns what it prints for it.
+fn scan(scanner: HostProcess, line: Str) -> Text {
+  seen = scanner.stdout().size
+  scanner.type_text("{line}\n")
+  expect becomes_true(1s, () => scanner.stdout().size > seen or scanner.exit_code() is not none)
+  scanner.stdout()[seen..]
+}
+
+test "a scanner that's left running sees a new hold" with scenarios {
+  with_update(() => {
+    scanner = start_command("lookup holds")
+    expect scan(scanner, "826000000000020") == "826000000000020 clear\n"
+    expect run_command("apply holds update").exit_code == 0
+    expect scan(scanner, "826000000000020") == "826000000000020 held\n"
+    scanner.close_input()
+    expect scanner.wait_for_exit(1s) == 1
   })
 }
 
