@@ -219,6 +219,45 @@ test "a scanner that's left running sees a new hold" with scenarios {
   })
 }
 
+// What can happen to a reader's file between two scans.
+type Event = nothing | updated(List<Animal>) | rebuilt(List<Animal>) | damaged(at: u8) | garbled
+
+fn Event.happen(self) {
+  match self {
+    :nothing => {}
+    :updated(animals) => {
+      if run_command("diff holds - -o update", input: csv_of(animals)).exit_code == 0 {
+        expect run_command("apply holds update").exit_code == 0
+      }
+    }
+    :rebuilt(animals) => {
+      expect run_command("build - -o holds", input: csv_of(animals)).exit_code == 0
+    }
+    :damaged(at) => damage("holds", at)
+    :garbled => write_file("holds", monday)
+  }
+}
+
+type Shift = List<(Event, Animal)> where it.size <= 6
+
+test "a running scanner answers as a new lookup would" (shift: Shift) with scenarios {
+  with_tool(() => {
+    scanner = start_command("lookup holds")
+    expect scan(scanner, "826000000000010") == "826000000000010 clear\n"
+    var exit_code = 0, stderr = ""
+    for (event, animal) in shift {
+      event.happen()
+      fresh = run_command("lookup holds {animal.tag()}")
+      expect scan(scanner, "{animal.tag()}") == fresh.stdout
+      (exit_code, stderr) = (max(exit_code, fresh.exit_code), fresh.stderr)
+      if exit_code == 2 { break }
+    }
+
+    scanner.close_input()
+    expect scanner.wait_for_exit(1s) == exit_code and scanner.stderr() == stderr
+  })
+}
+
 test "an update leaves any other edition alone" with scenarios {
   with_update(() => {
     expect run_command("build - -o other", input: tuesday).exit_code == 0
