@@ -39,4 +39,5 @@
 - A damaged header, or extra bytes at the end, makes the whole file unreadable. A file with a
   damaged section still answers for the others, but takes no updates.
 - `lookup` with no tag at all fails, so that it can't pass for "all clear".
+- A running `lookup` stops with exit code 2 at its next scan if its file has gone or is unreadable.
 - `--out` replaces an existing file, unless that's one of the command's inputs.

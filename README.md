@@ -38,7 +38,8 @@ edition 2 (c55965541b98): 1 section, 42 bytes
 826012345600001-826012345600002 held tags in a plain list, 1 flipped, 6 bytes
 ```
 
-With no tags, `lookup` answers each line of standard input as it arrives, as from a scanner.
+With no tags, `lookup` answers each line of standard input as it arrives, as from a scanner. It can
+be left running, since each answer comes from the file as it is after that scan.
 
 | Answer | Meaning |
 |-|-|

@@ -87,23 +87,37 @@ fn build(source: Path?, out: Path, number: u32) -> u8 {
 fn lookup(file: Path, given: [Text]) -> u8 {
   claim never uses files except [files.read]
 
-  edition = decode_edition(io.read(file), file)
-  var asked = 0, cleared = 0
-  each_tag(given, text => {
-    asked += 1
-    if print_answer(edition, text) { cleared += 1 }
-  })
-
-  if asked == 0 { fail Trouble { message: "no tag was given" } }
-  if cleared == asked { exit_yes } else { exit_no }
+  are_all_clear = if given.is_empty() { answer_scans(file) } else { answer_each(file, given) }
+  if are_all_clear { exit_yes } else { exit_no }
 }
 
-fn each_tag(given: [Text], visit: fn([u8])) {
-  if given.is_empty() {
-    io.each_stdin_line(line => if not line.trim().is_empty() { visit(line) })
-  } else {
-    for text in given { visit(text) }
+// Returns whether every animal may travel.
+fn answer_each(file: Path, given: [Text]) -> Bool {
+  edition = read_edition(file)
+  var are_all_clear = true
+  for text in given {
+    if not print_answer(edition, text) { are_all_clear = false }
   }
+
+  are_all_clear
+}
+
+// Answers each line of standard input, and returns whether every animal may travel.
+fn answer_scans(file: Path) -> Bool {
+  var edition = read_edition(file), input = io.stdin(), has_scanned = false, are_all_clear = true
+  can_be_read_again = io.stat(file) is some(stat) and stat.kind == :file
+  loop {
+    // A scanner may stay open for days, so the file is read again whenever more input arrives.
+    was_waiting = not input.buffered().has('\n')
+    line = input.read_line() else break
+    if was_waiting and can_be_read_again { edition = read_edition(file) }
+    if line.trim().is_empty() { continue }
+    has_scanned = true
+    if not print_answer(edition, line) { are_all_clear = false }
+  }
+
+  if not has_scanned { fail Trouble { message: "no tag was given" } }
+  are_all_clear
 }
 
 // Returns whether the animal may travel.
@@ -136,7 +150,7 @@ fn check(file: Path, source: Path?) -> u8 {
     }
   }
 
-  edition = decode_edition(io.read(file), file)
+  edition = read_edition(file)
   register = read_register(source)
   for section in edition.sections {
     if section.filter is none { Console.print("section {section.range} is damaged") }
@@ -200,6 +214,8 @@ fn read_register(source: Path?) -> Register {
     fail Trouble { message: "the register: {problem}" }
   }
 }
+
+fn read_edition(file: Path) -> Edition { decode_edition(io.read(file), file) }
 
 fn decode_edition(bytes: [u8], file: Path) -> Edition {
   edition_file.decode(bytes) catch e { fail Trouble { message: "{file}: {e.message}" } }

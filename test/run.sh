@@ -33,15 +33,24 @@ expect_exit 0 "$PROGRAM" check holds tuesday.csv
 expect_exit 1 "$PROGRAM" apply holds update
 expect_text err 'already applied'
 
-# A scanner gets each answer while its pipe is still open.
+# A scanner gets each answer while its pipe is still open, from the file as it is then.
 mkfifo scans answers
 timeout 20 "$PROGRAM" lookup holds < scans > answers &
 exec 3> scans 4< answers
 echo 826000000000010 >&3
 read -r answer <&4
 [ "$answer" = '826000000000010 held' ]
+expect_exit 0 "$PROGRAM" build monday.csv -o holds
+echo 826000000000010 >&3
+read -r answer <&4
+[ "$answer" = '826000000000010 clear' ]
 exec 3>&-
 wait
+
+# An edition that comes through a pipe can only be read once.
+echo 826000000000010 > scanned
+cat holds | expect_exit 0 "$PROGRAM" lookup /dev/fd/5 5<&0 < scanned
+expect_text out '826000000000010 clear'
 
 expect_exit 2 "$PROGRAM" lookup missing 826000000000011
 expect_text err 'no such file or folder'
