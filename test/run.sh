@@ -52,6 +52,9 @@ echo 826000000000010 > scanned
 cat holds | expect_exit 0 "$PROGRAM" lookup /dev/fd/5 5<&0 < scanned
 expect_text out '826000000000010 clear'
 
+expect_exit 2 "$PROGRAM" build - -o monday.csv < monday.csv
+expect_text monday.csv '826000000000011,held'
+
 expect_exit 2 "$PROGRAM" lookup missing 826000000000011
 expect_text err 'no such file or folder'
 
