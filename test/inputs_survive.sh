@@ -1,0 +1,43 @@
+#!/bin/sh
+# However an input and --out are named, $PROGRAM refuses to save over the input, and only then.
+set -eu
+
+mkdir kept
+printf 'tag,status\n826000000000010,clear\n826000000000011,held\n' > kept/register
+"$PROGRAM" build kept/register -o kept/holds > /dev/null
+
+# Runs a command line on new copies of the files, and checks its exit code and that they survive.
+try() {
+  rm -rf work && mkdir work && cd work
+  for name in register holds; do
+    cp "../kept/$name" .
+    ln "$name" "$name.hard"
+    ln -s "$name" "$name.soft"
+  done
+  cp register spare
+
+  code=0
+  sh -c "\"\$PROGRAM\" $2" > ../printed 2>&1 || code=$?
+  cd ..
+  [ "$code" = "$1" ] || { echo "$2: expected exit code $1, but got $code: $(cat printed)"; exit 1; }
+  [ "$code" = 0 ] || grep -q 'would overwrite' printed || { echo "$2: $(cat printed)"; exit 1; }
+  cmp kept/register work/register
+  cmp kept/holds work/holds
+}
+
+for command in build 'diff holds'; do
+  for source in register ./register register.hard register.soft '- < register' \
+    '- < register.soft' '/dev/stdin < register' '/dev/fd/3 3< register'; do
+    for out in register ../work/register register.hard register.soft; do
+      try 2 "$command $source -o $out"
+    done
+    try 0 "$command $source -o spare"
+    try 0 "$command $source -o new"
+  done
+done
+
+for edition in holds holds.hard holds.soft '/dev/fd/3 3< holds'; do
+  for out in holds ../work/holds holds.hard holds.soft; do
+    try 2 "diff $edition register -o $out"
+  done
+done
