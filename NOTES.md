@@ -40,4 +40,5 @@
   damaged section still answers for the others, but takes no updates.
 - `lookup` with no tag at all fails, so that it can't pass for "all clear".
 - A running `lookup` stops with exit code 2 at its next scan if its file has gone or is unreadable.
-- `--out` replaces an existing file, unless that's one of the command's inputs.
+- `--out` replaces an existing file, unless that's one of the command's inputs, whether it's named
+  or comes by `< FILE`. The command can't tell which file is behind a pipe.

@@ -70,8 +70,7 @@ fn run(command: Command) -> u8 {
 }
 
 fn build(source: Path?, out: Path, number: u32) -> u8 {
-  refuse_to_overwrite(source, out)
-  register = read_register(source)
+  register = read_register(open_apart_from(out, source))
   edition = Edition.build(register, number)
   bytes = checker.encode_checked(edition, register)
   io.update(out, _ => copy bytes)  // Unlike a plain save, this waits for an `apply` to finish.
@@ -151,7 +150,7 @@ fn check(file: Path, source: Path?) -> u8 {
   }
 
   edition = read_edition(file)
-  register = read_register(source)
+  register = read_register(io.reader_or_stdin(source))
   for section in edition.sections {
     if section.filter is none { Console.print("section {section.range} is damaged") }
   }
@@ -175,8 +174,7 @@ fn check(file: Path, source: Path?) -> u8 {
 
 fn diff(file: Path, source: Path?, out: Path) -> u8 {
   refuse_to_overwrite(file, out)
-  refuse_to_overwrite(source, out)
-  bytes = updates.make(io.read(file), read_register(source))
+  bytes = updates.make(io.read(file), read_register(open_apart_from(out, source)))
   io.save(out, bytes)
   update = updates.decode(bytes)
   Console.print("made an update from {update.base} to {update.next}: {counted(bytes.size, "byte")}")
@@ -204,11 +202,10 @@ fn info(file: Path) -> u8 {
   if edition.is_intact() { exit_yes } else { exit_no }
 }
 
-// Reads standard input if there's no path.
-fn read_register(source: Path?) -> Register {
+fn read_register(take input: io.Reader) -> Register {
   var parser = register.Parser()
   {
-    io.reader_or_stdin(source).each_line(line => parser.add_line(line))
+    input.each_line(line => parser.add_line(line))
     parser.finish()
   } catch register.Problem(problem) {
     fail Trouble { message: "the register: {problem}" }
@@ -221,8 +218,23 @@ fn decode_edition(bytes: [u8], file: Path) -> Edition {
   edition_file.decode(bytes) catch e { fail Trouble { message: "{file}: {e.message}" } }
 }
 
-fn refuse_to_overwrite(input: Path?, out: Path) {
-  if input is some(path) and io.is_same_file(path, out) {
-    fail Trouble { message: "--out would overwrite the input {path}" }
+// Opens `source`, or standard input if there's none, unless saving to `out` would overwrite it.
+fn open_apart_from(out: Path, source: Path?) -> io.Reader {
+  if source is some(path) {
+    refuse_to_overwrite(path, out)
+    return io.reader(path)
+  }
+
+  redirected = io.open_stdin() else return io.stdin()
+  if io.stat(out) is some(stat) and stat.is_same_file(redirected.stat()) {
+    fail Trouble { message: "--out would overwrite standard input's file" }
+  }
+
+  redirected.into_reader()
+}
+
+fn refuse_to_overwrite(input: Path, out: Path) {
+  if io.is_same_file(input, out) {
+    fail Trouble { message: "--out would overwrite the input {input}" }
   }
 }
