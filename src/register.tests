@@ -61,3 +61,50 @@ test "a tag can't be both held and clear" {
     "tag,status\n000000000000007,held\n000000000000001,held\n000000000000007,clear"
   ) fails :conflict(7)
 }
+
+type Remark = plain | ditto | address
+type Typo = in_tag | in_status | lost_cell
+
+// A row has two columns of remarks, which the parser ignores.
+data Row { status: Status, keeper: Remark, note: Remark }
+
+table cell_of(remark: Remark) -> Str {
+  :plain   => "J Hill"
+  :ditto   => "\""
+  :address => "\"Hill Farm, Long Lane,\nheld by J Hill, Ayr, KA7\""
+}
+
+// The four columns can come in any order.
+type Layout = [u8; 4]
+
+fn line_of(cells: [Text], layout: Layout) -> Text {
+  columns = List.filled_by(cells.size, i => i).sorted_by(i => layout[i])
+  columns.map(i => cells[i]).join(",") + "\n"
+}
+
+test "a register is refused, or else every row counts" (
+  rows: List<Row>,
+  layout: Layout,
+  mistake: (Typo, u8)?,
+) {
+  var text = line_of(["tag", "status", "keeper", "note"], layout)
+  for i, row in rows {
+    var cells: List<Text> = [tags.show(i), row.status.name, cell_of(row.keeper), cell_of(row.note)]
+    if mistake is some((typo, at)) and Int(at) % rows.size == i {
+      match typo {
+        :in_tag => cells[0] = cells[0][1..]
+        :in_status => cells[1] = cells[1].upper_ascii()
+        :lost_cell => cells.truncate(3)
+      }
+    }
+
+    text.add(line_of(cells, layout))
+  }
+
+  has_ditto = rows.any(row => row.keeper == :ditto or row.note == :ditto)
+  if has_ditto or (mistake is not none and not rows.is_empty()) {
+    expect parse(text) fails :bad_row(_, _)
+  } else {
+    expect parse(text) == List.filled_by(rows.size, i => (Tag(i), rows[i].status))
+  }
+}
