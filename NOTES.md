@@ -24,8 +24,9 @@
 - The register's rows can be in any order, and other columns are ignored. Spaces in a tag are
   skipped. A repeated row counts once, but one bad row, or a tag that's both held and clear, stops
   the command.
-- A quoted cell may run over several lines, but is a bad row if it then has both a tag and a status
-  between its commas and line breaks. That's how two stray quotes would hide an animal's row.
+- A quoted cell may run over several lines, but is then a bad row if it has two of these: a tag
+  between its commas and line breaks, a status between them, and as many commas as a row. That's how
+  two stray quotes would hide an animal's row.
 - `diff` takes the whole register, and not just the day's changes.
 - A section has up to 65,536 tags when it's first built, and its range runs from its first
   registered tag to its last. An update adds sections for new tags outside the ranges, and drops a

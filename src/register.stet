@@ -76,7 +76,7 @@ pub fn Parser.add_line(edit self, line: [u8]) fails Problem {
   if not continues_row or @rows.is_mid_row() { return }
 
   cells = if outcome is :row { @rows.row } else { @rows.names }
-  if cells.any(cell => hides_a_row(cell)) {
+  if cells.any(cell => hides_a_row(cell, cells.size)) {
     fail :bad_row(@rows.line, "a quoted cell seems to have taken in another animal's row")
   }
 }
@@ -85,10 +85,18 @@ const separators = ascii_set(",\n")
 
 // Two stray quotes, such as ditto marks, make the lines between them into one valid cell. A held
 // animal there would be left out of the register, and could then read as clear.
-fn hides_a_row(cell: Str) -> Bool {
+// Such a cell has a tag, a status and a row's worth of commas. Two of those signs are enough, since
+// a typo in the row may spoil the third.
+fn hides_a_row(cell: Str, column_count: Size) -> Bool {
+  if not cell.has('\n') { return false }
   parts = cell.split_in(separators)
-  parts.any(part => tags.parse(part) is not none)
-    and parts.any(part => Status.from_name(part.trim()) is not none)
+  signs = [
+    parts.any(part => tags.parse(part) is not none),
+    parts.any(part => Status.from_name(part.trim()) is not none),
+    cell.count(",") >= column_count - 1,
+  ]
+
+  signs.count(sign => sign) >= 2
 }
 
 pub fn Parser.finish(take self) -> Register fails Problem {

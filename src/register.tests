@@ -56,6 +56,12 @@ test "an address may run over several lines" {
     == [(7, :held)]
 }
 
+test "a note may name a tag or a status" {
+  notes =
+    each("\"dam:\n000000000000001\",x", "\"was\nheld\",x", "\"a\nb\",\"000000000000001,held\"")
+  expect parse("tag,status,note,more\n000000000000007,clear,{notes}\n") == [(7, :clear)]
+}
+
 test "a tag can't be both held and clear" {
   expect parse(
     "tag,status\n000000000000007,held\n000000000000001,held\n000000000000007,clear"
