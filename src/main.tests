@@ -92,6 +92,13 @@ test "lookup succeeds only if every tag is clear" with scenarios {
   })
 }
 
+test "a scan that looks like a call for help doesn't pass for clear" with scenarios {
+  with_tool(() => {
+    expect run_command("lookup holds 826000000000011 -h")
+      == CommandResult { exit_code: 1, stdout: "826000000000011 held\n\"-h\" invalid\n" }
+  })
+}
+
 test "a misread scan doesn't stop the next" with scenarios {
   with_tool(() => {
     expect run_command("lookup holds", input: "82?\r\n\r\n826 000000000010\r\n")
