@@ -99,6 +99,34 @@ test "a scan that looks like a call for help doesn't pass for clear" with scenar
   })
 }
 
+// An argument is a clear tag, or a word that may look like an option.
+type Argument = clear_tag | other(dashes: Dashes, word: Word)
+type Dashes = Int where 0 <= it <= 2
+type Word = h | help | version | completions | o | x1
+
+fn Argument.text(self) -> Text {
+  match self {
+    :clear_tag => "826000000000010"
+    :other(dashes, word) => "-".repeat(dashes) + word.name
+  }
+}
+
+test "each argument after the file gets an answer" (first: Argument, rest: List<Argument>)
+    with scenarios {
+  with_tool(() => {
+    given = [first] + rest
+    answers = given.map(one => {
+      if one == :clear_tag { "{one.text()} clear\n" } else { "\"{one.text()}\" invalid\n" }
+    })
+
+    command = each("lookup holds", "lookup holds --", "lookup -- holds")
+    expect run_command("{command} {given.map(one => one.text()).join(" ")}") == CommandResult {
+      exit_code: Int(given.any(one => one != :clear_tag)),
+      stdout: answers.join(""),
+    }
+  })
+}
+
 test "a misread scan doesn't stop the next" with scenarios {
   with_tool(() => {
     expect run_command("lookup holds", input: "82?\r\n\r\n826 000000000010\r\n")
