@@ -39,7 +39,8 @@
 - Updates have to be applied in order, and applying one twice is refused.
 - A damaged header, or extra bytes at the end, makes the whole file unreadable. A file with a
   damaged section still answers for the others, but takes no updates.
-- `lookup` with no tag at all fails, so that it can't pass for "all clear".
+- `lookup` with no tag at all fails, so that it can't pass for "all clear". For the same reason,
+  each argument after its file is taken as a tag, even `-h`, but for a `--` before the first.
 - A running `lookup` stops with exit code 2 at its next scan if its file has gone or is unreadable.
 - `--out` replaces an existing file, unless that's one of the command's inputs, whether it's named
   or comes by `< FILE`. The command can't tell which file is behind a pipe.

@@ -14,7 +14,7 @@ import ./updates { Name }
 // Tells offline readers which cattle tags are under a movement hold.
 type Command =
   | build(register: cli.FileOrDash, Build)  // build an edition from the register's CSV
-  | lookup(file: cli.File, tag: List<Text>)  // look up tags, or each line of standard input
+  | lookup(file: cli.File, tag: cli.Rest)  // look up tags, or each line of standard input
   | check(file: cli.File, register: cli.FileOrDash)  // test an edition against the register
   | diff(file: cli.File, register: cli.FileOrDash, Diff)  // make the update that an edition needs
   | apply(file: cli.File, update: cli.File)  // turn an edition into the next, in place
@@ -61,12 +61,18 @@ fn report(exit_code: u8, message: Str) -> u8 {
 fn run(command: Command) -> u8 {
   match command {
     :build(source, options) => build(source.path(), options.out.path(), options.edition)
-    :lookup(file, given) => lookup(file.path(), given)
+    :lookup(file, given) => lookup(file.path(), tags_among(given.texts()))
     :check(file, source) => check(file.path(), source.path())
     :diff(file, source, options) => diff(file.path(), source.path(), options.out.path())
     :apply(file, update) => apply(file.path(), update.path())
     :info(file) => info(file.path())
   }
+}
+
+// Options stop at the file, so that a scan of "-h" can't exit with 0. A careful script may still
+// put "--" before its tags.
+fn tags_among(arguments: [Text]) -> [Text] {
+  if arguments is ["--", _, ..] { arguments[1..] } else { arguments }
 }
 
 fn build(source: Path?, out: Path, number: u32) -> u8 {

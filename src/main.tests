@@ -96,6 +96,8 @@ test "a scan that looks like a call for help doesn't pass for clear" with scenar
   with_tool(() => {
     expect run_command("lookup holds 826000000000011 -h")
       == CommandResult { exit_code: 1, stdout: "826000000000011 held\n\"-h\" invalid\n" }
+    expect run_command("lookup holds --", input: "826000000000010\n")
+      == CommandResult { exit_code: 1, stdout: "\"--\" invalid\n" }
   })
 }
 
