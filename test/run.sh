@@ -55,6 +55,12 @@ expect_text out '826000000000010 clear'
 expect_exit 2 "$PROGRAM" build - -o monday.csv < monday.csv
 expect_text monday.csv '826000000000011,held'
 
+# A pipe isn't a file that can be replaced whole, and would get the summary line too.
+for command in 'build tuesday.csv' 'diff holds tuesday.csv'; do
+  { "$PROGRAM" $command -o /dev/stdout 2> err || echo "exit code $?"; } | cat > out
+  echo 'exit code 2' | cmp - out
+done
+
 expect_exit 2 "$PROGRAM" lookup missing 826000000000011
 expect_text err 'no such file or folder'
 
