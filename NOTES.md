@@ -44,3 +44,4 @@
 - A running `lookup` stops with exit code 2 at its next scan if its file has gone or is unreadable.
 - `--out` replaces an existing file, unless that's one of the command's inputs, whether it's named
   or comes by `< FILE`. The command can't tell which file is behind a pipe.
+- `--out` can't be a pipe or a device, such as /dev/stdout or /dev/null.

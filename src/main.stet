@@ -41,7 +41,7 @@ const exit_trouble: u8 = 2
 data Trouble { message: Text }
 
 // A file is only ever replaced whole.
-claim never uses files except [files.read, io.save, io.update]
+claim never uses files except [files.read, io.update]
 
 fn main() -> u8 {
   command = cli.read<Command>("tagfilter") catch e { return cli.report(e) }
@@ -79,7 +79,7 @@ fn build(source: Path?, out: Path, number: u32) -> u8 {
   register = read_register(open_apart_from(out, source))
   edition = Edition.build(register, number)
   bytes = checker.encode_checked(edition, register)
-  io.update(out, _ => copy bytes)  // Unlike a plain save, this waits for an `apply` to finish.
+  save(out, bytes)
   Console.print(
     "built {Name.of(edition, bytes)}: {counted(register.entries.size, "tag")} in "
       + "{counted(edition.sections.size, "section")}, {counted(bytes.size, "byte")}"
@@ -181,7 +181,7 @@ fn check(file: Path, source: Path?) -> u8 {
 fn diff(file: Path, source: Path?, out: Path) -> u8 {
   refuse_to_overwrite(file, out)
   bytes = updates.make(io.read(file), read_register(open_apart_from(out, source)))
-  io.save(out, bytes)
+  save(out, bytes)
   update = updates.decode(bytes)
   Console.print("made an update from {update.base} to {update.next}: {counted(bytes.size, "byte")}")
   exit_yes
@@ -223,6 +223,9 @@ fn read_edition(file: Path) -> Edition { decode_edition(io.read(file), file) }
 fn decode_edition(bytes: [u8], file: Path) -> Edition {
   edition_file.decode(bytes) catch e { fail Trouble { message: "{file}: {e.message}" } }
 }
+
+// Unlike io.save, this waits for an `apply` to finish, and refuses a device such as /dev/stdout.
+fn save(out: Path, bytes: [u8]) { io.update(out, _ => copy bytes) }
 
 // Opens `source`, or standard input if there's none, unless saving to `out` would overwrite it.
 fn open_apart_from(out: Path, source: Path?) -> io.Reader {
