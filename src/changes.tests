@@ -56,6 +56,13 @@ test "a standstill replaces the section in a few bytes" {
   expect changes is [:drop, :add(_, _)] and byte_count(changes) <= 20
 }
 
+test "a section that's replaced is split as a build would split it" {
+  pilot = Edition.build(Register.of(herd(uk, 2, 299, 0)), 1, section_size: 100)
+  today = Register.of(herd(uk, 300, 1, 100))
+  expect follow(pilot, plan(pilot, today, section_size: 100), 2).sections.map(s => s.range.first)
+    == [uk, uk + 100, uk + 200]
+}
+
 test "new tags get their own range, and a range with no tags left is forgotten" {
   edition = Edition.build(Register.of(herd(ireland, 2, 1, 0) + herd(uk, 2, 1, 0)), 1)
   today = Register.of(herd(uk, 2, 1, 0) + herd(uk + 10, 1, 1, 100))
