@@ -26,6 +26,26 @@ test "day after day, every registered tag gets its status" (first: List<Animal>,
   }
 }
 
+test "no section that an update makes has too many tags" (
+  before: List<Animal>,
+  after: List<Animal>,
+) {
+  section_size: SectionSize = each(1, 2, 5)
+  edition = Edition.build(register_of(before), 1)
+
+  // A standstill is what gets sections replaced.
+  is_standstill = each(false, true)
+  today = register_of(after + if is_standstill { all_held() } else { [] })
+  for change in plan(edition, today, section_size) {
+    :add(range, _) = change else continue
+    expect today.entries.count(entry => range.covers(entry.tag())) <= section_size
+  }
+}
+
+fn all_held() -> List<Animal> {
+  List.filled_by(40, serial => Animal { is_irish: false, serial, status: :held })
+}
+
 test "one hold is one flip, and lifting it restores the edition" {
   var entries = herd(ireland, 10, 1, 0) + herd(uk, 1000, 1000, 10)
   entries[15] = Entry(uk + 5000, :clear)
