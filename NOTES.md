@@ -31,9 +31,8 @@
 - A section has up to 65,536 tags when it's first built, and its range runs from its first
   registered tag to its last. An update adds sections for new tags outside the ranges, and drops a
   section that has no registered tags left.
-- An update replaces a section where that takes fewer bytes than listing its changes. The new one
-  takes all the tags now in the old range, even if that's over 65,536. Otherwise the edition grows
-  by about the update's size, until a new `build` is handed out.
+- An update replaces a section where that takes fewer bytes than listing its changes, and splits it
+  as a build would. A section that isn't replaced keeps its range, however many tags join it.
 - `build` numbers an edition 1 unless `--edition` is given, and each update adds 1. The same
   register and number always give the same file.
 - Updates have to be applied in order, and applying one twice is refused.

@@ -58,7 +58,7 @@ pub fn plan(
     rest = rest[start..]
 
     end = rest.partition_point(entry => entry.tag() <= section.range.last)
-    revised = revise(section, rest[..end])
+    revised = revise(section, rest[..end], section_size)
     proof plan_grows(changes, done, planned, revised, [section], rest[..end], first, last + 1)
     proof additions_stay_compact(revised, register.entries, planned.size, planned.size + end)
     changes.append(revised)
@@ -83,7 +83,7 @@ pub spec fn add_compactly(changes: [Change], entries: [Entry]) -> Bool {
   }
 }
 
-// `entries` are outside every range that the edition has.
+// `entries` are outside every range that the next edition keeps.
 fn additions(entries: [Entry], section_size: SectionSize) -> List<Change> {
   proved require is_in_order(entries)
 
@@ -97,8 +97,8 @@ fn additions(entries: [Entry], section_size: SectionSize) -> List<Change> {
 }
 
 // `entries` are those that the register now has in the section's range. After a mass change, such
-// as a regional standstill, a new section is much smaller than a list of all that changed.
-fn revise(section: Section, entries: [Entry]) -> List<Change> {
+// as a regional standstill, new sections are much smaller than a list of all that changed.
+fn revise(section: Section, entries: [Entry], section_size: SectionSize) -> List<Change> {
   proved require is_in_order(entries) and section.filter is not none
   proved require every entry in entries { section.range.covers(entry.tag()) }
 
@@ -110,7 +110,9 @@ fn revise(section: Section, entries: [Entry]) -> List<Change> {
   if flips.offsets.is_empty() { return [:keep] }
 
   flipping: List<Change> = [:flip(flips)]
-  replacing: List<Change> = [:drop, addition(Section.of(entries))]
+  added = additions(entries, section_size)
+  proof pieces_join([section], [:drop], [], added)
+  replacing = [Change.drop] + added
   if byte_count(replacing) < byte_count(flipping) { replacing } else { flipping }
 }
 
