@@ -77,6 +77,9 @@ assume that memory doesn't run out, and that there's stack for 64 layers.
 - If any one byte of a sound file is changed, the file is refused, or else each tag reads as damaged
   or keeps its answer. Wider damage relies on CRC-32, which misses about one case in four billion.
 - Decoding any bytes as an edition and looking up a tag can't crash.
+- Each tag that's answered gets one line, with the edition's answer or `invalid`.
+- A `lookup` that runs to its end gives exit code 0 exactly when it has answered at least one tag,
+  and every answer was `clear`.
 
 **Proved of an update**
 - `diff` makes an update for any sound edition and any register, until the edition numbers run out.
@@ -111,6 +114,7 @@ proved to pass, and stay in case the machine is at fault.
 - That damage to one section leaves the others readable.
 - That each command reads and saves the files that it's given, and that a refused update changes
   nothing.
-- What's printed and the exit codes, apart from the answer in a line of `lookup` and the verdict of
-  `check`, which are proved.
+- That `lookup` answers every argument and every scan, from the file as it then is.
+- What's printed and the exit codes, apart from the answers and the verdict of `lookup` and the
+  verdict of `check`, which are proved.
 - That a crash, or two commands at once, leave a whole file.

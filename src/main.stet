@@ -92,12 +92,26 @@ fn build(source: Path?, out: Path, number: u32) -> u8 {
 fn lookup(file: Path, given: [Text]) -> u8 {
   claim never uses files except [files.read]
 
+  // It gives 0 exactly when it has answered, and each answer was clear.
+  claim if succeeds { print_answer called and (result == 0) == are_answers_clear() }
+
   are_all_clear = if given.is_empty() { answer_scans(file) } else { answer_each(file, given) }
   if are_all_clear { exit_yes } else { exit_no }
 }
 
+spec fn are_answers_clear() -> Bool {
+  every print_answer(_, _) returned is_clear { is_clear }
+}
+
 // Returns whether every animal may travel.
 fn answer_each(file: Path, given: [Text]) -> Bool {
+  // No tag is skipped.
+  claim if succeeds {
+    any read_edition(path) returned edition {
+      path == file and result == every text in given { is_cleared(edition, text) }
+    }
+  }
+
   edition = read_edition(file)
   var are_all_clear = true
   for text in given {
@@ -125,13 +139,22 @@ fn answer_scans(file: Path) -> Bool {
   are_all_clear
 }
 
+spec fn is_cleared(edition: Edition, text: [u8]) -> Bool {
+  tags.parse(text) is some(tag) and edition.answer(tag) == :clear
+}
+
 // Returns whether the animal may travel.
 fn print_answer(edition: Edition, text: [u8]) -> Bool {
-  claim result == (tags.parse(text) is some(tag) and edition.answer(tag) == :clear)
+  claim result == is_cleared(edition, text)
 
-  // The line has this tag, and the edition's answer for it.
+  // It prints one line, which has this tag and the edition's answer for it, or else says "invalid".
+  claim Console.print.calls.size == 1
   claim before Console.print(line) {
-    if tags.parse(text) is some(tag) { line == "{tags.show(tag)} {edition.answer(tag).name}" }
+    if tags.parse(text) is some(tag) {
+      line == "{tags.show(tag)} {edition.answer(tag).name}"
+    } else {
+      line.starts_with("\"") and line.ends_with("\" invalid")
+    }
   }
 
   tag = tags.parse(text) else {
