@@ -71,7 +71,8 @@ assume that memory doesn't run out, and that there's stack for 64 layers.
   held and clear.
 
 **Proved of a lookup**
-- A text is a tag exactly when it has 15 digits and nothing else but spaces.
+- A text is a tag exactly when it has 15 digits and nothing else but spaces, and a tag that's printed
+  reads back as the same tag.
 - A tag is unknown exactly when it's outside every recorded range.
 - A section that's cut short or fails its checksum never clears an animal.
 - If any one byte of a sound file is changed, the file is refused, or else each tag reads as damaged
@@ -103,7 +104,8 @@ other commands only write by the calls that replace a whole file.
 
 **Also checked on every run.** Before it saves, `build` reads its own bytes back and looks up every
 registered tag. `diff` applies its own update, and does the same with the result. These checks are
-proved to pass, and stay in case the machine is at fault.
+proved to pass, and stay in case the machine is at fault. It's also proved that `--out` only gets
+bytes that have been through them.
 
 **Only tested**
 - Reading the CSV into entries.
@@ -113,7 +115,8 @@ proved to pass, and stay in case the machine is at fault.
   figures above say.
 - That damage to one section leaves the others readable.
 - That each command reads and saves the files that it's given, and that a refused update changes
-  nothing.
+  nothing. `--out` is proved to be saved only after the test for whether it's the register, but that
+  test itself isn't proved.
 - That `lookup` answers every argument and every scan, from the file as it then is.
 - What's printed and the exit codes, apart from the answers and the verdict of `lookup` and the
   verdict of `check`, which are proved.

@@ -43,6 +43,15 @@ data Trouble { message: Text }
 // A file is only ever replaced whole.
 claim never uses files except [files.read, io.update]
 
+// Nothing is saved as --out until that's known not to be the register, and then only bytes that
+// have been checked against a register.
+claim never uses io.update except [save, apply]
+
+claim before save(out, bytes) {
+  open_apart_from(out: out) returned _
+    and (checker.encode_checked returned bytes or updates.make returned bytes)
+}
+
 fn main() -> u8 {
   command = cli.read<Command>("tagfilter") catch e { return cli.report(e) }
   run(command) catch e {

@@ -32,7 +32,11 @@ proof fn digits_are_bounded(digits: [u8]) {
   }
 }
 
-pub fn show(tag: Tag) -> Text { tag.zero_pad(tag_digits) }
+pub fn show(tag: Tag) -> Text {
+  claim parse(result) == tag
+
+  tag.zero_pad(tag_digits)
+}
 
 pub fn country(tag: Tag) -> Int {
   // It's the first 3 of the 15 digits.
