@@ -4,7 +4,18 @@
 - **An unregistered tag inside a recorded range may read as clear.** The file doesn't hold the
   register, so it can't tell such a tag from a registered one, and gives it either answer. That
   includes a calf that's newer than the reader's edition, and a tag that has left the register. To
-  narrow this, a range never spans two countries. Is that enough?
+  narrow this, a range never spans two countries. Is that enough? Nearly all such tags read as clear.
+- **How can we tell that a register is whole?** One that's cut off at the end of a row, as when its
+  export dies, is accepted, and so is one with no rows. The held animals that it lost are then
+  unregistered, so they may read as clear, and `check` against that same copy passes. The export
+  could state its number of rows, and the command could insist on it.
+- **Should updates stay small, or editions?** Updates are kept small, so a section collects their
+  changes and can outgrow a plain list. With 1 tag in 100 held, and 1 hold in 40 replaced each day,
+  the edition is larger than plain lists after 5 days, and 2.8 times its built size after 60. An
+  update could replace such sections, but would then be as large as a whole edition every 5 days.
+- **May a cell of the register run over several lines?** It may, for addresses. So stray quotes are
+  caught by a rule of thumb (below), which refuses some real notes, and misses a hidden row that has
+  two typos. Refusing every such cell would be exact.
 - **What is a tag?** The spec doesn't say. Here it's the 15 digits of an electronic ear tag (ISO
   11784). Printed numbers with letters, such as UK123456700001, are refused.
 - **Should an edition expire?** It has a number and no date, so a reader that has missed its updates
@@ -32,7 +43,8 @@
   registered tag to its last. An update adds sections for new tags outside the ranges, and drops a
   section that has no registered tags left.
 - An update replaces a section where that takes fewer bytes than listing its changes, and splits it
-  as a build would. A section that isn't replaced keeps its range, however many tags join it.
+  as a build would. A section that isn't replaced keeps its range, however many tags join it, so it
+  can come to have more than 65,536.
 - `build` numbers an edition 1 unless `--edition` is given, and each update adds 1. The same
   register and number always give the same file.
 - Updates have to be applied in order, and applying one twice is refused.

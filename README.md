@@ -5,7 +5,8 @@ hold. Each range of tags gets a cascade of Bloom filters, or a plain list where 
 [FORMAT.md](FORMAT.md) has what you need to write another reader.
 
 Ten million tags, with one in a hundred held, take 179 KB and about 4 seconds to build. A day with
-5,000 changes is a 17 KB update. Building takes 16 bytes of memory for each tag.
+5,000 changes is a 17 KB update, and the edition grows by about as much until a new `build` is handed
+out. Building takes 16 bytes of memory for each tag.
 
 ## Using it
 
@@ -52,9 +53,12 @@ be left running, since each answer comes from the file as it is after that scan.
 **The answers are exact only for registered tags.** An unregistered tag that falls inside a range
 may read as either clear or held.
 
-The exit code is 0 for success, which for `lookup` means that every tag is clear. It's 1 if a tag
-isn't clear, a check fails, an update is refused or `info` finds a damaged section, and 2 for other
-trouble, such as a missing file or a bad register.
+| Exit code | Meaning |
+|-|-|
+| 0 | Success, which for `lookup` means that every tag is clear |
+| 1 | A tag isn't clear, a check fails, `diff` or `apply` refuses its edition or update, or `info` finds a damaged section or update |
+| 2 | Other trouble, such as a missing file or a bad register |
+| 101, 141 | What it printed was lost, to a full disk or a closed pipe. It may have saved its file. A panic also gives 101 |
 
 ## How sure it is
 
