@@ -85,7 +85,6 @@ proof fn filter_reads_back(bytes: [u8], edition: Edition, listing: Listing, i: I
   claim read_filter(bytes, listing) == edition.sections[i].filter
 
   filter_is_in_place(edition.sections, i)
-  prove bytes[listing.start..listing.end] == filter_bytes(edition.sections[i])
 }
 
 proof fn filters_read_back(bytes: [u8], listings: [Listing]) {
