@@ -4,7 +4,8 @@
 - **An unregistered tag inside a recorded range may read as clear.** The file doesn't hold the
   register, so it can't tell such a tag from a registered one, and gives it either answer. That
   includes a calf that's newer than the reader's edition, and a tag that has left the register. To
-  narrow this, a range never spans two countries. Is that enough? Nearly all such tags read as clear.
+  narrow this, a range never spans two countries. Is that enough? If holds are rare, nearly all such
+  tags read as clear.
 - **How can we tell that a register is whole?** One that's cut off at the end of a row, as when its
   export dies, is accepted, and so is one with no rows. The held animals that it lost are then
   unregistered, so they may read as clear, and `check` against that same copy passes. The export

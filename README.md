@@ -5,8 +5,8 @@ hold. Each range of tags gets a cascade of Bloom filters, or a plain list where 
 [FORMAT.md](FORMAT.md) has what you need to write another reader.
 
 Ten million tags, with one in a hundred held, take 179 KB and about 4 seconds to build. A day with
-5,000 changes is a 17 KB update, and the edition grows by about as much until a new `build` is handed
-out. Building takes 16 bytes of memory for each tag.
+5,000 changes is a 17 KB update, and the edition grows by about as much until a new `build` is
+handed out. Building takes 16 bytes of memory for each tag.
 
 ## Using it
 
@@ -75,8 +75,8 @@ assume that memory doesn't run out, and that there's stack for 64 layers.
   held and clear.
 
 **Proved of a lookup**
-- A text is a tag exactly when it has 15 digits and nothing else but spaces, and a tag that's printed
-  reads back as the same tag.
+- A text is a tag exactly when it has 15 digits and nothing else but spaces, and a tag that's
+  printed reads back as the same tag.
 - A tag is unknown exactly when it's outside every recorded range.
 - A section that's cut short or fails its checksum never clears an animal.
 - If any one byte of a sound file is changed, the file is refused, or else each tag reads as damaged
@@ -108,8 +108,8 @@ other commands only write by the calls that replace a whole file.
 
 **Also checked on every run.** Before it saves, `build` reads its own bytes back and looks up every
 registered tag. `diff` applies its own update, and does the same with the result. These checks are
-proved to pass, and stay in case the machine is at fault. It's also proved that `--out` only gets
-bytes that have been through them.
+proved to pass, and stay in case the machine is at fault. `--out` is proved to get its bytes only
+from the two functions that make these checks.
 
 **Only tested**
 - Reading the CSV into entries.

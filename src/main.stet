@@ -114,7 +114,7 @@ spec fn are_answers_clear() -> Bool {
 
 // Returns whether every animal may travel.
 fn answer_each(file: Path, given: [Text]) -> Bool {
-  // No tag is skipped.
+  // The verdict covers every tag.
   claim if succeeds {
     any read_edition(path) returned edition {
       path == file and result == every text in given { is_cleared(edition, text) }
