@@ -364,3 +364,33 @@ test "info describes an update, and each section of an edition" with scenarios {
     }
   })
 }
+
+// Runs a command that has to refuse its register, and to leave every file as it was.
+fn expect_refused(command: Str, message: Str, input: Str = "") {
+  paths = ["holds", "update", "new", "register.csv"]
+  before = paths.map(path => read_file_bytes(path))
+  expect run_command(command, input: input) == trouble("the register: {message}")
+  expect paths.map(path => read_file_bytes(path)) == before
+}
+
+// Each command that reads a register, with an --out that exists and with one that doesn't.
+const register_commands: List<Text> = [
+  "build -o holds",
+  "build -o new",
+  "diff holds -o update",
+  "diff holds -o new",
+  "check holds",
+]
+
+// Expects each of them to refuse this register, as a file and on standard input.
+fn expect_refused_by_all(text: Str, message: Str, options: Str = "") {
+  write_file("register.csv", text)
+  for command in register_commands {
+    expect_refused("{command} register.csv {options}", message)
+    expect_refused("{command} - {options}", message, input: text)
+  }
+}
+
+test "a register with just its header is refused" with scenarios {
+  with_update(() => expect_refused_by_all("tag,status\n\n", "it has no rows"))
+}
