@@ -52,6 +52,12 @@ claim before save(out, bytes) {
     and (checker.encode_checked returned bytes or updates.make returned bytes)
 }
 
+// Every edition is right for a register with no animals, so nothing is built from one, updated to
+// one or checked against one.
+claim before Edition.build(register, _, _) { not register.entries.is_empty() }
+claim before updates.make(_, register) { not register.entries.is_empty() }
+claim before checker.check(_, register) { not register.entries.is_empty() }
+
 fn main() -> u8 {
   command = cli.read<Command>("tagfilter") catch e { return cli.report(e) }
   run(command) catch e {
