@@ -7,7 +7,7 @@
   narrow this, a range never spans two countries. Is that enough? If holds are rare, nearly all such
   tags read as clear.
 - **How can we tell that a register is whole?** One that's cut off at the end of a row, as when its
-  export dies, is accepted, and so is one with no rows. The held animals that it lost are then
+  export dies, is accepted. The held animals that it lost are then
   unregistered, so they may read as clear, and `check` against that same copy passes. The export
   could state its number of rows, and the command could insist on it.
 - **Should updates stay small, or editions?** Updates are kept small, so a section collects their
@@ -36,6 +36,7 @@
 - The register's rows can be in any order, and other columns are ignored. Spaces in a tag are
   skipped. A repeated row counts once, but one bad row, or a tag that's both held and clear, stops
   the command.
+- A register with no animal's row is refused, and so is an empty file.
 - A quoted cell may run over several lines, but is then a bad row if it has two of these: a tag
   between its commas and line breaks, a status between them, and as many commas as a row. That's how
   two stray quotes would hide an animal's row.

@@ -247,6 +247,8 @@ fn info(file: Path) -> u8 {
 }
 
 fn read_register(take input: io.Reader) -> Register {
+  claim if succeeds { not result.entries.is_empty() }
+
   var parser = register.Parser()
   {
     input.each_line(line => parser.add_line(line))

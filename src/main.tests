@@ -41,13 +41,15 @@ fn trouble(message: Str) -> CommandResult {
   CommandResult { exit_code: 2, stderr: "tagfilter: {message}\n" }
 }
 
+// A register has to have an animal.
+type Animals = List<Animal> where not it.is_empty()
+
 fn csv_of(animals: [Animal]) -> Text {
   "tag,status\n" + statuses(animals).map((tag, status) => "{tag},{status.name}\n").join("")
 }
 
 // Looks up each animal in the file `holds`, and compares the whole output with the register.
 fn expect_answers(animals: [Animal]) {
-  if animals.is_empty() { return }
   model = statuses(animals)
   expect run_command("lookup holds", input: model.map((tag, _) => "{tag}\n").join(""))
     == CommandResult {
@@ -56,7 +58,7 @@ fn expect_answers(animals: [Animal]) {
     }
 }
 
-test "lookup agrees with the register" (animals: List<Animal>) with scenarios {
+test "lookup agrees with the register" (animals: Animals) with scenarios {
   with_tool(() => {
     expect run_command("build - -o holds", input: csv_of(animals)).exit_code == 0
     expect_answers(animals)
@@ -206,10 +208,8 @@ fn with_update(scene: fn()) {
 
 fn refusal(message: Str) -> CommandResult { CommandResult { ..trouble(message), exit_code: 1 } }
 
-test "after an update, lookup agrees with the new register" (
-  before: List<Animal>,
-  after: List<Animal>,
-) with scenarios {
+test "after an update, lookup agrees with the new register" (before: Animals, after: Animals)
+    with scenarios {
   with_tool(() => {
     expect run_command("build - -o holds", input: csv_of(before)).exit_code == 0
     expect run_command("diff holds - -o update", input: csv_of(after)).exit_code == 0
@@ -257,7 +257,7 @@ test "a scanner that's left running sees a new hold" with scenarios {
 }
 
 // What can happen to a reader's file between two scans.
-type Event = nothing | updated(List<Animal>) | rebuilt(List<Animal>) | damaged(at: u8) | garbled
+type Event = nothing | updated(List<Animal>) | rebuilt(Animals) | damaged(at: u8) | garbled
 
 fn Event.happen(self) {
   match self {
@@ -393,4 +393,48 @@ fn expect_refused_by_all(text: Str, message: Str, options: Str = "") {
 
 test "a register with just its header is refused" with scenarios {
   with_update(() => expect_refused_by_all("tag,status\n\n", "it has no rows"))
+}
+
+test "so is one that stops before its header ends" with scenarios {
+  with_update(
+    () => expect_refused_by_all(
+      each("", "tag,sta"),
+      "it has no rows, and the first line has to name the columns tag and status",
+    )
+  )
+}
+
+// Earlier releases made these from a register with no rows: an edition, and an update that drops
+// the only section of the edition that has 826000000000010 as clear.
+const empty_edition = "544147463112000000036a7c1201000000001e3d69db"
+
+const emptying_update: Text =
+  "544147553101000000d776124b76c9d0be4fed38063e58272a0c7e63c4f2e547c49812b9e78e8e05e902000000"
+    + "602d1fa54619f69588210b0833262abdfed08c4002409c8e411206810d24134201026cef3ab2"
+
+fn write_hex(path: Str, hex: Str) { write_file(path, codec.from_hex(hex) else panic("not hex")) }
+
+test "an edition with no sections still answers, and takes an update" (animals: Animals)
+    with scenarios {
+  with_tool(() => {
+    write_hex("holds", empty_edition)
+    expect run_command("info holds")
+      == CommandResult { stdout: "edition 1 (b8f51fb80295): 0 sections, 22 bytes\n" }
+    expect run_command("lookup holds 826000000000010")
+      == CommandResult { exit_code: 1, stdout: "826000000000010 unknown\n" }
+    expect run_command("check holds monday.csv").exit_code == 1
+    expect run_command("diff holds - -o update", input: csv_of(animals)).exit_code == 0
+    expect run_command("apply holds update").exit_code == 0
+    expect_answers(animals)
+  })
+}
+
+test "an update that drops every section still applies" with scenarios {
+  with_tool(() => {
+    expect run_command("build - -o holds", input: "tag,status\n826000000000010,clear").exit_code
+      == 0
+    write_hex("update", emptying_update)
+    expect run_command("apply holds update")
+      == CommandResult { stdout: "updated to edition 2 (602d1fa54619)\n" }
+  })
 }

@@ -28,12 +28,19 @@ pub spec fn is_in_order(entries: [Entry]) -> Bool {
 pub type Register { pub readonly entries: List<Entry> }
   claim is_in_order(@entries)
 
-pub type Problem = no_header | bad_row(line: Int, reason: Text) | conflict(Tag)
+pub type Problem =
+  | no_header
+  | no_rows
+  | no_header_or_rows
+  | bad_row(line: Int, reason: Text)
+  | conflict(Tag)
 
 Problem is Shown {
   fn text(self) -> Text {
     match self {
       :no_header => "the first line has to name the columns tag and status"
+      :no_rows => "it has no rows"
+      :no_header_or_rows => "{Problem.no_rows}, and {Problem.no_header}"
       :bad_row(line, reason) => "line {line}: {reason}"
       :conflict(tag) => "{tags.show(tag)} is listed as both held and clear"
     }
@@ -101,7 +108,11 @@ fn hides_a_row(cell: Str, column_count: Size) -> Bool {
 
 pub fn Parser.finish(take self) -> Register fails Problem {
   @accept(@rows.end())
-  if not (@rows.names.has("tag") and @rows.names.has("status")) { fail :no_header }
+  if @entries.is_empty() {
+    has_header = @rows.names.has("tag") and @rows.names.has("status")
+    fail if has_header { :no_rows } else { :no_header_or_rows }
+  }
+
   Register.of(take @entries)
 }
 

@@ -13,10 +13,10 @@ test "columns are found by name, and others are ignored" {
   expect parse("keeper,status,tag\r\n\"Hill, J\", held ,000 000000000007\r\n") == [(7, :held)]
 }
 
-test "a register may have no animals, but needs its header" {
-  expect parse("tag,status\n") == []
-  text = each("", "000000000000007,held\n", "tag,state\n000000000000007,held\n")
-  expect parse(text) fails :no_header
+test "a register needs its header, and an animal's row" {
+  expect parse(each("tag,status", "tag,status\n", "\ntag,status\r\n\r\n\n")) fails :no_rows
+  expect parse(each("", "\n", "tag,sta", "000000000000007,held\n")) fails :no_header_or_rows
+  expect parse("tag,state\n000000000000007,held\n") fails :no_header
 }
 
 test "a doubtful row is refused, and not skipped" {
@@ -108,7 +108,9 @@ test "a register is refused, or else every row counts" (
   }
 
   has_ditto = rows.any(row => row.keeper == :ditto or row.note == :ditto)
-  if has_ditto or (mistake is not none and not rows.is_empty()) {
+  if rows.is_empty() {
+    expect parse(text) fails :no_rows
+  } else if has_ditto or mistake is not none {
     expect parse(text) fails :bad_row(_, _)
   } else {
     expect parse(text) == List.filled_by(rows.size, i => (Tag(i), rows[i].status))
