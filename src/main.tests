@@ -438,3 +438,10 @@ test "an update that drops every section still applies" with scenarios {
       == CommandResult { stdout: "updated to edition 2 (602d1fa54619)\n" }
   })
 }
+
+test "an export that stopped before its held animal is refused" with scenarios {
+  with_update(() => {
+    cut = "tag,status\n826012345600001,clear\n826012345600003,clear\n"
+    expect_refused_by_all(cut, "expected 3 rows, but found 2", "--rows 3")
+  })
+}
