@@ -445,3 +445,67 @@ test "an export that stopped before its held animal is refused" with scenarios {
     expect_refused_by_all(cut, "expected 3 rows, but found 2", "--rows 3")
   })
 }
+
+// A line of an export, after its header. A repeated row is the same as an earlier one.
+type ExportLine = row(Animal) | repeated(earlier: u8) | empty
+type Export = List<ExportLine> where it.size <= 8
+type Miscount = Int where -3 <= it <= 3 and it != 0
+
+// Returns the lines after the header, with no tag both held and clear.
+fn lines_of(export: [ExportLine]) -> List<Text> {
+  model = statuses(export.filter_map(line => if line is :row(animal) { animal } else { none }))
+  var lines = List<Text>()
+  for line in export {
+    lines.push(match line {
+      :row(animal) => "{animal.tag()},{model[animal.tag()].name}"
+      :repeated(earlier) if not lines.is_empty() => copy lines[Int(earlier) % lines.size]
+      else => ""
+    })
+  }
+
+  lines
+}
+
+test "a register is used only if it has as many rows as --rows says" (
+  export: Export,
+  miscount: Miscount,
+  ends_in_crlf: Bool,
+) with scenarios {
+  with_update(() => {
+    lines = lines_of(export)
+    text = (["tag,status"] + lines).join(if ends_in_crlf { "\r\n" } else { "\n" })
+    found = lines.count(line => not line.is_empty())
+    stated = if found + miscount >= 1 { found + miscount } else { found + 1 }
+    if found == 0 {
+      expect_refused_by_all(text, "it has no rows", "--rows {stated}")
+    } else {
+      message = "expected {stated.with_noun("row")}, but found {found}"
+      expect_refused_by_all(text, message, "--rows {stated}")
+    }
+  })
+}
+
+// What a command prints and saves, when it starts from the files of `with_update`.
+fn effects_of(command: Str, input: Str) -> (CommandResult, List<List<u8>>) {
+  paths = ["holds", "update"]
+  before = paths.map(path => bytes_of(path))
+  result = run_command(command, input: input)
+  after = paths.map(path => bytes_of(path))
+  for i, path in paths { write_file(path, before[i]) }
+  (result, after)
+}
+
+test "the right --rows changes nothing" (first: Animal, rest: Export) with scenarios {
+  with_update(() => {
+    lines = lines_of([:row(first)] + rest)
+    text = (["tag,status"] + lines).join("\n")
+    rows = lines.count(line => not line.is_empty())
+    write_file("register.csv", text)
+    for command in ["build -o holds", "diff holds -o update", "check holds"] {
+      plain = effects_of("{command} register.csv", "")
+      expect plain.0.stderr == ""
+      expect effects_of("{command} register.csv --rows {rows}", "") == plain
+      expect effects_of("{command} - --rows {rows}", text) == plain
+    }
+  })
+}
