@@ -6,10 +6,6 @@
   includes a calf that's newer than the reader's edition, and a tag that has left the register. To
   narrow this, a range never spans two countries. Is that enough? If holds are rare, nearly all such
   tags read as clear.
-- **How can we tell that a register is whole?** One that's cut off at the end of a row, as when its
-  export dies, is accepted. The held animals that it lost are then
-  unregistered, so they may read as clear, and `check` against that same copy passes. The export
-  could state its number of rows, and the command could insist on it.
 - **Should updates stay small, or editions?** Updates are kept small, so a section collects their
   changes and can outgrow a plain list. With 1 tag in 100 held, and 1 hold in 40 replaced each day,
   the edition is larger than plain lists after 5 days, and 2.8 times its built size after 60. An
@@ -31,12 +27,14 @@
 5. After an update, every tag in the register that it was made from gets the right answer.
 6. A section is never built larger than a plain list would make it.
 7. A crash leaves the old file or the new one, never a part.
+8. With `--rows N`, nothing is saved and no check passes unless the register has exactly N rows.
+9. A refused register changes no file.
 
 ## Other rules
 - The register's rows can be in any order, and other columns are ignored. Spaces in a tag are
-  skipped. A repeated row counts once, but one bad row, or a tag that's both held and clear, stops
-  the command.
-- A register with no animal's row is refused, and so is an empty file.
+  skipped. A repeated row is one tag in what's printed, though `--rows` counts it each time. One bad
+  row, or a tag that's both held and clear, stops the command.
+- An empty file is refused as having `no rows`. That, or a bad row, is reported before a wrong count.
 - A quoted cell may run over several lines, but is then a bad row if it has two of these: a tag
   between its commas and line breaks, a status between them, and as many commas as a row. That's how
   two stray quotes would hide an animal's row.

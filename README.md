@@ -13,9 +13,14 @@ handed out. Building takes 16 bytes of memory for each tag.
 Build it with `stet build -o tmp/tagfilter`, and put that on your PATH. The register is a CSV file
 with the columns `tag` (15 digits) and `status` (`held` or `clear`), or `-` for standard input.
 
+Give `build`, `diff` and `check` the export's own count of its rows, as `--rows N`, and they refuse a
+register that has fewer or more. The header and empty lines don't count, and a repeated row counts
+each time. **Without `--rows`, a register that's cut off at the end of a row can't be detected,** and
+the held animals that it lost may read as clear. One with no rows is always refused.
+
 ```console
 $ printf 'tag,status\n826012345600001,clear\n826012345600002,held\n' > monday.csv
-$ tagfilter build monday.csv -o holds.tags
+$ tagfilter build monday.csv --rows 2 -o holds.tags
 built edition 1 (a22de8e988bd): 2 tags in 1 section, 41 bytes
 $ tagfilter lookup holds.tags 826012345600001 826012345600002 372000000000001
 826012345600001 clear
@@ -28,11 +33,11 @@ copy from which it will make the next one.
 
 ```console
 $ printf 'tag,status\n826012345600001,held\n826012345600002,held\n' > tuesday.csv
-$ tagfilter diff holds.tags tuesday.csv -o tuesday.update
+$ tagfilter diff holds.tags tuesday.csv --rows 2 -o tuesday.update
 made an update from edition 1 (a22de8e988bd) to edition 2 (c55965541b98): 85 bytes
 $ tagfilter apply holds.tags tuesday.update
 updated to edition 2 (c55965541b98)
-$ tagfilter check holds.tags tuesday.csv
+$ tagfilter check holds.tags tuesday.csv --rows 2
 passed: 2 tags checked, 0 wrong, 0 cleared while held
 $ tagfilter info holds.tags
 edition 2 (c55965541b98): 1 section, 42 bytes

@@ -7,7 +7,7 @@ import ./checker
 import ./describe { counted }
 import ./edition_file
 import ./editions { Edition }
-import ./register { Register }
+import ./register { Register, RowCount }
 import ./tags
 import ./updates { Name }
 
@@ -15,7 +15,7 @@ import ./updates { Name }
 type Command =
   | build(register: cli.FileOrDash, Build)  // build an edition from the register's CSV
   | lookup(file: cli.File, tag: cli.Rest)  // look up tags, or each line of standard input
-  | check(file: cli.File, register: cli.FileOrDash)  // test an edition against the register
+  | check(file: cli.File, register: cli.FileOrDash, Check)  // test an edition against the register
   | diff(file: cli.File, register: cli.FileOrDash, Diff)  // make the update that an edition needs
   | apply(file: cli.File, update: cli.File)  // turn an edition into the next, in place
   | info(file: cli.File)  // describe an edition or an update
@@ -23,15 +23,26 @@ type Command =
 data Build {
   out: cli.File,     // where to save the edition
   edition: u32 = 1,  // the edition's number
+  rows: RowCount?,   // refuse the register unless it has this many animals' rows
+}
+
+data Check {
+  rows: RowCount?,  // refuse the register unless it has this many animals' rows
 }
 
 data Diff {
-  out: cli.File,  // where to save the update
+  out: cli.File,    // where to save the update
+  rows: RowCount?,  // refuse the register unless it has this many animals' rows
 }
 
 Command is cli.Cli
-Build is cli.Cli { out as "-o --out FILE", edition as "--edition NUMBER" }
-Diff is cli.Cli { out as "-o --out FILE" }
+
+Build is cli.Cli {
+  out as "-o --out FILE", edition as "--edition NUMBER", rows as "--rows N"
+}
+
+Check is cli.Cli { rows as "--rows N" }
+Diff is cli.Cli { out as "-o --out FILE", rows as "--rows N" }
 
 const exit_yes: u8 = 0
 const exit_no: u8 = 1
@@ -75,10 +86,12 @@ fn report(exit_code: u8, message: Str) -> u8 {
 
 fn run(command: Command) -> u8 {
   match command {
-    :build(source, options) => build(source.path(), options.out.path(), options.edition)
+    :build(source, options) =>
+      build(source.path(), options.rows, options.out.path(), options.edition)
     :lookup(file, given) => lookup(file.path(), tags_among(given.texts()))
-    :check(file, source) => check(file.path(), source.path())
-    :diff(file, source, options) => diff(file.path(), source.path(), options.out.path())
+    :check(file, source, options) => check(file.path(), source.path(), options.rows)
+    :diff(file, source, options) =>
+      diff(file.path(), source.path(), options.rows, options.out.path())
     :apply(file, update) => apply(file.path(), update.path())
     :info(file) => info(file.path())
   }
@@ -90,8 +103,8 @@ fn tags_among(arguments: [Text]) -> [Text] {
   if arguments is ["--", _, ..] { arguments[1..] } else { arguments }
 }
 
-fn build(source: Path?, out: Path, number: u32) -> u8 {
-  register = read_register(open_apart_from(out, source))
+fn build(source: Path?, rows: RowCount?, out: Path, number: u32) -> u8 {
+  register = read_register(open_apart_from(out, source), rows)
   edition = Edition.build(register, number)
   bytes = checker.encode_checked(edition, register)
   save(out, bytes)
@@ -183,7 +196,7 @@ fn print_answer(edition: Edition, text: [u8]) -> Bool {
   answer == :clear
 }
 
-fn check(file: Path, source: Path?) -> u8 {
+fn check(file: Path, source: Path?, rows: RowCount?) -> u8 {
   claim never uses files except [files.read]
 
   // It passes exactly when no section is damaged and every registered tag gets its status.
@@ -194,7 +207,7 @@ fn check(file: Path, source: Path?) -> u8 {
   }
 
   edition = read_edition(file)
-  register = read_register(io.reader_or_stdin(source))
+  register = read_register(io.reader_or_stdin(source), rows)
   for section in edition.sections {
     if section.filter is none { Console.print("section {section.range} is damaged") }
   }
@@ -216,9 +229,9 @@ fn check(file: Path, source: Path?) -> u8 {
   if has_passed { exit_yes } else { exit_no }
 }
 
-fn diff(file: Path, source: Path?, out: Path) -> u8 {
+fn diff(file: Path, source: Path?, rows: RowCount?, out: Path) -> u8 {
   refuse_to_overwrite(file, out)
-  bytes = updates.make(io.read(file), read_register(open_apart_from(out, source)))
+  bytes = updates.make(io.read(file), read_register(open_apart_from(out, source), rows))
   save(out, bytes)
   update = updates.decode(bytes)
   Console.print("made an update from {update.base} to {update.next}: {counted(bytes.size, "byte")}")
@@ -246,13 +259,13 @@ fn info(file: Path) -> u8 {
   if edition.is_intact() { exit_yes } else { exit_no }
 }
 
-fn read_register(take input: io.Reader) -> Register {
+fn read_register(take input: io.Reader, rows: RowCount?) -> Register {
   claim if succeeds { not result.entries.is_empty() }
 
   var parser = register.Parser()
   {
     input.each_line(line => parser.add_line(line))
-    parser.finish()
+    parser.finish(rows)
   } catch register.Problem(problem) {
     fail Trouble { message: "the register: {problem}" }
   }

@@ -509,3 +509,21 @@ test "the right --rows changes nothing" (first: Animal, rest: Export) with scena
     }
   })
 }
+
+test "--rows takes only a whole number of 1 or more" with scenarios {
+  with_tool(() => {
+    (value, reason) = each(
+      ("0", "must be at least 1"),
+      ("-5", "must be at least 1"),
+      ("5.0", "has to be an integer"),
+      ("five", "has to be an integer"),
+      ("''", "has to be an integer"),
+      ("", "needs a value after it: N"),
+    )
+
+    for command in register_commands {
+      expect run_command("{command} monday.csv --rows {value}")
+        == trouble("--rows {reason} (see --help)")
+    }
+  })
+}

@@ -28,10 +28,14 @@ pub spec fn is_in_order(entries: [Entry]) -> Bool {
 pub type Register { pub readonly entries: List<Entry> }
   claim is_in_order(@entries)
 
+// How many rows an export says that it has. A repeated row counts each time.
+pub type RowCount = Int where it >= 1
+
 pub type Problem =
   | no_header
   | no_rows
   | no_header_or_rows
+  | wrong_count(expected: RowCount, found: Size)
   | bad_row(line: Int, reason: Text)
   | conflict(Tag)
 
@@ -41,6 +45,9 @@ Problem is Shown {
       :no_header => "the first line has to name the columns tag and status"
       :no_rows => "it has no rows"
       :no_header_or_rows => "{Problem.no_rows}, and {Problem.no_header}"
+      :wrong_count(expected, found) => {
+        "expected {expected.with_noun("row")}, but found {found.with_commas()}"
+      }
       :bad_row(line, reason) => "line {line}: {reason}"
       :conflict(tag) => "{tags.show(tag)} is listed as both held and clear"
     }
@@ -106,11 +113,16 @@ fn hides_a_row(cell: Str, column_count: Size) -> Bool {
   signs.count(sign => sign) >= 2
 }
 
-pub fn Parser.finish(take self) -> Register fails Problem {
+// A register that's cut off at the end of a row looks whole, so only `expected_rows` can show it.
+pub fn Parser.finish(take self, expected_rows: RowCount?) -> Register fails Problem {
   @accept(@rows.end())
   if @entries.is_empty() {
     has_header = @rows.names.has("tag") and @rows.names.has("status")
     fail if has_header { :no_rows } else { :no_header_or_rows }
+  }
+
+  if expected_rows is some(expected) and expected != @entries.size {
+    fail :wrong_count(expected, @entries.size)
   }
 
   Register.of(take @entries)

@@ -1,7 +1,7 @@
 fn parse(text: Str) -> List<(Tag, Status)> {
   var parser = Parser()
   for line in text.lines() { parser.add_line(line) }
-  parser.finish().entries.map(entry => (entry.tag(), entry.status()))
+  parser.finish(none).entries.map(entry => (entry.tag(), entry.status()))
 }
 
 test "rows are sorted, and a repeated one counts once" {

@@ -128,7 +128,7 @@ def compare_readers(animals, held):
 rng = random.Random(1)
 held = set(rng.sample(range(COUNT), COUNT // 100))
 write_register(COUNT, held)
-run("build register.csv -o holds")
+run(f"build register.csv -o holds --rows {COUNT}")
 base = contents("holds")
 assert len(base) < 185_000, len(base)
 firsts = [section[0] for section in read_sections(base)]
@@ -140,7 +140,7 @@ changed = rng.sample(range(COUNT), 5_000)
 standstill = range(2_000_000, 2_500_000)
 held = held.symmetric_difference(changed).union(standstill)
 write_register(COUNT + 1_000, held)
-run("diff holds register.csv -o update")
+run(f"diff holds register.csv -o update --rows {COUNT + 1_000}")
 run("apply holds update")
 update = contents("update")
 # The scattered changes take 17 KB, and the two sections at the standstill's edges about 27 KB.
@@ -148,5 +148,6 @@ assert len(update) < 45_000, len(update)
 assert update[9:41] == hashlib.sha256(base).digest()
 assert update[45:77] == hashlib.sha256(contents("holds")).digest()
 assert run("check holds register.csv").startswith("passed: 10,001,000 tags")
+assert run(f"check holds register.csv --rows {COUNT + 1_001}", 2) == ""
 assert "plain list" in run("info holds")
 compare_readers(changed + list(standstill[::50]) + list(range(COUNT, COUNT + 1_000)), held)
