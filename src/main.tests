@@ -527,3 +527,11 @@ test "--rows takes only a whole number of 1 or more" with scenarios {
     }
   })
 }
+
+test "stray quotes can't hide a row with two typos, or one after a lone CR" with scenarios {
+  with_update(() => {
+    hidden = each("\nUK826012345600002,Held,", "\r826012345600002,held,")
+    text = "tag,status,note\n826012345600001,clear,\"{hidden}\"\n826012345600003,clear,x\n"
+    expect_refused_by_all(text, "line 2: a cell has a line break in it, or a quote isn't closed")
+  })
+}
