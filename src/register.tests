@@ -116,3 +116,56 @@ test "a register is refused, or else every row counts" (
     expect parse(text) == List.filled_by(rows.size, i => (Tag(i), rows[i].status))
   }
 }
+
+// What a note may be made of.
+table Piece | text: Str {
+  word      | "Hill"
+  comma     | ","
+  quote     | "\""
+  lf        | "\n"
+  cr        | "\r"
+  held_row  | "000000000000099,held,"
+  bad_row   | "UK000000000000099,Held,"
+}
+
+type Note = List<Piece> where it.size <= 4
+type Notes = List<Note> where 1 <= it.size <= 4
+
+fn text_of(note: Note) -> Text { note.map(piece => piece.text).join("") }
+
+fn quoted(note: Note) -> Text { "\"" + text_of(note).replace("\"", "\"\"") + "\"" }
+
+test "in a register that's accepted, each line is empty or an animal's row" (
+  notes: Notes,
+  is_quoted: Bool,
+) {
+  var body = ""
+  for i, note in notes {
+    body.add("{tags.show(i)},clear,{if is_quoted { quoted(note) } else { text_of(note) }}\n")
+  }
+
+  entries = parse("tag,status,note\n" + body) catch _ { return }
+
+  // This takes the lines as a person would see them, and knows nothing of quotes.
+  lines = body.split_in(ascii_set("\r\n")).filter(line => not line.is_empty())
+  seen = lines.map(line => line.split(',').list().first_items(2).join(","))
+  expect Set.of(entries.map(((tag, status)) => "{tags.show(tag)},{status.name}")) == Set.of(seen)
+}
+
+test "a quoted cell is refused exactly when it has a line break, at the line where its row starts" (
+  heading: Note,
+  notes: Notes,
+  layout: Layout,
+) {
+  (ending, gap) = (each("\n", "\r\n"), each(0, 1))
+  rows: List<List<Text>> = [["tag", "status", quoted(heading)]]
+    + List.filled_by(notes.size, i => [tags.show(i), "held", quoted(notes[i])])
+  text =
+    rows.map(row => ending.repeat(gap) + line_of(row, layout).trim_suffix("\n") + ending).join("")
+
+  if ([heading] + notes).find_where(note => note.has(:lf) or note.has(:cr)) is some(i) {
+    expect parse(text) fails :bad_row(line, _) and line == (i + 1) * (gap + 1)
+  } else {
+    expect parse(text) == List.filled_by(notes.size, i => (Tag(i), Status.held))
+  }
+}
