@@ -10,9 +10,6 @@
   changes and can outgrow a plain list. With 1 tag in 100 held, and 1 hold in 40 replaced each day,
   the edition is larger than plain lists after 5 days, and 2.8 times its built size after 60. An
   update could replace such sections, but would then be as large as a whole edition every 5 days.
-- **May a cell of the register run over several lines?** It may, for addresses. So stray quotes are
-  caught by a rule of thumb (below), which refuses some real notes, and misses a hidden row that has
-  two typos. Refusing every such cell would be exact.
 - **What is a tag?** The spec doesn't say. Here it's the 15 digits of an electronic ear tag (ISO
   11784). Printed numbers with letters, such as UK123456700001, are refused.
 - **Should an edition expire?** It has a number and no date, so a reader that has missed its updates
@@ -29,15 +26,14 @@
 7. A crash leaves the old file or the new one, never a part.
 8. With `--rows N`, nothing is saved and no check passes unless the register has exactly N rows.
 9. A refused register changes no file.
+10. In a register that's accepted, every line after the header is either empty or one animal's row,
+    and that animal gets the right answer.
 
 ## Other rules
 - The register's rows can be in any order, and other columns are ignored. Spaces in a tag are
   skipped. A repeated row is one tag in what's printed, though `--rows` counts it each time. One bad
   row, or a tag that's both held and clear, stops the command.
 - An empty file is refused as having `no rows`. That, or a bad row, is reported before a wrong count.
-- A quoted cell may run over several lines, but is then a bad row if it has two of these: a tag
-  between its commas and line breaks, a status between them, and as many commas as a row. That's how
-  two stray quotes would hide an animal's row.
 - `diff` takes the whole register, and not just the day's changes.
 - A section has up to 65,536 tags when it's first built, and its range runs from its first
   registered tag to its last. An update adds sections for new tags outside the ranges, and drops a

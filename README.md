@@ -13,6 +13,10 @@ handed out. Building takes 16 bytes of memory for each tag.
 Build it with `stet build -o tmp/tagfilter`, and put that on your PATH. The register is a CSV file
 with the columns `tag` (15 digits) and `status` (`held` or `clear`), or `-` for standard input.
 
+No cell may contain a line feed or a carriage return, even in the header or a column that's ignored,
+so export each address on one line. Otherwise two stray quotes could hide a row. Rows may end in LF
+or CRLF, and a quoted cell may hold commas and doubled quotes.
+
 Give `build`, `diff` and `check` the export's own count of its rows, as `--rows N`, and they refuse a
 register that has fewer or more. The header and empty lines don't count, and a repeated row counts
 each time. **Without `--rows`, a register that's cut off at the end of a row can't be detected,** and

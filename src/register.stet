@@ -84,38 +84,20 @@ pub type Parser { rows: csv.LineReader, entries: List<Entry> }
 pub fn Parser.new() -> Parser { Parser { rows: csv.named_line_reader(','), entries: [] } }
 
 pub fn Parser.add_line(edit self, line: [u8]) fails Problem {
-  continues_row = @rows.is_mid_row()
   outcome = @rows.add_line(line)
-  @accept(outcome)
-  if not continues_row or @rows.is_mid_row() { return }
+  if outcome is :invalid(kind) { fail :bad_row(@rows.error_line(), "{kind.message()}") }
 
-  cells = if outcome is :row { @rows.row } else { @rows.names }
-  if cells.any(cell => hides_a_row(cell, cells.size)) {
-    fail :bad_row(@rows.line, "a quoted cell seems to have taken in another animal's row")
+  // Two stray quotes, such as ditto marks, would make the lines between them into one valid cell. A
+  // held animal there would be left out of the register, and could then read as clear.
+  if @rows.is_mid_row() or line.has('\r') {
+    fail :bad_row(@rows.line, "a cell has a line break in it, or a quote isn't closed")
   }
-}
 
-const separators = ascii_set(",\n")
-
-// Two stray quotes, such as ditto marks, make the lines between them into one valid cell. A held
-// animal there would be left out of the register, and could then read as clear.
-// Such a cell has a tag, a status and a row's worth of commas. Two of those signs are enough, since
-// a typo in the row may spoil the third.
-fn hides_a_row(cell: Str, column_count: Size) -> Bool {
-  if not cell.has('\n') { return false }
-  parts = cell.split_in(separators)
-  signs = [
-    parts.any(part => tags.parse(part) is not none),
-    parts.any(part => Status.from_name(part.trim()) is not none),
-    cell.count(",") >= column_count - 1,
-  ]
-
-  signs.count(sign => sign) >= 2
+  if outcome is :row { @entries.push(read_entry(@rows)) }
 }
 
 // A register that's cut off at the end of a row looks whole, so only `expected_rows` can show it.
 pub fn Parser.finish(take self, expected_rows: RowCount?) -> Register fails Problem {
-  @accept(@rows.end())
   if @entries.is_empty() {
     has_header = @rows.names.has("tag") and @rows.names.has("status")
     fail if has_header { :no_rows } else { :no_header_or_rows }
@@ -126,14 +108,6 @@ pub fn Parser.finish(take self, expected_rows: RowCount?) -> Register fails Prob
   }
 
   Register.of(take @entries)
-}
-
-fn Parser.accept(edit self, outcome: csv.LineResult) fails Problem {
-  match outcome {
-    :need_input => {}
-    :row => @entries.push(read_entry(@rows))
-    :invalid(kind) => fail :bad_row(@rows.error_line(), "{kind.message()}")
-  }
 }
 
 fn read_entry(row: csv.LineReader) -> Entry fails Problem {

@@ -51,15 +51,30 @@ test "nor can they hide one in the header" {
   expect parse("tag,status,\"\n000000000000002,held,\"\n") fails :bad_row(1, _)
 }
 
-test "an address may run over several lines" {
-  expect parse("keeper,tag,status\n\"Hill Farm,\nheld by J Hill\",000000000000007,held\n")
-    == [(7, :held)]
+test "an address has to be on one line" {
+  text = "keeper,tag,status\n\"Hill Farm,\nheld by J Hill\",000000000000007,held\n"
+  expect parse(text) fails :bad_row(2, _)
+  expect parse(text.replace(",\n", ", ")) == [(7, :held)]
 }
 
-test "a note may name a tag or a status" {
+test "a note may name a tag or a status, on one line" {
   notes =
     each("\"dam:\n000000000000001\",x", "\"was\nheld\",x", "\"a\nb\",\"000000000000001,held\"")
-  expect parse("tag,status,note,more\n000000000000007,clear,{notes}\n") == [(7, :clear)]
+  start = "tag,status,note,more\n000000000000007,clear,"
+  expect parse(start + notes) fails :bad_row(2, _)
+  expect parse(start + notes.replace("\n", " ")) == [(7, :clear)]
+}
+
+test "a line break is refused in a tag or a status, and without quotes" {
+  row = each(
+    "000000000000007,\"held\r\",x",
+    "000000000000007,\"held\n\",x",
+    "\"000000000000007\n\",held,x",
+    "000000000000007,clear,x\r000000000000008,held,x",
+    "000000000000007,held,x\r\r",
+  )
+
+  expect parse("tag,status,note\n{row}\n") fails :bad_row(2, _)
 }
 
 test "a tag can't be both held and clear" {
@@ -68,16 +83,17 @@ test "a tag can't be both held and clear" {
   ) fails :conflict(7)
 }
 
-type Remark = plain | ditto | address
+type Remark = plain | ditto | address | split_address
 type Typo = in_tag | in_status | lost_cell
 
 // A row has two columns of remarks, which the parser ignores.
 data Row { status: Status, keeper: Remark, note: Remark }
 
 table cell_of(remark: Remark) -> Str {
-  :plain   => "J Hill"
-  :ditto   => "\""
-  :address => "\"Hill Farm, Long Lane,\nheld by J Hill, Ayr, KA7\""
+  :plain         => "J Hill"
+  :ditto         => "\""
+  :address       => "\"Hill Farm, Long Lane, held by J Hill, Ayr, KA7\""
+  :split_address => "\"Hill Farm, Long Lane,\nheld by J Hill, Ayr, KA7\""
 }
 
 // The four columns can come in any order.
@@ -107,10 +123,11 @@ test "a register is refused, or else every row counts" (
     text.add(line_of(cells, layout))
   }
 
-  has_ditto = rows.any(row => row.keeper == :ditto or row.note == :ditto)
+  has_bad_remark =
+    rows.any(row => [row.keeper, row.note].any(one => one is :ditto | :split_address))
   if rows.is_empty() {
     expect parse(text) fails :no_rows
-  } else if has_ditto or mistake is not none {
+  } else if has_bad_remark or mistake is not none {
     expect parse(text) fails :bad_row(_, _)
   } else {
     expect parse(text) == List.filled_by(rows.size, i => (Tag(i), rows[i].status))
