@@ -74,9 +74,15 @@ may read as either clear or held.
 The proofs run from a register's entries to a file's bytes, and from those bytes to an answer. They
 assume that memory doesn't run out, and that there's stack for 64 layers.
 
+**Proved of `build`, `diff` and `check`**
+- They don't use a register in which no row was read, or with `--rows N`, one in which more or fewer
+  than N were read. Rows that were read are refused only for that, or for a tag that's both held and
+  clear. Finding the rows in the CSV is only tested.
+- Nothing is saved once the register has been refused.
+
 **Proved of a build**
-- Every register gets an edition, and its bytes read back as the same edition. That gives every
-  registered tag exactly the right answer.
+- Every register that's accepted gets an edition, and its bytes read back as the same edition. That
+  gives every registered tag exactly the right answer.
 - Each range runs from one registered tag to another of the same country. So every tag from a
   country that the register doesn't have is unknown.
 - No section's filter is larger than a plain list of its held tags, or of its clear ones.
@@ -121,7 +127,8 @@ proved to pass, and stay in case the machine is at fault. `--out` is proved to g
 from the two functions that make these checks.
 
 **Only tested**
-- Reading the CSV into entries.
+- Reading the CSV into entries: that a cell with a line break is refused, and that every line after
+  the header is either empty or one animal's row.
 - That the bytes are the ones FORMAT.md describes. An edition is compared with a second reader and
   with a file from the first release, and an update with one that was worked by hand.
 - That sections have the intended number of tags, and that a cascade or an update is as small as the

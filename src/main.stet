@@ -63,11 +63,38 @@ claim before save(out, bytes) {
     and (checker.encode_checked returned bytes or updates.make returned bytes)
 }
 
+// A refused register changes no file.
+claim before io.update(_, _) {
+  register.Parser.add_line never failed and register.Parser.finish never failed
+}
+
 // Every edition is right for a register with no animals, so nothing is built from one, updated to
 // one or checked against one.
 claim before Edition.build(register, _, _) { not register.entries.is_empty() }
 claim before updates.make(_, register) { not register.entries.is_empty() }
 claim before checker.check(_, register) { not register.entries.is_empty() }
+
+// Nor is a register used until it has been compared with the command line's --rows.
+claim before Edition.build(register, _, _) { has_stated_rows(register) }
+claim before updates.make(_, register) { has_stated_rows(register) }
+claim before checker.check(_, register) { has_stated_rows(register) }
+
+spec fn has_stated_rows(used: Register) -> Bool {
+  any cli.read<Command>(_, _, _, _, _) returned command {
+    any register.Parser.finish(parser, _) returned read {
+      read == used and if stated_rows(command) is some(rows) { parser.row_count() == rows }
+    }
+  }
+}
+
+spec fn stated_rows(command: Command) -> RowCount? {
+  match command {
+    :build(_, options) => options.rows
+    :check(_, _, options) => options.rows
+    :diff(_, _, options) => options.rows
+    :lookup(_, _) | :apply(_, _) | :info(_) => none
+  }
+}
 
 fn main() -> u8 {
   command = cli.read<Command>("tagfilter") catch e { return cli.report(e) }

@@ -83,6 +83,9 @@ pub type Parser { rows: csv.LineReader, entries: List<Entry> }
 
 pub fn Parser.new() -> Parser { Parser { rows: csv.named_line_reader(','), entries: [] } }
 
+// How many animals' rows it has read, counting a repeated one each time.
+pub spec fn Parser.row_count(self) -> Int { @entries.size }
+
 pub fn Parser.add_line(edit self, line: [u8]) fails Problem {
   outcome = @rows.add_line(line)
   if outcome is :invalid(kind) { fail :bad_row(@rows.error_line(), "{kind.message()}") }
@@ -98,6 +101,14 @@ pub fn Parser.add_line(edit self, line: [u8]) fails Problem {
 
 // A register that's cut off at the end of a row looks whole, so only `expected_rows` can show it.
 pub fn Parser.finish(take self, expected_rows: RowCount?) -> Register fails Problem {
+  // It gives a register only if the count is right, and never blames a count that's right.
+  spec is_count_right = if expected_rows is some(expected) { (old self).row_count() == expected }
+
+  claim if succeeds { is_count_right and not result.entries.is_empty() }
+  claim if fails problem and is_count_right and (old self).row_count() > 0 {
+    problem is :conflict(_)
+  }
+
   if @entries.is_empty() {
     has_header = @rows.names.has("tag") and @rows.names.has("status")
     fail if has_header { :no_rows } else { :no_header_or_rows }
