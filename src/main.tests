@@ -535,3 +535,27 @@ test "stray quotes can't hide a row with two typos, or one after a lone CR" with
     expect_refused_by_all(text, "line 2: a cell has a line break in it, or a quote isn't closed")
   })
 }
+
+test "an export with CRLF, a quoted note, an empty line and a repeated row" with scenarios {
+  with_update(() => {
+    cut = "tag,status,note\r\n826012345600001,clear,\"Hill Farm, \"\"Top\"\" field\"\r\n"
+      + "826012345600003,clear,\r\n"
+    whole = cut + "\r\n826012345600003,clear,again\r\n826012345600002,held,TB\r\n"
+    write_file("whole.csv", whole)
+    expect run_command("build whole.csv -o holds --rows 4")
+      == CommandResult { stdout: "built edition 1 (017884c47ef3): 3 tags in 1 section, 41 bytes\n" }
+    expect run_command("check holds whole.csv --rows 4")
+      == CommandResult { stdout: "passed: 3 tags checked, 0 wrong, 0 cleared while held\n" }
+
+    expect_refused_by_all(cut, "expected 4 rows, but found 2", "--rows 4")
+    expect_refused_by_all(whole, "expected 3 rows, but found 4", "--rows 3")
+  })
+}
+
+test "an address on two lines is refused at its first" with scenarios {
+  with_update(() => {
+    text = "tag,status,address\n826012345600002,held,Low Farm\n"
+      + "826012345600001,clear,\"Hill Farm\nKendal\"\n"
+    expect_refused_by_all(text, "line 3: a cell has a line break in it, or a quote isn't closed")
+  })
+}
