@@ -1,20 +1,7 @@
 # Notes
 
 ## Open questions for the owner
-- **An unregistered tag inside a recorded range may read as clear.** The file doesn't hold the
-  register, so it can't tell such a tag from a registered one, and gives it either answer. That
-  includes a calf that's newer than the reader's edition, and a tag that has left the register. To
-  narrow this, a range never spans two countries. Is that enough? If holds are rare, nearly all such
-  tags read as clear.
-- **Should updates stay small, or editions?** Updates are kept small, so a section collects their
-  changes and can outgrow a plain list. With 1 tag in 100 held, and 1 hold in 40 replaced each day,
-  the edition is larger than plain lists after 5 days, and 2.8 times its built size after 60. An
-  update could replace such sections, but would then be as large as a whole edition every 5 days.
-- **What is a tag?** The spec doesn't say. Here it's the 15 digits of an electronic ear tag (ISO
-  11784). Printed numbers with letters, such as UK123456700001, are refused.
-- **Should an edition expire?** It has a number and no date, so a reader that has missed its updates
-  goes on giving the old answers.
-- **Must files be signed?** Checksums and fingerprints catch accidents, and not forgery.
+None.
 
 ## Rules that must always hold
 1. Every tag in the register that a file was built from gets the right answer, held or clear.
@@ -33,11 +20,12 @@
 - The register's rows can be in any order, and other columns are ignored. Spaces in a tag are
   skipped. A repeated row is one tag in what's printed, though `--rows` counts it each time. One bad
   row, or a tag that's both held and clear, stops the command.
-- An empty file is refused as having `no rows`. That, or a bad row, is reported before a wrong count.
+- An empty file is refused as having `no rows`. That, or a bad row, is reported before a wrong
+  count.
 - `diff` takes the whole register, and not just the day's changes.
 - A section has up to 65,536 tags when it's first built, and its range runs from its first
-  registered tag to its last. An update adds sections for new tags outside the ranges, and drops a
-  section that has no registered tags left.
+  registered tag to its last, and never spans two countries. An update adds sections for new tags
+  outside the ranges, and drops a section that has no registered tags left.
 - An update replaces a section where that takes fewer bytes than listing its changes, and splits it
   as a build would. A section that isn't replaced keeps its range, however many tags join it, so it
   can come to have more than 65,536.

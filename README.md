@@ -17,10 +17,10 @@ No cell may contain a line feed or a carriage return, even in the header or a co
 so export each address on one line. Otherwise two stray quotes could hide a row. Rows may end in LF
 or CRLF, and a quoted cell may hold commas and doubled quotes.
 
-Give `build`, `diff` and `check` the export's own count of its rows, as `--rows N`, and they refuse a
-register that has fewer or more. The header and empty lines don't count, and a repeated row counts
-each time. **Without `--rows`, a register that's cut off at the end of a row can't be detected,** and
-the held animals that it lost may read as clear. One with no rows is always refused.
+Give `build`, `diff` and `check` the export's own count of its rows, as `--rows N`, and they refuse
+a register that has fewer or more. The header and empty lines don't count, and a repeated row counts
+each time. **Without `--rows`, a register that's cut off at the end of a row can't be detected,**
+and the held animals that it lost may read as clear. One with no rows is always refused.
 
 ```console
 $ printf 'tag,status\n826012345600001,clear\n826012345600002,held\n' > monday.csv
@@ -48,6 +48,15 @@ edition 2 (c55965541b98): 1 section, 42 bytes
 826012345600001-826012345600002 held tags in a plain list, 1 flipped, 6 bytes
 ```
 
+Updates stay small, so an edition may grow, even past the size of plain lists. When the office wants
+a smaller file, it hands out a fresh build in place of that day's update. `build` numbers an edition
+1 by default, so give `--edition` the number after the one that `info` shows.
+
+```console
+$ tagfilter build tuesday.csv --rows 2 --edition 3 -o holds.tags
+built edition 3 (7a8ebad73ce4): 2 tags in 1 section, 40 bytes
+```
+
 With no tags, `lookup` answers each line of standard input as it arrives, as from a scanner. It can
 be left running, since each answer comes from the file as it is after that scan.
 
@@ -60,7 +69,13 @@ be left running, since each answer comes from the file as it is after that scan.
 | `invalid` | Not 15 digits |
 
 **The answers are exact only for registered tags.** An unregistered tag that falls inside a range
-may read as either clear or held.
+may read as either clear or held, and if holds are rare, nearly always as clear. That includes a
+calf that's newer than the reader's edition.
+
+- **A tag is 15 digits,** as on an electronic ear tag (ISO 11784). A printed number with letters,
+  such as UK123456700001, isn't one.
+- **Files aren't signed.** Their checksums and fingerprints catch accidents, and not forgery.
+- **Editions don't expire.** A reader that has missed its updates goes on giving the old answers.
 
 | Exit code | Meaning |
 |-|-|
