@@ -91,8 +91,8 @@ assume that memory doesn't run out, and that there's stack for 64 layers.
 
 **Proved of `build`, `diff` and `check`**
 - They don't use a register in which no row was read, or with `--rows N`, one in which more or fewer
-  than N were read. Rows that were read are refused only for that, or for a tag that's both held and
-  clear. Finding the rows in the CSV is only tested.
+  than N were read. Finding the rows in the CSV is only tested, and so is that the right `--rows`
+  changes nothing.
 - Nothing is saved once the register has been refused.
 
 **Proved of a build**
