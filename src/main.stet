@@ -17,13 +17,14 @@ type Command =
   | lookup(file: cli.File, tag: cli.Rest)  // look up tags, or each line of standard input
   | check(file: cli.File, register: cli.FileOrDash, Check)  // test an edition against the register
   | diff(file: cli.File, register: cli.FileOrDash, Diff)  // make the update that an edition needs
-  | apply(file: cli.File, update: cli.File)  // turn an edition into the next, in place
+  | apply(file: cli.File, update: cli.File, Apply)  // turn an edition into the next, in place
   | info(file: cli.File)  // describe an edition or an update
 
 data Build {
   out: cli.File,     // where to save the edition
   edition: u32 = 1,  // the edition's number
   rows: RowCount?,   // refuse the register unless it has this many animals' rows
+  quiet: Bool,       // don't say what was built
 }
 
 data Check {
@@ -33,6 +34,11 @@ data Check {
 data Diff {
   out: cli.File,    // where to save the update
   rows: RowCount?,  // refuse the register unless it has this many animals' rows
+  quiet: Bool,      // don't say what was made
+}
+
+data Apply {
+  quiet: Bool,  // don't say which edition the file has become
 }
 
 Command is cli.Cli
@@ -92,7 +98,7 @@ spec fn stated_rows(command: Command) -> RowCount? {
     :build(_, options) => options.rows
     :check(_, _, options) => options.rows
     :diff(_, _, options) => options.rows
-    :lookup(_, _) | :apply(_, _) | :info(_) => none
+    :lookup(_, _) | :apply(_, _, _) | :info(_) => none
   }
 }
 
@@ -114,12 +120,12 @@ fn report(exit_code: u8, message: Str) -> u8 {
 fn run(command: Command) -> u8 {
   match command {
     :build(source, options) =>
-      build(source.path(), options.rows, options.out.path(), options.edition)
+      build(source.path(), options.rows, options.out.path(), options.edition, options.quiet)
     :lookup(file, given) => lookup(file.path(), tags_among(given.texts()))
     :check(file, source, options) => check(file.path(), source.path(), options.rows)
     :diff(file, source, options) =>
-      diff(file.path(), source.path(), options.rows, options.out.path())
-    :apply(file, update) => apply(file.path(), update.path())
+      diff(file.path(), source.path(), options.rows, options.out.path(), options.quiet)
+    :apply(file, update, options) => apply(file.path(), update.path(), options.quiet)
     :info(file) => info(file.path())
   }
 }
@@ -130,11 +136,12 @@ fn tags_among(arguments: [Text]) -> [Text] {
   if arguments is ["--", _, ..] { arguments[1..] } else { arguments }
 }
 
-fn build(source: Path?, rows: RowCount?, out: Path, number: u32) -> u8 {
+fn build(source: Path?, rows: RowCount?, out: Path, number: u32, is_quiet: Bool) -> u8 {
   register = read_register(open_apart_from(out, source), rows)
   edition = Edition.build(register, number)
   bytes = checker.encode_checked(edition, register)
   save(out, bytes)
+  if is_quiet { return exit_yes }
   Console.print(
     "built {Name.of(edition, bytes)}: {counted(register.entries.size, "tag")} in "
       + "{counted(edition.sections.size, "section")}, {counted(bytes.size, "byte")}"
@@ -256,19 +263,20 @@ fn check(file: Path, source: Path?, rows: RowCount?) -> u8 {
   if has_passed { exit_yes } else { exit_no }
 }
 
-fn diff(file: Path, source: Path?, rows: RowCount?, out: Path) -> u8 {
+fn diff(file: Path, source: Path?, rows: RowCount?, out: Path, is_quiet: Bool) -> u8 {
   refuse_to_overwrite(file, out)
   bytes = updates.make(io.read(file), read_register(open_apart_from(out, source), rows))
   save(out, bytes)
+  if is_quiet { return exit_yes }
   update = updates.decode(bytes)
   Console.print("made an update from {update.base} to {update.next}: {counted(bytes.size, "byte")}")
   exit_yes
 }
 
-fn apply(file: Path, update_path: Path) -> u8 {
+fn apply(file: Path, update_path: Path, is_quiet: Bool) -> u8 {
   update = io.read(update_path)
   io.update(file, contents => updates.apply(update, contents else fail io.error(file, :missing)))
-  Console.print("updated to {updates.decode(update).next}")
+  if not is_quiet { Console.print("updated to {updates.decode(update).next}") }
   exit_yes
 }
 

@@ -559,3 +559,20 @@ test "an address on two lines is refused at its first" with scenarios {
     expect_refused_by_all(text, "line 3: a cell has a line break in it, or a quote isn't closed")
   })
 }
+
+test "--quiet drops the line on standard output, and nothing else" with scenarios {
+  with_update(() => {
+    (command, exit_code) = each(
+      ("build - -o holds", 0),
+      ("diff holds - -o update", 0),
+      ("apply holds update", 0),
+      ("build - -o holds --rows 9", 2),
+      ("diff update - -o holds", 1),
+      ("apply holds monday.csv", 1),
+    )
+
+    (loud, files) = effects_of(command, monday)
+    expect loud.exit_code == exit_code and loud.stdout.is_empty() == (exit_code != 0)
+    expect effects_of("{command} --quiet", monday) == (CommandResult { ..loud, stdout: "" }, files)
+  })
+}
