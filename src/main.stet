@@ -301,8 +301,9 @@ fn read_register(take input: io.Reader, rows: RowCount?) -> Register {
   {
     input.each_line(line => parser.add_line(line))
     parser.finish(rows)
-  } catch register.Problem(problem) {
-    fail Trouble { message: "the register: {problem}" }
+  } catch e {
+    if e is io.Error(error) { fail error }
+    fail Trouble { message: "the register: {e}" }
   }
 }
 

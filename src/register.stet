@@ -1,5 +1,6 @@
 // The national register, which says of each tag whether it's held, and the CSV that it's read from.
 import csv
+import ./rows
 import ./tags { Status, Tag }
 
 // A register can have hundreds of millions of entries, so each is one number: twice the tag, plus
@@ -31,13 +32,7 @@ pub type Register { pub readonly entries: List<Entry> }
 // How many rows an export says that it has. A repeated row counts each time.
 pub type RowCount = Int where it >= 1
 
-pub type Problem =
-  | no_header
-  | no_rows
-  | no_header_or_rows
-  | wrong_count(expected: RowCount, found: Size)
-  | bad_row(line: Int, reason: Text)
-  | conflict(Tag)
+pub type Problem = no_header | no_rows | no_header_or_rows | conflict(Tag)
 
 Problem is Shown {
   fn text(self) -> Text {
@@ -45,10 +40,6 @@ Problem is Shown {
       :no_header => "the first line has to name the columns tag and status"
       :no_rows => "it has no rows"
       :no_header_or_rows => "{Problem.no_rows}, and {Problem.no_header}"
-      :wrong_count(expected, found) => {
-        "expected {expected.with_noun("row")}, but found {found.with_commas()}"
-      }
-      :bad_row(line, reason) => "line {line}: {reason}"
       :conflict(tag) => "{tags.show(tag)} is listed as both held and clear"
     }
   }
@@ -86,21 +77,11 @@ pub fn Parser.new() -> Parser { Parser { rows: csv.named_line_reader(','), entri
 // How many animals' rows it has read, counting a repeated one each time.
 pub spec fn Parser.row_count(self) -> Int { @entries.size }
 
-pub fn Parser.add_line(edit self, line: [u8]) fails Problem {
-  outcome = @rows.add_line(line)
-  if outcome is :invalid(kind) { fail :bad_row(@rows.error_line(), "{kind.message()}") }
-
-  // Two stray quotes, such as ditto marks, would make the lines between them into one valid cell. A
-  // held animal there would be left out of the register, and could then read as clear.
-  if @rows.is_mid_row() or line.has('\r') {
-    fail :bad_row(@rows.line, "a cell has a line break in it, or a quote isn't closed")
-  }
-
-  if outcome is :row { @entries.push(read_entry(@rows)) }
+pub fn Parser.add_line(edit self, line: [u8]) {
+  if rows.read_line(edit @rows, line) { @entries.push(read_entry(@rows)) }
 }
 
-// A register that's cut off at the end of a row looks whole, so only `expected_rows` can show it.
-pub fn Parser.finish(take self, expected_rows: RowCount?) -> Register fails Problem {
+pub fn Parser.finish(take self, expected_rows: RowCount?) -> Register {
   // It gives a register only if the count is right, and never blames a count that's right.
   spec is_count_right = if expected_rows is some(expected) { (old self).row_count() == expected }
 
@@ -111,22 +92,19 @@ pub fn Parser.finish(take self, expected_rows: RowCount?) -> Register fails Prob
 
   if @entries.is_empty() {
     has_header = @rows.names.has("tag") and @rows.names.has("status")
-    fail if has_header { :no_rows } else { :no_header_or_rows }
+    fail if has_header { Problem.no_rows } else { Problem.no_header_or_rows }
   }
 
-  if expected_rows is some(expected) and expected != @entries.size {
-    fail :wrong_count(expected, @entries.size)
-  }
-
+  rows.check_count(expected_rows, @entries.size)
   Register.of(take @entries)
 }
 
-fn read_entry(row: csv.LineReader) -> Entry fails Problem {
-  tag_cell = row.get("tag") else fail :no_header
-  status_cell = row.get("status") else fail :no_header
-  tag = tags.parse(tag_cell) else fail :bad_row(row.line, "a tag has to be 15 digits")
+fn read_entry(row: csv.LineReader) -> Entry {
+  tag_cell = row.get("tag") else fail Problem.no_header
+  status_cell = row.get("status") else fail Problem.no_header
+  tag = tags.parse(tag_cell) else fail rows.Problem.bad_row(row.line, "a tag has to be 15 digits")
   status = Status.from_name(status_cell.trim())
-    else fail :bad_row(row.line, "a status has to be held or clear")
+    else fail rows.Problem.bad_row(row.line, "a status has to be held or clear")
 
   Entry(tag, status)
 }
