@@ -6,7 +6,7 @@ pub type Tag = Int where 0 <= it < tag_count
 pub type Status = clear | held
 
 pub const tag_count = 1_000_000_000_000_000
-const tag_digits = 15
+pub const tag_digits = 15
 const tags_per_country = 1_000_000_000_000
 
 // Scanners and printed tags group the digits with spaces, so those are skipped. The digits are
