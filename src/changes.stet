@@ -1,7 +1,7 @@
-// The changes that bring an edition up to date with the register.
-import ./checker { is_exact }
+// The changes that bring an edition's sections up to date with the register.
 import ./editions {
-  Edition, SectionSize, are_in_order, build_sections, stop_at_borders, tags_per_section,
+  SectionSize, are_in_order, are_intact, build_sections, is_answered, stop_at_borders,
+  tags_per_section,
 }
 import ./lists { Offset, PlainList, list_bytes }
 import ./register { Entry, Register, is_in_order }
@@ -15,23 +15,21 @@ part proofs/pieces
 pub type Change = keep | flip(PlainList) | drop | add(Range, Filter)
 
 pub fn plan(
-  edition: Edition,
+  sections: [Section],
   register: Register,
   section_size: SectionSize = tags_per_section,
 ) -> List<Change> {
-  require edition.is_intact()
+  proved require are_in_order(sections) and are_intact(sections)
 
-  // A plan fits its edition, so `follow` accepts it.
-  claim fit(result, edition)
+  // A plan fits its sections, so `follow` accepts it.
+  claim fit(result, sections)
 
   // Then every registered tag gets exactly the right answer, a section that has no registered tags
   // left is gone, and no range has come to span two countries.
-  claim every number: u32 {
-    if follow(edition, result, number) returns next {
-      is_exact(next, register)
-        and every section in next.sections { section.range.has_any(register.entries) }
-        and (stop_at_borders(next.sections) or not stop_at_borders(edition.sections))
-    }
+  claim if follow(sections, result) returns next {
+    every entry in register.entries { is_answered(entry, next) }
+      and every section in next { section.range.has_any(register.entries) }
+      and (stop_at_borders(next) or not stop_at_borders(sections))
   }
 
   // No section that it adds is larger than a plain list would make it.
@@ -39,9 +37,9 @@ pub fn plan(
 
   var changes = List<Change>(), rest = register.entries[..]
   spec var planned = register.entries[..0]
-  for at, section in edition.sections {
-    spec done = edition.sections[..at]
-    spec floor = if at == 0 { 0 } else { edition.sections[at - 1].range.last + 1 }
+  for at, section in sections {
+    spec done = sections[..at]
+    spec floor = if at == 0 { 0 } else { sections[at - 1].range.last + 1 }
 
     invariant register.entries == planned + rest and is_in_order(rest)
     invariant every entry in rest { entry.tag() >= floor }
@@ -64,12 +62,12 @@ pub fn plan(
     changes.append(revised)
     spec planned = planned + rest[..end]
     rest = rest[end..]
-    prove edition.sections[..at + 1] == done + [section]
+    prove sections[..at + 1] == done + [section]
   }
 
   beyond = additions(rest, section_size)
-  spec top = if edition.sections.last() is some(section) { section.range.last + 1 } else { 0 }
-  proof plan_grows(changes, edition.sections, planned, beyond, [], rest, top, tags.tag_count)
+  spec top = if sections.last() is some(section) { section.range.last + 1 } else { 0 }
+  proof plan_grows(changes, sections, planned, beyond, [], rest, top, tags.tag_count)
   proof additions_stay_compact(beyond, register.entries, planned.size, register.entries.size)
   changes + beyond
 }
@@ -138,58 +136,55 @@ fn addition(section: Section) -> Change {
 }
 
 // Whether the changes account for every section, and leave the ranges in order.
-pub spec fn fit(changes: [Change], edition: Edition) -> Bool {
-  edition.is_intact()
-    and used_by(changes) == edition.sections.size
-    and are_apart(pieces_after(edition.sections, changes))
+pub spec fn fit(changes: [Change], sections: [Section]) -> Bool {
+  are_intact(sections)
+    and used_by(changes) == sections.size
+    and are_apart(pieces_after(sections, changes))
 }
 
-pub fn follow(edition: Edition, changes: [Change], number: u32) -> Edition fails Malformed {
-  spec pieces = pieces_after(edition.sections, changes)
+pub fn follow(sections: [Section], changes: [Change]) -> List<Section> fails Malformed {
+  spec pieces = pieces_after(sections, changes)
 
-  claim succeeds == fit(changes, edition)
-  claim if succeeds { result.is_intact() and result.number == number }
+  claim succeeds == fit(changes, sections)
+  claim if succeeds { are_intact(result) and are_in_order(result) }
   claim if succeeds {
-    result.sections.size == pieces.size
-      and every i, piece in pieces { is_made_from(result.sections[i], piece) }
+    result.size == pieces.size and every i, piece in pieces { is_made_from(result[i], piece) }
   }
 
-  var sections = List<Section>(), used: Size = 0
+  var next = List<Section>(), used: Size = 0
   for at, change in changes {
-    spec done = pieces_after(edition.sections, changes[..at])
+    spec done = pieces_after(sections, changes[..at])
 
-    invariant used == used_by(changes[..at]) and used <= edition.sections.size
-    invariant every i in 0..used { edition.sections[i].filter is not none }
-    invariant are_in_order(sections)
-    invariant sections.size == done.size
-      and every i, piece in done { is_made_from(sections[i], piece) }
+    invariant used == used_by(changes[..at]) and used <= sections.size
+    invariant every i in 0..used { sections[i].filter is not none }
+    invariant are_in_order(next)
+    invariant next.size == done.size and every i, piece in done { is_made_from(next[i], piece) }
 
-    proof pieces_only_grow(edition.sections, changes, at + 1)
-    prove pieces_after(edition.sections, changes[..at + 1])
-      == done + pieces_of(change, edition.sections.get(used))
+    proof pieces_only_grow(sections, changes, at + 1)
+    prove pieces_after(sections, changes[..at + 1]) == done + pieces_of(change, sections.get(used))
     (range, filter) = match change {
-      :keep => next_section(edition, edit used)
+      :keep => next_section(sections, edit used)
       :flip(flips) => {
-        (same_range, before) = next_section(edition, edit used)
+        (same_range, before) = next_section(sections, edit used)
         (same_range, before.with_flips(flips))
       }
       :drop => {
-        _ = next_section(edition, edit used)
+        _ = next_section(sections, edit used)
         continue
       }
       :add(new_range, new_filter) => (new_range, new_filter)
     }
 
-    if sections.last() is some(last) and last.range.last >= range.first { fail Malformed {} }
-    sections.push(Section { range, filter })
+    if next.last() is some(last) and last.range.last >= range.first { fail Malformed {} }
+    next.push(Section { range, filter })
   }
 
-  if used != edition.sections.size { fail Malformed {} }
-  Edition(number, sections)
+  if used != sections.size { fail Malformed {} }
+  next
 }
 
-fn next_section(edition: Edition, edit used: Size) -> (Range, Filter) fails Malformed {
-  section = edition.sections.get(used) else fail Malformed {}
+fn next_section(sections: [Section], edit used: Size) -> (Range, Filter) fails Malformed {
+  section = sections.get(used) else fail Malformed {}
   used += 1
   (section.range, section.filter else fail Malformed {})
 }

@@ -1,3 +1,4 @@
+import ./editions { Edition }
 import ./samples { Animal, herd, ireland, register_of, statuses, uk }
 
 fn read_back(changes: [Change]) -> List<Change> {
@@ -9,6 +10,10 @@ fn read_back(changes: [Change]) -> List<Change> {
   read_changes
 }
 
+fn followed(edition: Edition, changes: [Change], number: u32) -> Edition {
+  Edition(number, follow(edition.sections, changes))
+}
+
 // Each day keeps most of the day before's animals, so that sections are flipped as well as rebuilt.
 data Day { removed: Size, changed: List<Animal> }
 
@@ -18,11 +23,11 @@ test "day after day, every registered tag gets its status" (first: List<Animal>,
   var edition = Edition.build(register_of(animals), 1, section_size)
   for day in days {
     animals = animals[min(day.removed, animals.size)..] + day.changed
-    changes = plan(edition, register_of(animals), section_size)
+    changes = plan(edition.sections, register_of(animals), section_size)
     expect read_back(changes) == changes
-    edition = follow(edition, changes, 1)
+    edition = followed(edition, changes, 1)
     for tag, status in statuses(animals) { expect edition.answer(tag).name == status.name }
-    expect plan(edition, register_of(animals), section_size).all(change => change == :keep)
+    expect plan(edition.sections, register_of(animals), section_size).all(change => change == :keep)
   }
 }
 
@@ -36,7 +41,7 @@ test "no section that an update makes has too many tags" (
   // A standstill is what gets sections replaced.
   is_standstill = each(false, true)
   today = register_of(after + if is_standstill { all_held() } else { [] })
-  for change in plan(edition, today, section_size) {
+  for change in plan(edition.sections, today, section_size) {
     :add(range, _) = change else continue
     expect today.entries.count(entry => range.covers(entry.tag())) <= section_size
   }
@@ -52,55 +57,60 @@ test "one hold is one flip, and lifting it restores the edition" {
   before = Register.of(entries)
   entries[15] = Entry(uk + 5000, :held)
   edition = Edition.build(before, 1)
-  changes = plan(edition, Register.of(entries))
+  changes = plan(edition.sections, Register.of(entries))
   expect changes == [:keep, :flip(PlainList.of([5000]))]
 
-  held = follow(edition, changes, 2)
-  expect follow(held, plan(held, before), 1) == edition
+  held = followed(edition, changes, 2)
+  expect followed(held, plan(held.sections, before), 1) == edition
 }
 
 test "calves born inside a range get their status" {
   cows = herd(uk, 2000, 1000, 10)
   calves = herd(uk + 1, 100, 1000, 10)
   edition = Edition.build(Register.of(cows), 1)
-  changes = plan(edition, Register.of(cows + calves))
+  changes = plan(edition.sections, Register.of(cows + calves))
   expect changes is [:flip(_)]
 
-  updated = follow(edition, changes, 2)
+  updated = followed(edition, changes, 2)
   expect (cows + calves).all(entry => updated.answer(entry.tag()) == Answer.of(entry.status()))
 }
 
 test "a standstill replaces the section in a few bytes" {
   edition = Edition.build(Register.of(herd(uk, 2000, 1000, 1)), 1)
-  changes = plan(edition, Register.of(herd(uk, 2000, 1000, 100)))
+  changes = plan(edition.sections, Register.of(herd(uk, 2000, 1000, 100)))
   expect changes is [:drop, :add(_, _)] and byte_count(changes) <= 20
 }
 
 test "a section that's replaced is split as a build would split it" {
   pilot = Edition.build(Register.of(herd(uk, 2, 299, 0)), 1, section_size: 100)
   today = Register.of(herd(uk, 300, 1, 100))
-  expect follow(pilot, plan(pilot, today, section_size: 100), 2).sections.map(s => s.range.first)
+  expect followed(pilot, plan(pilot.sections, today, section_size: 100), 2).sections
+      .map(s => s.range.first)
     == [uk, uk + 100, uk + 200]
 }
 
 test "new tags get their own range, and a range with no tags left is forgotten" {
   edition = Edition.build(Register.of(herd(ireland, 2, 1, 0) + herd(uk, 2, 1, 0)), 1)
   today = Register.of(herd(uk, 2, 1, 0) + herd(uk + 10, 1, 1, 100))
-  updated = follow(edition, plan(edition, today), 2)
+  updated = followed(edition, plan(edition.sections, today), 2)
   expect [ireland, uk, uk + 2, uk + 9, uk + 10].map(tag => updated.answer(tag))
     == [:unknown, :clear, :unknown, :unknown, :held]
 }
 
 test "neighbors on either side of a border don't share a range" {
   edition = Edition.build(Register.of(herd(uk + 1, 1, 1, 0)), 1)
-  updated = follow(edition, plan(edition, Register.of(herd(uk - 2, 4, 1, 0))), 2)
+  updated = followed(edition, plan(edition.sections, Register.of(herd(uk - 2, 4, 1, 0))), 2)
   expect updated.sections.map(section => (section.range.first, section.range.last))
     == [(uk - 2, uk - 1), (uk, uk), (uk + 1, uk + 1)]
 }
 
 test "changes that don't fit the edition are refused" {
   edition = Edition.build(Register.of(herd(uk, 2, 1, 0)), 1)
-  expect follow(edition, [], 2) fails Malformed {}
-  expect follow(edition, [:keep, :keep], 2) fails Malformed {}
-  expect follow(edition, [:keep, addition(Section.of(herd(uk + 1, 2, 1, 0)))], 2) fails Malformed {}
+  expect followed(edition, [], 2) fails Malformed {}
+  expect followed(edition, [:keep, :keep], 2) fails Malformed {}
+  expect followed(
+    edition,
+    [:keep, addition(Section.of(herd(uk + 1, 2, 1, 0)))],
+    2,
+  ) fails Malformed {}
 }

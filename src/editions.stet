@@ -14,6 +14,10 @@ pub spec fn are_in_order(sections: [Section]) -> Bool {
   }
 }
 
+pub spec fn are_intact(sections: [Section]) -> Bool {
+  every section in sections { section.filter is not none }
+}
+
 // Whether no range spans two countries.
 pub spec fn stop_at_borders(sections: [Section]) -> Bool {
   every section in sections { section.range.is_in_one_country() }
@@ -112,7 +116,7 @@ pub fn build_sections(entries: [Entry], section_size: SectionSize) -> List<Secti
   built
 }
 
-spec fn is_answered(entry: Entry, sections: [Section]) -> Bool {
+pub spec fn is_answered(entry: Entry, sections: [Section]) -> Bool {
   any section in sections { section.answer(entry.tag()) == Answer.of(entry.status()) }
 }
 

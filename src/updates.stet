@@ -79,8 +79,8 @@ pub fn make(file: [u8], register: Register) -> List<u8> fails Refusal {
 
   edition = intact_edition(file)
   number = edition.number.checked_add(1) else fail :last_number
-  planned = changes.plan(edition, register)
-  next = changes.follow(edition, planned, number) catch _ { panic("a plan fits its edition") }
+  planned = changes.plan(edition.sections, register)
+  next = follow(edition, planned, number) catch _ { panic("a plan fits its edition") }
   next_file = checker.encode_checked(next, register)
   bytes = encode(Update {
     base: Name.of(edition, file),
@@ -109,7 +109,7 @@ pub fn apply(update_file: [u8], file: [u8]) -> List<u8> fails Refusal {
       and edition_file.decode(file) returns edition
       and update.base == Name { number: edition.number, fingerprint: sha256(file) }
       and update.next != update.base
-      and changes.follow(edition, update.changes, update.next.number) returns next
+      and follow(edition, update.changes, update.next.number) returns next
       and edition_file.encode(next) returns next_file
       and update.next.fingerprint == sha256(next_file) {
     succeeds and result == next_file
@@ -128,10 +128,14 @@ pub fn apply(update_file: [u8], file: [u8]) -> List<u8> fails Refusal {
   if found == update.next { fail :already_applied(found) }
   if found != update.base { fail :other_edition(update.base, found) }
 
-  next = changes.follow(edition, update.changes, update.next.number) catch _ { fail :wrong_result }
+  next = follow(edition, update.changes, update.next.number) catch _ { fail :wrong_result }
   next_file = edition_file.encode(next)
   if Name.of(next, next_file) != update.next { fail :wrong_result }
   next_file
+}
+
+fn follow(edition: Edition, planned: [Change], number: u32) -> Edition fails Malformed {
+  Edition(number, changes.follow(edition.sections, planned))
 }
 
 fn intact_edition(file: [u8]) -> Edition fails Refusal {
