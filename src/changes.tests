@@ -11,7 +11,7 @@ fn read_back(changes: [Change]) -> List<Change> {
 }
 
 fn followed(edition: Edition, changes: [Change], number: u32) -> Edition {
-  Edition(number, follow(edition.sections, changes))
+  Edition(number, follow(edition.sections, changes), [])
 }
 
 // Each day keeps most of the day before's animals, so that sections are flipped as well as rebuilt.

@@ -96,10 +96,14 @@ pub fn decode(bytes: [u8]) -> Edition fails Unreadable {
   directory = read_directory(header_of(bytes)) catch Malformed {} { fail :bad_header }
   if bytes.size > directory.file_size { fail :too_long }
   proof filters_read_back(bytes, directory.listings)
-  Edition(directory.number, directory.listings.map(listing => Section {
-    range: listing.range,
-    filter: read_filter(bytes, listing),
-  }))
+  Edition(
+    directory.number,
+    directory.listings.map(listing => Section {
+      range: listing.range,
+      filter: read_filter(bytes, listing),
+    }),
+    [],
+  )
 }
 
 // Returns the header, without its last seal.

@@ -1,4 +1,7 @@
-// An edition is everything that a reader knows: sections, in the order of their ranges.
+// An edition is everything that a reader knows: sections and held herds, in the order of their
+// tags.
+import ./herds { Herd, HerdList }
+import ./holds { Hold }
 import ./register { Entry, Register, is_in_order }
 import ./sections { Answer, Section, compact_in_whole }
 import ./tags { Tag }
@@ -23,49 +26,103 @@ pub spec fn stop_at_borders(sections: [Section]) -> Bool {
   every section in sections { section.range.is_in_one_country() }
 }
 
-pub type Edition { pub readonly number: u32, pub readonly sections: List<Section> }
-  claim are_in_order(@sections)
+pub type Edition {
+  pub readonly number: u32,
+  pub readonly sections: List<Section>,
+  pub readonly holds: List<Hold>,
+}
+  claim are_in_order(@sections) and holds.are_in_order(@holds)
 
-pub fn Edition.new(number: u32, take sections: List<Section>) -> Edition {
-  proved require are_in_order(sections)
+pub fn Edition.new(number: u32, take sections: List<Section>, take held: List<Hold>) -> Edition {
+  proved require are_in_order(sections) and holds.are_in_order(held)
 
-  Edition { number, sections }
+  Edition { number, sections, holds: held }
 }
 
 pub fn Edition.is_intact(self) -> Bool {
   // Other claims rest on this, so it's tied to what a reader would see.
-  claim result == every section in @sections { section.answer(section.range.first) != :damaged }
+  claim result
+    == (every section in @sections { section.answer(section.range.first) != :damaged }
+      and every hold in @holds { hold.answer(hold.herd.range.first, :clear) != :damaged })
 
   @sections.all(section => section.filter is not none)
+    and @holds.all(hold => hold.clear is not none)
+}
+
+pub spec fn Edition.is_in_held_herd(self, tag: Tag) -> Bool {
+  any hold in @holds { hold.herd.range.covers(tag) }
+}
+
+// Whether the edition holds the herd, and each of its tags that isn't registered reads as held.
+pub spec fn Edition.holds_in_full(self, herd: Herd, register: Register) -> Bool {
+  any hold in @holds { hold.herd == herd } and every tag: Tag {
+    if herd.range.covers(tag) and not register.has(tag) { @answer(tag) == :held }
+  }
+}
+
+// Whether it holds every listed herd in full, and no other herd.
+pub spec fn Edition.holds_just(self, list: HerdList, register: Register) -> Bool {
+  every herd in list.herds { @holds_in_full(herd, register) }
+    and every hold in @holds { list.herds.has(hold.herd) }
 }
 
 pub fn Edition.answer(self, tag: Tag) -> Answer {
-  // A tag is unknown if it's outside every range, and otherwise its own section answers.
+  // A tag is unknown if it's outside every range, and a held herd counts as one.
   claim (result == :unknown)
-    == every section in @sections { tag < section.range.first or tag > section.range.last }
+    == (not @is_in_held_herd(tag)
+      and every section in @sections { tag < section.range.first or tag > section.range.last })
+
+  // Outside the held herds, a tag's own section answers.
   claim every section in @sections {
-    if section.range.covers(tag) { result == section.answer(tag) }
+    if section.range.covers(tag) and not @is_in_held_herd(tag) { result == section.answer(tag) }
   }
 
-  // Only a section that's intact can clear an animal.
+  // A tag reads as damaged exactly when its section is, or its herd's hold.
+  claim (result == :damaged)
+    == (any section in @sections { section.range.covers(tag) and section.filter is none }
+      or any hold in @holds { hold.herd.range.covers(tag) and hold.clear is none })
+
+  // Only a section that's intact can clear an animal, so a hold never does.
   claim if result == :clear {
-    any section in @sections { section.range.covers(tag) and section.filter is not none }
+    any section in @sections {
+      section.range.covers(tag) and section.filter is not none and section.answer(tag) == :clear
+    }
   }
 
   // The recursion is one call for each layer, and a file has at most 64.
   claim never panics except ["deep recursion"]
 
-  at = @sections.partition_point(section => section.range.last < tag)
-  if at < @sections.size { @sections[at].answer(tag) } else { :unknown }
+  by_section = answer_by(@sections, tag)
+  if holds.find(@holds, tag) is some(hold) { hold.answer(tag, by_section) } else { by_section }
+}
+
+// The answer that the tag gets if no herd is held.
+pub fn answer_by(sections: [Section], tag: Tag) -> Answer {
+  proved require are_in_order(sections)
+
+  claim (result == :unknown) == every section in sections { not section.range.covers(tag) }
+  claim every section in sections {
+    if section.range.covers(tag) { result == section.answer(tag) }
+  }
+
+  at = sections.partition_point(section => section.range.last < tag)
+  if at < sections.size { sections[at].answer(tag) } else { :unknown }
 }
 
 pub fn Edition.build(
   register: Register,
   number: u32,
   section_size: SectionSize = tags_per_section,
+  held: HerdList = HerdList.empty(),
 ) -> Edition {
-  // Every registered tag gets exactly the right answer.
+  // Every registered tag gets exactly the right answer, whichever herds are held.
   claim every entry in register.entries { result.answer(entry.tag()) == Answer.of(entry.status()) }
+
+  // Just the listed herds are held, and every other tag of theirs reads as held.
+  claim result.holds_just(held, register) and result.is_intact()
+
+  // The sections don't depend on which herds are held.
+  claim result.sections == build_sections(register.entries, section_size)
 
   // Each range runs from one registered tag to another of the same country.
   claim stop_at_borders(result.sections)
@@ -76,9 +133,9 @@ pub fn Edition.build(
     section.filter is some(filter) and filter.is_compact(section.range, register.entries)
   }
 
-  // An animal from a country that has no tag in the register is unknown.
+  // An animal from a country that has no tag in the register is unknown, unless its herd is held.
   claim every tag: Tag {
-    if result.answer(tag) != :unknown {
+    if result.answer(tag) != :unknown and not result.is_in_held_herd(tag) {
       any entry in register.entries { tags.country(entry.tag()) == tags.country(tag) }
     }
   }
@@ -87,7 +144,11 @@ pub fn Edition.build(
   claim never panics except ["deep recursion"]
   claim terminates
 
-  Edition { number, sections: build_sections(register.entries, section_size) }
+  Edition {
+    number,
+    sections: build_sections(register.entries, section_size),
+    holds: held.herds.map(herd => Hold.of(herd, register)),
+  }
 }
 
 pub fn build_sections(entries: [Entry], section_size: SectionSize) -> List<Section> {

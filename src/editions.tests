@@ -1,4 +1,7 @@
-import ./samples { Animal, herd, ireland, register_of, statuses, uk }
+import ./samples {
+  Animal, HerdOf, digits_of, expected_answer, herd, herd_named, ireland, list_named, register_of,
+  statuses, tags_to_try, uk,
+}
 
 test "every registered tag gets its status" (animals: List<Animal>) {
   edition = Edition.build(register_of(animals), 1, section_size: each(1, 3, 100))
@@ -23,4 +26,38 @@ test "the lowest and highest tags" {
   edition =
     Edition.build(Register.of([Entry(highest, :held), Entry(0, :held), Entry(1, :clear)]), 1)
   expect [0, 1, highest].map(tag => edition.answer(tag)) == [:held, :clear, :held]
+}
+
+test "holding herds changes the answers of just their unregistered tags" (
+  animals: List<Animal>,
+  drawn: List<HerdOf>,
+) {
+  (register, registered, listed) = (register_of(animals), statuses(animals), digits_of(drawn))
+  section_size: SectionSize = each(2, 100)
+  unheld = Edition.build(register, 1, section_size)
+  edition = Edition.build(register, 1, section_size, list_named(listed))
+  for tag in tags_to_try() {
+    expect edition.answer(tag).name
+      == expected_answer(tag, registered, listed, unheld.answer(tag).name)
+  }
+}
+
+test "the lowest and highest herds, with no registered animal" {
+  highest = tags.tag_count - 1
+  edition = Edition.build(Register.of([]), 1, held: list_named(["0000", "99999999999999"]))
+  expect [0, 99_999_999_999, highest - 9, highest].all(tag => edition.answer(tag) == :held)
+  expect [100_000_000_000, highest - 10].all(tag => edition.answer(tag) == :unknown)
+}
+
+test "damage to a section or to a hold shows in a held herd" {
+  sound = Edition.build(Register.of(herd(uk, 2, 2, 0)), 1, held: list_named(["8260"]))
+  tried = [uk, uk + 1, uk + 3]
+  expect tried.map(tag => sound.answer(tag)) == [:clear, :held, :held]
+
+  no_section = Edition(1, [Section { ..sound.sections[0], filter: none }], sound.holds)
+  expect tried.map(tag => no_section.answer(tag)) == [:damaged, :damaged, :held]
+
+  no_hold = Edition(1, sound.sections, [Hold { herd: herd_named("8260"), clear: none }])
+  expect tried.map(tag => no_hold.answer(tag)) == [:damaged, :damaged, :damaged]
+  expect sound.is_intact() and not no_section.is_intact() and not no_hold.is_intact()
 }

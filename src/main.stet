@@ -76,12 +76,12 @@ claim before io.update(_, _) {
 
 // Every edition is right for a register with no animals, so nothing is built from one, updated to
 // one or checked against one.
-claim before Edition.build(register, _, _) { not register.entries.is_empty() }
+claim before Edition.build(register, _, _, _) { not register.entries.is_empty() }
 claim before updates.make(_, register) { not register.entries.is_empty() }
 claim before checker.check(_, register) { not register.entries.is_empty() }
 
 // Nor is a register used until it has been compared with the command line's --rows.
-claim before Edition.build(register, _, _) { has_stated_rows(register) }
+claim before Edition.build(register, _, _, _) { has_stated_rows(register) }
 claim before updates.make(_, register) { has_stated_rows(register) }
 claim before checker.check(_, register) { has_stated_rows(register) }
 

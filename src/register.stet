@@ -29,6 +29,21 @@ pub spec fn is_in_order(entries: [Entry]) -> Bool {
 pub type Register { pub readonly entries: List<Entry> }
   claim is_in_order(@entries)
 
+pub spec fn Register.has(self, tag: Tag) -> Bool {
+  any entry in @entries { entry.tag() == tag }
+}
+
+pub fn Register.between(self, first: Tag, last: Tag) -> [Entry] {
+  claim is_in_order(result)
+  claim every entry in result { @entries.has(entry) and first <= entry.tag() <= last }
+  claim every entry in @entries {
+    if first <= entry.tag() <= last { result.has(entry) }
+  }
+
+  rest = @entries[@entries.partition_point(entry => entry.tag() < first)..]
+  rest[..rest.partition_point(entry => entry.tag() <= last)]
+}
+
 // How many rows an export says that it has. A repeated row counts each time.
 pub type RowCount = Int where it >= 1
 

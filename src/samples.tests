@@ -1,5 +1,6 @@
 // Registers for the other tests to use.
 import random
+import ./herds { Herd, HerdList }
 import ./register { Entry, Register }
 import ./tags { Status, Tag }
 
@@ -29,4 +30,51 @@ pub fn statuses(animals: [Animal]) -> Map<Tag, Status> {
 
 pub fn register_of(animals: [Animal]) -> Register {
   Register.of(statuses(animals).map((tag, status) => Entry(tag, status)))
+}
+
+pub fn herd_named(digits: Str) -> Herd { herds.parse(digits) else panic("{digits} isn't a herd") }
+
+pub fn list_named(listed: [Text]) -> HerdList { HerdList.of(listed.map(one => herd_named(one))) }
+
+// A generated herd is the start of an animal's tag. With 4 digits it has all of a country's
+// animals, with 8 it has ten of them, and with more it has one.
+pub data HerdOf { animal: Animal, length: Length }
+pub type Length = four | eight | nine | fourteen
+
+pub table digit_count(length: Length) -> Size {
+  :four     => 4
+  :eight    => 8
+  :nine     => 9
+  :fourteen => 14
+}
+
+// Returns the herds' digits, but for a herd that overlaps an earlier one.
+pub fn digits_of(drawn: [HerdOf]) -> List<Text> {
+  var listed = List<Text>()
+  for one in drawn {
+    digits = tags.show(one.animal.tag())[..digit_count(one.length)]
+    if not listed.any(other => digits.starts_with(other) or other.starts_with(digits)) {
+      listed.push(digits)
+    }
+  }
+
+  listed
+}
+
+// Every tag that a generated animal can have, and those of calves on either side.
+pub fn tags_to_try() -> List<Tag> {
+  [ireland, uk].flat_map(country => {
+    List.filled_by(41 * 4, i => Tag(country + i / 4 * 1_000_000 + [-1, 0, 9, 10][i % 4]))
+  })
+}
+
+// The ticket's rule, on digits alone. `unheld` is the tag's answer had no herd ever been held.
+pub fn expected_answer(
+  tag: Tag,
+  registered: Map<Tag, Status>,
+  listed: [Text],
+  unheld: Str,
+) -> Text {
+  if registered.get(tag) is some(status) { return status.name }
+  if listed.any(digits => tags.show(tag).starts_with(digits)) { "held" } else { unheld }
 }

@@ -194,7 +194,7 @@ pub proof fn compact_in_whole(
   }
 }
 
-fn offsets_with(status: Status, entries: [Entry], range: Range) -> List<Offset> {
+pub fn offsets_with(status: Status, entries: [Entry], range: Range) -> List<Offset> {
   proved require every entry in entries { range.covers(entry.tag()) }
   proved require is_in_order(entries)
 

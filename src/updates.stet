@@ -135,7 +135,7 @@ pub fn apply(update_file: [u8], file: [u8]) -> List<u8> fails Refusal {
 }
 
 fn follow(edition: Edition, planned: [Change], number: u32) -> Edition fails Malformed {
-  Edition(number, changes.follow(edition.sections, planned))
+  Edition(number, changes.follow(edition.sections, planned), [])
 }
 
 fn intact_edition(file: [u8]) -> Edition fails Refusal {

@@ -1,0 +1,64 @@
+// A hold on a whole herd lies over the sections, which are the same with it or without it.
+import ./herds { Herd }
+import ./lists { Offset, PlainList }
+import ./register { Entry, Register }
+import ./sections { Answer }
+import ./tags { Tag }
+
+// `clear` has the herd's tags that are registered as clear, counted from its first. It's a plain
+// list, since a cascade would also match some tags that aren't registered. A hold that was damaged
+// on its way to a reader keeps its herd, and has no list.
+pub data Hold { herd: Herd, clear: PlainList? }
+
+pub spec fn are_in_order(holds: [Hold]) -> Bool {
+  every i in 0..holds.size {
+    every j in i + 1..holds.size { holds[i].herd.range.last < holds[j].herd.range.first }
+  }
+}
+
+// Whether the hold is intact, and lists just the tags of its herd that are registered as clear.
+pub spec fn Hold.is_for(self, register: Register) -> Bool {
+  @clear is some(clear) and every offset: Offset {
+    clear.offsets.has(offset) == any entry in register.entries {
+      entry.status() == :clear
+        and @herd.range.covers(entry.tag())
+        and entry.tag() == @herd.range.first + offset
+    }
+  }
+}
+
+pub fn Hold.of(herd: Herd, register: Register) -> Hold {
+  claim result.herd == herd and result.is_for(register)
+
+  Hold { herd, clear: clear_offsets(herd, register) }
+}
+
+fn clear_offsets(herd: Herd, register: Register) -> PlainList {
+  entries = register.between(herd.range.first, herd.range.last)
+  PlainList.of(sections.offsets_with(:clear, entries, herd.range))
+}
+
+// Returns the hold on the tag's herd.
+pub fn find(holds: [Hold], tag: Tag) -> read Hold? {
+  proved require are_in_order(holds)
+
+  claim if result is some(hold) { holds.has(hold) and hold.herd.range.covers(tag) }
+  claim every hold in holds {
+    if hold.herd.range.covers(tag) { result == hold }
+  }
+
+  at = holds.partition_point(hold => hold.herd.range.last < tag)
+  if at < holds.size and holds[at].herd.range.covers(tag) { holds[at] } else { none }
+}
+
+// `by_section` is the answer that the tag would get if its herd weren't held.
+pub fn Hold.answer(self, tag: Tag, by_section: Answer) -> Answer {
+  proved require @herd.range.covers(tag)
+
+  clear = @clear else return :damaged
+  match by_section {
+    :damaged => :damaged
+    :clear if clear.has(tag - @herd.range.first) => :clear
+    :clear | :held | :unknown => :held
+  }
+}
