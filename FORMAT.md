@@ -27,14 +27,40 @@ A filter is:
 4. The list that ends the cascade.
 5. A list of the offsets that updates have *flipped*.
 
+## An edition that holds herds
+
+An edition that holds one herd or more starts with `TAGF2`, and any other with `TAGF1`. A reader that
+doesn't know of herds has to refuse `TAGF2`, or it would clear their calves. The sections are the
+same as they would be with no herd held, and two parts are added.
+
+| Part | Where | Contents |
+|-|-|-|
+| Herds | In the directory, before its seal | The number of held herds, which is 1 or more |
+| | | For each herd: its range, the number of bytes in its record, and the record's checksum |
+| Records | After the filters | Each herd's record, in order, with nothing between or after them |
+
+The floor starts at 0 again for the first herd. A herd's range runs from its digits followed by
+zeros to its digits followed by nines, so herd 826012345 is 826012345000000 to 826012345999999. A
+herd has 4 to 14 digits, and a file is refused if it has a range that isn't a herd's.
+
+A *record* is a list of the herd's tags that are registered as clear, as offsets from the first tag
+of the herd's range. One that runs past the range is damaged.
+
 ## Looking up a tag
 
 1. If either seal is wrong, refuse the file.
-2. If no range covers the tag, it's **unknown**.
+2. If no section's range covers the tag, it's **unknown**.
 3. If the section's filter is cut short or fails its checksum, the tag is **damaged**.
 4. Count how many of the layers, and then their list, match the tag's offset before the first that
    doesn't. If the count is odd, the tag has the listed status, and otherwise it has the other one.
 5. If the offset is among the flipped ones, reverse that answer.
+
+That's the sections' answer. It stands unless a held herd's range covers the tag, and then:
+
+1. If that answer is damaged, or the herd's record is cut short or fails its checksum, the tag is
+   **damaged**.
+2. If that answer is clear, and the tag is in the herd's record, it's **clear**.
+3. Otherwise it's **held**, even if no section covers it.
 
 Layer `d` matches if its bit `position` is set for every probe `p`. Both count from 0, and bit `n` is
 `bytes[n / 8] >> (n % 8) & 1`. With arithmetic that wraps at 64 bits, this is SplitMix64:

@@ -1,7 +1,9 @@
-// The file that readers carry: a header that lists the sections, and then each section's filter.
-// FORMAT.md has the layout.
+// The file that readers carry: a header that lists the sections and the held herds, and then each
+// section's filter and each herd's record. FORMAT.md has the layout.
 import crc
 import ./editions { Edition }
+import ./herds { Herd }
+import ./holds { Hold }
 import ./sections { Filter, Range, Section }
 import ./tags
 import ./wire { Malformed, is_sealed_at, number_bytes, seal_size, sealed, u32_bytes }
@@ -9,6 +11,10 @@ import ./wire { Malformed, is_sealed_at, number_bytes, seal_size, sealed, u32_by
 part proofs/damage, proofs/layout
 
 const magic = "TAGF1"
+
+// A file that holds a herd starts differently, so that a reader which knows nothing of herds
+// refuses it.
+const herds_magic = "TAGF2"
 
 // The header's size has a seal of its own, so that damage to it can't move the header's seal.
 const header_size_at = 5
@@ -23,16 +29,16 @@ pub table Unreadable | message: Str {
   too_long           | "it's longer than its header says"
 }
 
-// What the header says of a section. The checksum is kept here and not beside the filter, so that
-// a filter from another place or another edition doesn't pass for this one.
+// What the header says of a section or a herd. The checksum is kept here and not beside the bytes,
+// so that bytes from another place or another edition don't pass for these.
 data Listing { range: Range, start: Size, end: Size, checksum: u32 }
 
-data Directory { number: u32, listings: List<Listing>, file_size: Size }
+data Directory { number: u32, sections: List<Listing>, herds: List<Listing>, file_size: Size }
 
 pub spec fn is_file_of(bytes: [u8], edition: Edition) -> Bool {
   edition.is_intact()
     and directory_at + directory_bytes(edition).size <= u32.max_value()
-    and bytes == sealed(header_bytes(edition)) + all_filter_bytes(edition.sections)
+    and bytes == sealed(header_bytes(edition)) + body_bytes(edition)
 }
 
 // An edition reads back as it was written.
@@ -47,37 +53,80 @@ pub fn encode(edition: Edition) -> List<u8> {
 
   claim is_file_of(result, edition)
 
-  var directory = List<u8>(), filters = List<u8>(), floor = 0
+  var directory = List<u8>(), body = List<u8>()
   directory.put_le32(edition.number)
-  wire.put_number(edit directory, edition.sections.size)
-  spec heading = directory
-  for i, section in edition.sections {
-    spec done = edition.sections[..i]
+  write_sections(edition.sections, edit directory, edit body)
+  if not edition.holds.is_empty() { write_holds(edition.holds, edit directory, edit body) }
 
-    invariant directory == heading + all_listing_bytes(done) and floor == floor_after(done)
-    invariant filters == all_filter_bytes(done)
-
-    filter = section.filter else panic("only an intact edition is written")
-    bytes = filter.encode()
-    section.range.write(edit directory, floor)
-    wire.put_number(edit directory, bytes.size)
-    directory.put_le32(crc.crc32(0, bytes))
-    filters.extend(bytes)
-    floor = section.range.last + 1
-  }
-
-  var out = copy magic.bytes
+  var out = copy (if edition.holds.is_empty() { magic } else { herds_magic }).bytes
   out.put_le32(u32.of(directory_at + directory.size) else header_is_too_large())
   wire.seal(edit out)
   out.extend(directory)
   wire.seal(edit out)
-  out + filters
+  out + body
 }
 
-// The format's one limit, which takes over a hundred million sections to reach.
+fn write_sections(sections: [Section], edit directory: List<u8>, edit body: List<u8>) {
+  spec blocks = section_blocks(sections)
+
+  proved require editions.are_in_order(sections) and editions.are_intact(sections)
+
+  claim directory == old directory + table_bytes(blocks) and body == old body + contents(blocks)
+
+  wire.put_number(edit directory, sections.size)
+  var floor = 0
+  for i, section in sections {
+    invariant directory
+      == old directory + number_bytes(blocks.size) + all_listing_bytes(blocks[..i])
+    invariant body == old body + contents(blocks[..i]) and floor == floor_after(blocks[..i])
+
+    filter = section.filter else panic("only an intact edition is written")
+    write_block(section.range, filter.encode(), floor, edit directory, edit body)
+    floor = section.range.last + 1
+  }
+}
+
+fn write_holds(held: [Hold], edit directory: List<u8>, edit body: List<u8>) {
+  spec blocks = hold_blocks(held)
+
+  proved require holds.are_in_order(held) and holds.are_intact(held)
+
+  claim directory == old directory + table_bytes(blocks) and body == old body + contents(blocks)
+
+  wire.put_number(edit directory, held.size)
+  var floor = 0
+  for i, hold in held {
+    invariant directory
+      == old directory + number_bytes(blocks.size) + all_listing_bytes(blocks[..i])
+    invariant body == old body + contents(blocks[..i]) and floor == floor_after(blocks[..i])
+
+    write_block(hold.herd.range, hold.encode(), floor, edit directory, edit body)
+    floor = hold.herd.range.last + 1
+  }
+}
+
+fn write_block(
+  range: Range,
+  bytes: [u8],
+  floor: Size,
+  edit directory: List<u8>,
+  edit body: List<u8>,
+) {
+  proved require floor <= range.first
+
+  claim directory == old directory + listing_bytes(Block { range, bytes }, floor)
+  claim body == old body + bytes
+
+  range.write(edit directory, floor)
+  wire.put_number(edit directory, bytes.size)
+  directory.put_le32(crc.crc32(0, bytes))
+  body.extend(bytes)
+}
+
+// The format's one limit, which takes over a hundred million sections and herds to reach.
 pub fn header_is_too_large() -> never { panic("an edition's header can't be over 4 GiB") }
 
-// Damage to a section costs only that section. So does the loss of the file's end.
+// Damage to a section or a herd costs only that one. So does the loss of the file's end.
 pub fn decode(bytes: [u8]) -> Edition fails Unreadable {
   claim never panics
   claim every edition: Edition {
@@ -87,23 +136,35 @@ pub fn decode(bytes: [u8]) -> Edition fails Unreadable {
   // Each section that the header lists is there, and has a filter only if its checksum is right.
   claim if succeeds {
     directory = read_directory(header_of(bytes))
-    result.sections.size == directory.listings.size and every i, listing in directory.listings {
+    result.sections.size == directory.sections.size and every i, listing in directory.sections {
       result.sections[i].range == listing.range
         and result.sections[i].filter == read_filter(bytes, listing)
     }
   }
 
+  // So is each herd, however its record has fared.
+  claim if succeeds {
+    directory = read_directory(header_of(bytes))
+    result.holds.size == directory.herds.size and every i, listing in directory.herds {
+      result.holds[i].herd.range == listing.range
+        and result.holds[i] == read_hold(bytes, listing, result.holds[i].herd)
+    }
+  }
+
   directory = read_directory(header_of(bytes)) catch Malformed {} { fail :bad_header }
   if bytes.size > directory.file_size { fail :too_long }
-  proof filters_read_back(bytes, directory.listings)
-  Edition(
-    directory.number,
-    directory.listings.map(listing => Section {
-      range: listing.range,
-      filter: read_filter(bytes, listing),
-    }),
-    [],
-  )
+  proof filters_read_back(bytes, directory.sections)
+  proof holds_read_back(bytes, directory.herds)
+  found = directory.sections.map(listing => Section {
+    range: listing.range,
+    filter: read_filter(bytes, listing),
+  })
+
+  held = directory.herds.map(listing => {
+    read_hold(bytes, listing, Herd.of(listing.range) else fail Unreadable.bad_header)
+  })
+
+  Edition(directory.number, found, held)
 }
 
 // Returns the header, without its last seal.
@@ -112,7 +173,7 @@ fn header_of(bytes: [u8]) -> [u8] fails Unreadable {
     if is_file_of(bytes, edition) { succeeds and result == header_bytes(edition) }
   }
 
-  if not bytes.starts_with(magic) { fail :wrong_kind }
+  if not bytes.starts_with(magic) and not bytes.starts_with(herds_magic) { fail :wrong_kind }
   if not is_sealed_at(bytes, first_seal_at) { fail :bad_header }
   size = Int(bytes.load_le32(header_size_at))
   if size < directory_at or not is_sealed_at(bytes, size) { fail :bad_header }
@@ -120,64 +181,84 @@ fn header_of(bytes: [u8]) -> [u8] fails Unreadable {
 }
 
 fn read_directory(header: [u8]) -> Directory fails Malformed {
-  spec filters_at = header.size + seal_size
+  spec start = header.size + seal_size
 
-  claim if succeeds { are_in_order(result.listings) }
+  claim if succeeds { are_in_order(result.sections) and are_in_order(result.herds) }
   claim every edition: Edition {
     if is_header_of(header, edition) {
       succeeds
         and result.number == edition.number
-        and result.file_size == filters_at + all_filter_bytes(edition.sections).size
-        and result.listings.size == edition.sections.size
-        and every i, listing in result.listings { listing.is_for(edition.sections, i, filters_at) }
+        and result.file_size == start + body_bytes(edition).size
+        and are_for(result.sections, section_blocks(edition.sections), start)
+        and are_for(result.herds, hold_blocks(edition.holds), start + filter_bytes(edition).size)
     }
   }
 
-  var input = wire.Reader(header)
+  var input = wire.Reader(header), end: Size = header.size + seal_size
   _ = input.bytes(directory_at)
   number = input.le32()
-  var listings = List<Listing>(), floor: Size = 0, start: Size = header.size + seal_size
+  of_sections = read_table(edit input, edit end)
+  has_herds = header.starts_with(herds_magic)
+  of_herds: List<Listing> = if has_herds { read_table(edit input, edit end) } else { [] }
+  if has_herds and of_herds.is_empty() { fail Malformed {} }
+  input.expect_end()
+  Directory { number, sections: of_sections, herds: of_herds, file_size: end }
+}
+
+// Reads the sections' listings, or the herds'. `end` is where the bytes that are listed so far end.
+fn read_table(edit input: wire.Reader, edit end: Size) -> List<Listing> fails Malformed {
+  spec rest = (old input).rest()
+  spec start = old end
+
+  claim if succeeds { are_in_order(result) }
+  claim every blocks: List<Block> {
+    if is_table_next(rest, blocks, start) {
+      succeeds
+        and are_for(result, blocks, start)
+        and end == start + contents(blocks).size
+        and rest == table_bytes(blocks) + input.rest()
+    }
+  }
+
+  var listings = List<Listing>(), floor: Size = 0
   count = input.count()
-  spec listed = input.rest()
   for at in 0..count {
     invariant listings.size == at and every listing in listings { listing.range.last < floor }
-    invariant every edition: Edition {
-      if is_header_of(header, edition) {
-        count == edition.sections.size
-          and listed == all_listing_bytes(edition.sections)
-          and listed == all_listing_bytes(edition.sections[..at]) + input.rest()
-          and floor == floor_after(edition.sections[..at])
-          and start == filters_at + all_filter_bytes(edition.sections[..at]).size
-          and every i, listing in listings { listing.is_for(edition.sections, i, filters_at) }
+    invariant every blocks: List<Block> {
+      if is_table_next(rest, blocks, start) {
+        count == blocks.size
+          and rest == number_bytes(count) + all_listing_bytes(blocks[..at]) + input.rest()
+          and floor == floor_after(blocks[..at])
+          and end == start + contents(blocks[..at]).size
+          and every i, listing in listings { listing.is_for(blocks, i, start) }
       }
     }
 
-    prove every edition: Edition {
-      if is_header_of(header, edition) {
-        is_listing_next(input.rest(), edition.sections[at], floor, start)
+    prove every blocks: List<Block> {
+      if is_table_next(rest, blocks, start) {
+        is_listing_next(input.rest(), blocks[at], floor, end)
       }
     } by {
-      listings_only_grow(edition.sections, at + 1)
-      filter_is_in_place(edition.sections, at)
+      listings_only_grow(blocks, at + 1)
+      block_is_in_place(blocks, at)
     }
 
-    listing = read_listing(edit input, floor, start)
-    (floor, start) = (listing.range.last + 1, listing.end)
+    listing = read_listing(edit input, floor, end)
+    (floor, end) = (listing.range.last + 1, listing.end)
     listings.push(listing)
   }
 
-  input.expect_end()
-  Directory { number, listings, file_size: start }
+  listings
 }
 
-// `start` is where the filter before this one ends.
+// `start` is where the bytes of the listing before this one end.
 fn read_listing(edit input: wire.Reader, floor: Size, start: Size) -> Listing fails Malformed {
   claim if succeeds { result.range.first >= floor and result.start == start }
-  claim every section: Section {
-    if is_listing_next((old input).rest(), section, floor, start) {
+  claim every block: Block {
+    if is_listing_next((old input).rest(), block, floor, start) {
       succeeds
-        and result.describes(section)
-        and (old input).rest() == listing_bytes(section, floor) + input.rest()
+        and result.describes(block)
+        and (old input).rest() == listing_bytes(block, floor) + input.rest()
     }
   }
 
@@ -192,13 +273,25 @@ spec fn are_in_order(listings: [Listing]) -> Bool {
   }
 }
 
-fn read_filter(bytes: [u8], listing: Listing) -> Filter? {
-  claim if result is not none {
-    listing.start <= listing.end <= bytes.size
-      and crc.crc32(0, bytes[listing.start..listing.end]) == listing.checksum
-  }
+spec fn Listing.is_sound_in(self, bytes: [u8]) -> Bool {
+  @start <= @end <= bytes.size and crc.crc32(0, bytes[@start..@end]) == @checksum
+}
 
+fn read_filter(bytes: [u8], listing: Listing) -> Filter? {
+  claim if result is not none { listing.is_sound_in(bytes) }
+
+  Filter.decode(try read_block(bytes, listing)) catch Malformed {} { none }
+}
+
+fn read_hold(bytes: [u8], listing: Listing, herd: Herd) -> Hold {
+  claim result.herd == herd
+  claim if result.clear is not none { listing.is_sound_in(bytes) }
+
+  stored = read_block(bytes, listing) else return Hold.damaged(herd)
+  Hold.decode(herd, stored) catch Malformed {} { Hold.damaged(herd) }
+}
+
+fn read_block(bytes: [u8], listing: Listing) -> [u8]? {
   stored = try bytes.slice(listing.start, listing.end)
-  if crc.crc32(0, stored) != listing.checksum { return none }
-  Filter.decode(stored) catch Malformed {} { none }
+  if crc.crc32(0, stored) == listing.checksum { stored } else { none }
 }

@@ -1,6 +1,6 @@
 import codec
 import ./register { Entry, Register }
-import ./samples { Animal, herd, ireland, register_of, uk }
+import ./samples { Animal, HerdOf, digits_of, herd, ireland, list_named, register_of, uk }
 
 // Three sections: a plain list, and two cascades.
 fn sample() -> Edition {
@@ -20,7 +20,7 @@ fn lost_sections(read: Edition, original: Edition) -> List<Int> {
   lost
 }
 
-fn listings_of(bytes: [u8]) -> List<Listing> { read_directory(header_of(bytes)).listings }
+fn listings_of(bytes: [u8]) -> List<Listing> { read_directory(header_of(bytes)).sections }
 
 test "an edition reads back as it was written" (animals: List<Animal>, number: u32) {
   edition = Edition.build(register_of(animals), number, section_size: each(2, 100))
@@ -101,12 +101,16 @@ fn file_around(filter: [u8], section_count: u8) -> List<u8> {
 
   var directory: List<u8> = [1, 0, 0, 0, section_count, 5, 1, u8(filter.size)]
   directory.put_le32(crc.crc32(0, filter))
-  var out = copy magic.bytes
+  file_of(magic, directory, filter)
+}
+
+fn file_of(start: Str, directory: [u8], body: [u8]) -> List<u8> {
+  var out = copy start.bytes
   out.put_le32(u32(directory_at + directory.size))
   wire.seal(edit out)
   out.extend(directory)
   wire.seal(edit out)
-  out + filter
+  out + body
 }
 
 test "a filter that passes its checksum but breaks the format is damaged" {
@@ -118,4 +122,73 @@ test "a filter that passes its checksum but breaks the format is damaged" {
 
 test "a header that passes its seal but miscounts its sections is refused" {
   expect decode(file_around([1, 0, 0, 0], each(0, 2, 255))) fails :bad_header
+}
+
+test "held herds read back as they were written" (animals: List<Animal>, drawn: List<HerdOf>) {
+  edition = Edition.build(register_of(animals), 1, held: list_named(digits_of(drawn)))
+  bytes = encode(edition)
+  expect decode(bytes) == edition
+
+  // Earlier releases refuse whatever doesn't start so.
+  expect bytes.starts_with("TAGF1") == drawn.is_empty()
+}
+
+// Herd 3720 has no registered animal. The other has a clear one, a calf, a held one and a clear
+// one.
+fn with_herds() -> Edition {
+  register = Register.of([Entry(uk + 1, :clear), Entry(uk + 3, :held), Entry(uk + 4, :clear)])
+  Edition.build(register, 1, held: list_named(["3720", "82600000000000"]))
+}
+
+test "a flipped bit in a herd's record costs just that herd, and none lifts a hold" {
+  edition = with_herds()
+  good = encode(edition)
+  directory = read_directory(header_of(good))
+  for bit in 0..8 * good.size {
+    var bytes = copy good, expected = copy edition.holds
+    bytes[bit / 8] ^= u8(1) << (bit % 8)
+    if bit / 8 < directory.sections[0].start {
+      expect decode(bytes) fails :wrong_kind | :bad_header
+    } else if directory.herds.find_where(one => one.start <= bit / 8 < one.end) is some(hit) {
+      expected[hit] = Hold.damaged(expected[hit].herd)
+      expect decode(bytes) == Edition(1, edition.sections, expected)
+    } else {
+      expect decode(bytes).holds == expected and decode(bytes).answer(uk + 2) == :damaged
+    }
+  }
+}
+
+test "a file that has lost its herds' records doesn't pass for one without them" {
+  good = encode(with_herds())
+  for size in listings_of(good)[0].start..good.size {
+    expect decode(good[..size]).answer(uk + 2) == :damaged
+  }
+
+  var renamed = copy good
+  renamed[4] = '1'
+  expect decode(renamed) fails :bad_header
+}
+
+// Returns a file with no sections and one herd, and with the right seals and checksum.
+fn file_holding(range: [u8], record: [u8]) -> List<u8> {
+  var directory = [u8(1), 0, 0, 0, 0, 1] + range + [u8(record.size)]
+  directory.put_le32(crc.crc32(0, record))
+  file_of("TAGF2", directory, record)
+}
+
+test "a herd, worked by hand" {
+  // Its tags run from 20 to 29, of which 21 and 29 are listed.
+  bytes = file_holding([20, 9], [2, 1, 7])
+  hold = Hold.of(herds.parse("00000000000002") else panic("it's a herd"), Register.of([
+    Entry(21, :clear),
+    Entry(29, :clear),
+  ]))
+  expect decode(bytes) == Edition(1, [], [hold]) and encode(decode(bytes)) == bytes
+}
+
+test "a herd that passes its checksums but breaks the format is damaged or refused" {
+  record = each<List<u8>>([], [1], [0, 0], [1, 10])
+  expect decode(file_holding([20, 9], record)).answer(20) == :damaged
+  expect decode(file_holding(each<List<u8>>([20, 8], [21, 9], [20, 0]), [0])) fails :bad_header
+  expect decode(file_of("TAGF2", [1, 0, 0, 0, 0, 0], [])) fails :bad_header
 }

@@ -57,7 +57,7 @@ test "damage to a section or to a hold shows in a held herd" {
   no_section = Edition(1, [Section { ..sound.sections[0], filter: none }], sound.holds)
   expect tried.map(tag => no_section.answer(tag)) == [:damaged, :damaged, :held]
 
-  no_hold = Edition(1, sound.sections, [Hold { herd: herd_named("8260"), clear: none }])
+  no_hold = Edition(1, sound.sections, [Hold.damaged(herd_named("8260"))])
   expect tried.map(tag => no_hold.answer(tag)) == [:damaged, :damaged, :damaged]
   expect sound.is_intact() and not no_section.is_intact() and not no_hold.is_intact()
 }

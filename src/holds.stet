@@ -1,19 +1,29 @@
 // A hold on a whole herd lies over the sections, which are the same with it or without it.
 import ./herds { Herd }
-import ./lists { Offset, PlainList }
+import ./lists { Offset, PlainList, list_bytes }
 import ./register { Entry, Register }
 import ./sections { Answer }
 import ./tags { Tag }
+import ./wire { Malformed }
 
 // `clear` has the herd's tags that are registered as clear, counted from its first. It's a plain
 // list, since a cascade would also match some tags that aren't registered. A hold that was damaged
 // on its way to a reader keeps its herd, and has no list.
-pub data Hold { herd: Herd, clear: PlainList? }
+pub type Hold { pub readonly herd: Herd, pub readonly clear: PlainList? }
+  claim if @clear is some(clear) {
+    every offset in clear.offsets { @herd.range.first + offset <= @herd.range.last }
+  }
+
+pub fn Hold.damaged(herd: Herd) -> Hold { Hold { herd, clear: none } }
 
 pub spec fn are_in_order(holds: [Hold]) -> Bool {
   every i in 0..holds.size {
     every j in i + 1..holds.size { holds[i].herd.range.last < holds[j].herd.range.first }
   }
+}
+
+pub spec fn are_intact(holds: [Hold]) -> Bool {
+  every hold in holds { hold.clear is not none }
 }
 
 // Whether the hold is intact, and lists just the tags of its herd that are registered as clear.
@@ -61,4 +71,38 @@ pub fn Hold.answer(self, tag: Tag, by_section: Answer) -> Answer {
     :clear if clear.has(tag - @herd.range.first) => :clear
     :clear | :held | :unknown => :held
   }
+}
+
+// A hold's record in a file is just its list.
+pub spec fn Hold.bytes(self) -> List<u8> {
+  if @clear is some(clear) { list_bytes(clear.offsets) } else { [] }
+}
+
+pub fn Hold.encode(self) -> List<u8> {
+  proved require @clear is not none
+
+  claim result == @bytes()
+
+  clear = @clear else panic("only an intact hold is written")
+  var out = List<u8>()
+  clear.write(edit out)
+  out
+}
+
+pub fn Hold.decode(herd: Herd, bytes: [u8]) -> Hold fails Malformed {
+  claim if succeeds { result.herd == herd and result.clear is not none }
+  claim every hold: Hold {
+    if hold.herd == herd and hold.clear is not none and bytes == hold.bytes() {
+      succeeds and result == hold
+    }
+  }
+
+  var input = wire.Reader(bytes)
+  clear = PlainList.read(edit input)
+  input.expect_end()
+  if clear.offsets.last() is some(last) and herd.range.first + last > herd.range.last {
+    fail Malformed {}
+  }
+
+  Hold { herd, clear }
 }

@@ -12,13 +12,20 @@ pub proof fn a_changed_byte_never_misleads(good: [u8], bad: [u8], at: Int, tag: 
 
   if decode(good) returns sound and sound.is_intact() and decode(bad) returns harmed {
     header_is_unchanged(good, bad, at)
-    listings = read_directory(header_of(good)).listings
-    prove every i in 0..listings.size {
+    directory = read_directory(header_of(good))
+    prove every i in 0..directory.sections.size {
       harmed.sections[i].range == sound.sections[i].range
         and (harmed.sections[i].filter is none
           or harmed.sections[i].filter == sound.sections[i].filter)
     } by {
-      filter_is_lost_or_unchanged(good, bad, at, listings[i])
+      block_is_lost_or_unchanged(good, bad, at, directory.sections[i])
+    }
+
+    prove every i in 0..directory.herds.size {
+      harmed.holds[i].herd == sound.holds[i].herd
+        and (harmed.holds[i].clear is none or harmed.holds[i] == sound.holds[i])
+    } by {
+      block_is_lost_or_unchanged(good, bad, at, directory.herds[i])
     }
   }
 }
@@ -62,11 +69,11 @@ proof fn header_is_unchanged(good: [u8], bad: [u8], at: Int) {
   if header_of(good) returns header { seal_shows_change(good, bad, at, header.size) }
 }
 
-proof fn filter_is_lost_or_unchanged(good: [u8], bad: [u8], at: Int, listing: Listing) {
+proof fn block_is_lost_or_unchanged(good: [u8], bad: [u8], at: Int, listing: Listing) {
   require differ_only_at(good, bad, at)
 
-  claim if read_filter(good, listing) is not none and read_filter(bad, listing) is not none {
-    read_filter(bad, listing) == read_filter(good, listing)
+  claim if listing.is_sound_in(good) and listing.is_sound_in(bad) {
+    read_block(bad, listing) == read_block(good, listing)
   }
 
   if listing.start <= listing.end <= good.size {
