@@ -1,6 +1,6 @@
 // A hold on a whole herd lies over the sections, which are the same with it or without it.
-import ./herds { Herd }
-import ./lists { Offset, PlainList, list_bytes }
+import ./herds { Herd, HerdList }
+import ./lists { PlainList, list_bytes }
 import ./register { Entry, Register }
 import ./sections { Answer }
 import ./tags { Tag }
@@ -14,6 +14,7 @@ pub type Hold { pub readonly herd: Herd, pub readonly clear: PlainList? }
     every offset in clear.offsets { @herd.range.first + offset <= @herd.range.last }
   }
 
+pub fn Hold.placed(herd: Herd) -> Hold { Hold { herd, clear: PlainList.of([]) } }
 pub fn Hold.damaged(herd: Herd) -> Hold { Hold { herd, clear: none } }
 
 pub spec fn are_in_order(holds: [Hold]) -> Bool {
@@ -26,26 +27,59 @@ pub spec fn are_intact(holds: [Hold]) -> Bool {
   every hold in holds { hold.clear is not none }
 }
 
+pub fn Hold.lists(self, tag: Tag) -> Bool {
+  @herd.range.covers(tag) and @clear is some(clear) and clear.has(tag - @herd.range.first)
+}
+
 // Whether the hold is intact, and lists just the tags of its herd that are registered as clear.
 pub spec fn Hold.is_for(self, register: Register) -> Bool {
-  @clear is some(clear) and every offset: Offset {
-    clear.offsets.has(offset) == any entry in register.entries {
-      entry.status() == :clear
-        and @herd.range.covers(entry.tag())
-        and entry.tag() == @herd.range.first + offset
-    }
+  @clear is not none and every tag: Tag {
+    @lists(tag) == (@herd.range.covers(tag) and register.entries.has(Entry(tag, :clear)))
   }
+}
+
+pub spec fn are_for(holds: [Hold], list: HerdList, register: Register) -> Bool {
+  every herd in list.herds {
+    any hold in holds { hold.herd == herd }
+  } and every hold in holds { list.herds.has(hold.herd) and hold.is_for(register) }
 }
 
 pub fn Hold.of(herd: Herd, register: Register) -> Hold {
   claim result.herd == herd and result.is_for(register)
 
-  Hold { herd, clear: clear_offsets(herd, register) }
+  entries = register.between(herd.range.first, herd.range.last)
+  Hold { herd, clear: PlainList.of(sections.offsets_with(:clear, entries, herd.range)) }
 }
 
-fn clear_offsets(herd: Herd, register: Register) -> PlainList {
-  entries = register.between(herd.range.first, herd.range.last)
-  PlainList.of(sections.offsets_with(:clear, entries, herd.range))
+// Returns the tags that have to join the list or leave it, for it to agree with the register.
+pub fn Hold.wrong_tags(self, register: Register) -> List<Tag> {
+  proved require @clear is not none
+
+  claim every tag: Tag {
+    result.has(tag)
+      == (@herd.range.covers(tag) and @lists(tag) != register.entries.has(Entry(tag, :clear)))
+  }
+
+  wrong = @list().toggled(Hold.of(@herd, register).list())
+  wrong.offsets.map(offset => Tag(@herd.range.first + offset))
+}
+
+// `flipped` has whole tags, and those of other herds are ignored.
+pub fn Hold.with_flips(self, flipped: PlainList) -> Hold {
+  proved require @clear is not none
+
+  claim result.herd == @herd and result.clear is not none
+  claim every tag: Tag {
+    if @herd.range.covers(tag) { (result.lists(tag) != @lists(tag)) == flipped.has(tag) }
+  }
+
+  Hold { herd: @herd, clear: @list().toggled(flipped.within(@herd.range.first, @herd.range.last)) }
+}
+
+fn Hold.list(self) -> read PlainList {
+  proved require @clear is not none
+
+  @clear else panic("the hold is intact")
 }
 
 // Returns the hold on the tag's herd.
@@ -65,10 +99,10 @@ pub fn find(holds: [Hold], tag: Tag) -> read Hold? {
 pub fn Hold.answer(self, tag: Tag, by_section: Answer) -> Answer {
   proved require @herd.range.covers(tag)
 
-  clear = @clear else return :damaged
+  if @clear is none { return :damaged }
   match by_section {
     :damaged => :damaged
-    :clear if clear.has(tag - @herd.range.first) => :clear
+    :clear if @lists(tag) => :clear
     :clear | :held | :unknown => :held
   }
 }
@@ -83,9 +117,8 @@ pub fn Hold.encode(self) -> List<u8> {
 
   claim result == @bytes()
 
-  clear = @clear else panic("only an intact hold is written")
   var out = List<u8>()
-  clear.write(edit out)
+  @list().write(edit out)
   out
 }
 

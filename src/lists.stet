@@ -45,6 +45,18 @@ pub fn PlainList.toggled(self, other: PlainList) -> PlainList {
   PlainList.of(kept + added)
 }
 
+// Returns the offsets from `first` to `last`, counted from `first`.
+pub fn PlainList.within(self, first: Offset, last: Offset) -> PlainList {
+  claim every offset in result.offsets { first + offset <= last and @offsets.has(first + offset) }
+  claim every offset in @offsets {
+    if first <= offset <= last { result.offsets.has(offset - first) }
+  }
+
+  rest = @offsets[@offsets.partition_point(offset => offset < first)..]
+  inside = rest[..rest.partition_point(offset => offset <= last)]
+  PlainList { offsets: inside.map(offset => Offset(offset - first)) }
+}
+
 // A list is its count, and then how many offsets are skipped before each one.
 pub spec fn list_bytes(offsets: [Int]) -> List<u8> {
   number_bytes(offsets.size) + gap_bytes(offsets)
