@@ -91,3 +91,19 @@ The changes go through the base's sections in order, and each but *add* uses up 
 
 The next edition is written with every number in its shortest form, and has to have the promised
 SHA-256.
+
+## An update to holds
+
+If the base or the next edition holds a herd, the update starts with `TAGU2`, and has three more
+parts between its changes and its seal. Any of them may have a count of 0.
+
+| Part | Contents |
+|-|-|
+| Lifted | The number of herds that are no longer held, and each one's range, with a floor of 0 |
+| Placed | The number of herds that are newly held, and each one's range, with a floor of 0 |
+| Flipped | A list of whole tags, that is, of offsets from 0 |
+
+The next edition holds the base's herds, less those that are lifted, and with those that are placed,
+in the order of their ranges. A placed herd starts with an empty record, and the others keep theirs.
+Then each flipped tag joins its herd's record, or leaves it if it's there. If no herd is left, the
+next edition starts with `TAGF1`.

@@ -66,6 +66,14 @@ pub spec fn Edition.holds_just(self, list: HerdList, register: Register) -> Bool
     and every hold in @holds { list.herds.has(hold.herd) }
 }
 
+// The edition holds a herd, and no list of herds was given.
+pub data ListNeeded {}
+
+// Forgetting the list mustn't lift every hold.
+pub fn Edition.insist_on_list(self, given: HerdList?) fails ListNeeded {
+  if given is none and not @holds.is_empty() { fail ListNeeded {} }
+}
+
 pub fn Edition.answer(self, tag: Tag) -> Answer {
   // A tag is unknown if it's outside every range, and a held herd counts as one.
   claim (result == :unknown)

@@ -77,12 +77,12 @@ claim before io.update(_, _) {
 // Every edition is right for a register with no animals, so nothing is built from one, updated to
 // one or checked against one.
 claim before Edition.build(register, _, _, _) { not register.entries.is_empty() }
-claim before updates.make(_, register) { not register.entries.is_empty() }
+claim before updates.make(_, register, _) { not register.entries.is_empty() }
 claim before checker.check(_, register) { not register.entries.is_empty() }
 
 // Nor is a register used until it has been compared with the command line's --rows.
 claim before Edition.build(register, _, _, _) { has_stated_rows(register) }
-claim before updates.make(_, register) { has_stated_rows(register) }
+claim before updates.make(_, register, _) { has_stated_rows(register) }
 claim before checker.check(_, register) { has_stated_rows(register) }
 
 spec fn has_stated_rows(used: Register) -> Bool {
@@ -108,6 +108,7 @@ fn main() -> u8 {
     match e {
       Trouble(trouble) => report(exit_trouble, trouble.message)
       updates.Refusal(refusal) => report(exit_no, "{refusal}")
+      editions.ListNeeded(_) => report(exit_trouble, "the edition holds a herd, so give --herds")
       io.Error(error) => report(exit_trouble, "{error.unquoted()}")
     }
   }

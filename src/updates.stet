@@ -5,10 +5,16 @@ import ./changes { Change }
 import ./checker
 import ./edition_file
 import ./editions { Edition, stop_at_borders }
+import ./herds { HerdList }
+import ./hold_changes { HoldChanges }
 import ./register { Register }
 import ./wire { Malformed, sealed, u32_bytes }
 
 const magic = "TAGU1"
+
+// An update to or from an edition that holds a herd starts differently, so that a reader which
+// knows nothing of herds refuses it.
+const herds_magic = "TAGU2"
 
 // Two builds can be given the same number, so an edition is also named by its file's SHA-256.
 pub data Name { number: u32, fingerprint: [u8; 32] }
@@ -21,7 +27,8 @@ Name is Shown {
   fn text(self) -> Text { "edition {@number} ({codec.hex(@fingerprint[..6])})" }
 }
 
-pub data Update { base: Name, next: Name, changes: List<Change> }
+// `holds` is none if neither edition holds a herd.
+pub data Update { base: Name, next: Name, changes: List<Change>, holds: HoldChanges? = none }
 
 pub type Refusal =
   | damaged_update
@@ -44,17 +51,31 @@ Refusal is Shown {
   }
 }
 
-// Returns the update that brings the edition in `file` up to date with the register.
-pub fn make(file: [u8], register: Register) -> List<u8> fails Refusal {
-  // Any sound edition gets an update, until the numbers run out.
+// Returns the update that brings the edition in `file` up to date with the register and the list.
+pub fn make(file: [u8], register: Register, given: HerdList? = none) -> List<u8> {
+  // Any sound edition gets an update, until the numbers run out. One that holds a herd needs a
+  // list.
   claim succeeds
     == (edition_file.decode(file) returns edition
       and edition.is_intact()
-      and edition.number < u32.max_value())
+      and edition.number < u32.max_value()
+      and (given is not none or edition.holds.is_empty()))
 
   // That edition accepts the update, and then every registered tag gets exactly the right answer.
   claim if succeeds {
     checker.is_exact(edition_file.decode(apply(result, file)), register)
+  }
+
+  // Just the listed herds are then held, and every other tag of theirs reads as held.
+  claim if succeeds {
+    edition_file.decode(apply(result, file)).holds_just(given else HerdList.empty(), register)
+  }
+
+  // The next sections depend on just these sections and the register, and not on any hold.
+  claim if succeeds {
+    before = edition_file.decode(file).sections
+    edition_file.decode(apply(result, file)).sections
+      == changes.follow(before, changes.plan(before, register))
   }
 
   // The next edition has the next number, no damage, and no section without a registered tag. Its
@@ -77,21 +98,32 @@ pub fn make(file: [u8], register: Register) -> List<u8> fails Refusal {
   claim never panics except ["deep recursion", edition_file.header_is_too_large]
   claim terminates
 
-  edition = intact_edition(file)
-  number = edition.number.checked_add(1) else fail :last_number
+  edition = decode_edition(file)
+  edition.insist_on_list(given)
+  if not edition.is_intact() { fail Refusal.damaged_edition }
+  number = edition.number.checked_add(1) else fail Refusal.last_number
   planned = changes.plan(edition.sections, register)
-  next = follow(edition, planned, number) catch _ { panic("a plan fits its edition") }
+  holds = plan_holds(edition, given else HerdList.empty(), register)
+  next = follow(edition, planned, holds, number) catch _ { panic("a plan fits its edition") }
   next_file = checker.encode_checked(next, register)
   bytes = encode(Update {
     base: Name.of(edition, file),
     next: Name.of(next, next_file),
     changes: planned,
+    holds,
   })
 
   // Try it just as a reader will.
   applied = apply(bytes, file) catch _ { panic("a new update is refused") }
   if applied != next_file { panic("a new update makes the wrong edition") }
   bytes
+}
+
+fn plan_holds(edition: Edition, list: HerdList, register: Register) -> HoldChanges? {
+  proved require edition.is_intact()
+
+  if edition.holds.is_empty() and list.herds.is_empty() { return none }
+  hold_changes.plan(edition.holds, list, register)
 }
 
 // Returns the next edition's file.
@@ -109,13 +141,14 @@ pub fn apply(update_file: [u8], file: [u8]) -> List<u8> fails Refusal {
       and edition_file.decode(file) returns edition
       and update.base == Name { number: edition.number, fingerprint: sha256(file) }
       and update.next != update.base
-      and follow(edition, update.changes, update.next.number) returns next
+      and edition.is_intact()
+      and follow(edition, update.changes, update.holds, update.next.number) returns next
       and edition_file.encode(next) returns next_file
       and update.next.fingerprint == sha256(next_file) {
     succeeds and result == next_file
   }
 
-  // It can't make a damaged section look sound.
+  // It can't make a damaged section or herd look sound.
   claim if succeeds { edition_file.decode(file).is_intact() }
 
   // No pair of files can crash it or hang it.
@@ -123,32 +156,51 @@ pub fn apply(update_file: [u8], file: [u8]) -> List<u8> fails Refusal {
   claim terminates
 
   update = decode(update_file)
-  edition = intact_edition(file)
+  edition = decode_edition(file)
+  if not edition.is_intact() { fail :damaged_edition }
   found = Name.of(edition, file)
   if found == update.next { fail :already_applied(found) }
   if found != update.base { fail :other_edition(update.base, found) }
 
-  next = follow(edition, update.changes, update.next.number) catch _ { fail :wrong_result }
+  next = follow(edition, update.changes, update.holds, update.next.number) catch _ {
+    fail :wrong_result
+  }
+
   next_file = edition_file.encode(next)
   if Name.of(next, next_file) != update.next { fail :wrong_result }
   next_file
 }
 
-fn follow(edition: Edition, planned: [Change], number: u32) -> Edition fails Malformed {
-  Edition(number, changes.follow(edition.sections, planned), [])
+fn follow(edition: Edition, planned: [Change], holds: HoldChanges?, number: u32) -> Edition
+    fails Malformed {
+  proved require edition.is_intact()
+
+  held = if holds is some(changed) {
+    hold_changes.follow(edition.holds, changed)
+  } else {
+    edition.holds
+  }
+
+  Edition(number, changes.follow(edition.sections, planned), held)
 }
 
-fn intact_edition(file: [u8]) -> Edition fails Refusal {
-  edition = edition_file.decode(file) catch _ { fail :damaged_edition }
-  if not edition.is_intact() { fail :damaged_edition }
-  edition
+fn decode_edition(file: [u8]) -> Edition fails Refusal {
+  edition_file.decode(file) catch _ { fail :damaged_edition }
 }
 
 spec fn name_bytes(name: Name) -> List<u8> { u32_bytes(name.number) + name.fingerprint }
 
 // An update's file, without its seal.
 spec fn body_bytes(update: Update) -> List<u8> {
-  magic.bytes + name_bytes(update.base) + name_bytes(update.next) + changes.bytes_of(update.changes)
+  magic_of(update).bytes
+    + name_bytes(update.base)
+    + name_bytes(update.next)
+    + changes.bytes_of(update.changes)
+    + if update.holds is some(holds) { holds.bytes() } else { [] }
+}
+
+fn magic_of(update: Update) -> Str {
+  if update.holds is none { magic } else { herds_magic }
 }
 
 fn encode(update: Update) -> List<u8> {
@@ -157,18 +209,19 @@ fn encode(update: Update) -> List<u8> {
   // An update reads back as it was written.
   claim decode(result) == update
 
-  var out = copy magic.bytes
+  var out = copy magic_of(update).bytes
   for name in [update.base, update.next] {
     out.put_le32(name.number)
     out.extend(name.fingerprint)
   }
 
   changes.write(update.changes, edit out)
+  if update.holds is some(holds) { holds.write(edit out) }
   wire.seal(edit out)
   out
 }
 
-pub fn has_magic(bytes: [u8]) -> Bool { bytes.starts_with(magic) }
+pub fn has_magic(bytes: [u8]) -> Bool { bytes.starts_with(magic) or bytes.starts_with(herds_magic) }
 
 pub fn decode(bytes: [u8]) -> Update fails Refusal {
   claim every update: Update {
@@ -190,8 +243,14 @@ fn read_update(bytes: [u8]) -> Update fails Malformed {
   base = read_name(edit input)
   next = read_name(edit input)
   listed = changes.read(edit input)
+  holds: HoldChanges? = if bytes.starts_with(herds_magic) {
+    HoldChanges.read(edit input)
+  } else {
+    none
+  }
+
   input.expect_end()
-  Update { base, next, changes: listed }
+  Update { base, next, changes: listed, holds }
 }
 
 fn read_name(edit input: wire.Reader) -> Name fails Malformed {
