@@ -44,6 +44,15 @@ pub Herd is Shown {
 // Lower tags come first, and a herd comes before any that begins with it.
 pub fn Herd.rank(self) -> (Int, Int) { (@range.first, -@range.last) }
 
+pub fn without(all: [Herd], removed: [Herd]) -> List<Herd> {
+  claim every herd: Herd {
+    result.has(herd) == (all.has(herd) and not removed.has(herd))
+  }
+
+  gone = Set.of(removed)
+  all.filter(herd => not gone.has(herd))
+}
+
 pub spec fn are_apart(herds: [Herd]) -> Bool {
   every i in 0..herds.size {
     every j in i + 1..herds.size { herds[i].range.last < herds[j].range.first }

@@ -1,5 +1,5 @@
 // The changes that bring an edition's holds up to date with the list of herds and the register.
-import ./herds { Herd, HerdList }
+import ./herds { Herd, HerdList, without }
 import ./holds { Hold, are_in_order, are_intact }
 import ./lists { Offset, PlainList, list_bytes }
 import ./register { Register }
@@ -46,15 +46,6 @@ fn current(held: [Hold], herd: Herd) -> Hold {
   } else {
     Hold.placed(herd)
   }
-}
-
-fn without(all: [Herd], removed: [Herd]) -> List<Herd> {
-  claim every herd: Herd {
-    result.has(herd) == (all.has(herd) and not removed.has(herd))
-  }
-
-  gone = Set.of(removed)
-  all.filter(herd => not gone.has(herd))
 }
 
 pub spec fn HoldChanges.bytes(self) -> List<u8> {

@@ -7,6 +7,7 @@ import ./checker
 import ./describe { counted }
 import ./edition_file
 import ./editions { Edition }
+import ./herds { HerdList }
 import ./register { Register, RowCount }
 import ./tags
 import ./updates { Name }
@@ -140,7 +141,7 @@ fn tags_among(arguments: [Text]) -> [Text] {
 fn build(source: Path?, rows: RowCount?, out: Path, number: u32, is_quiet: Bool) -> u8 {
   register = read_register(open_apart_from(out, source), rows)
   edition = Edition.build(register, number)
-  bytes = checker.encode_checked(edition, register)
+  bytes = checker.encode_checked(edition, register, HerdList.empty())
   save(out, bytes)
   if is_quiet { return exit_yes }
   Console.print(

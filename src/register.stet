@@ -29,8 +29,24 @@ pub spec fn is_in_order(entries: [Entry]) -> Bool {
 pub type Register { pub readonly entries: List<Entry> }
   claim is_in_order(@entries)
 
-pub spec fn Register.has(self, tag: Tag) -> Bool {
-  any entry in @entries { entry.tag() == tag }
+pub fn Register.has(self, tag: Tag) -> Bool {
+  claim result == any entry in @entries { entry.tag() == tag }
+
+  at = @entries.partition_point(entry => entry.tag() < tag)
+  at < @entries.size and @entries[at].tag() == tag
+}
+
+// It stops at the first gap, so it takes no more steps than the register has tags.
+pub fn Register.has_all(self, first: Tag, last: Tag) -> Bool {
+  claim result == every tag: Tag {
+    if first <= tag <= last { @has(tag) }
+  }
+
+  for tag in first..last + 1 {
+    if not @has(tag) { return false }
+  }
+
+  true
 }
 
 pub fn Register.between(self, first: Tag, last: Tag) -> [Entry] {

@@ -103,9 +103,10 @@ pub fn make(file: [u8], register: Register, given: HerdList? = none) -> List<u8>
   if not edition.is_intact() { fail Refusal.damaged_edition }
   number = edition.number.checked_add(1) else fail Refusal.last_number
   planned = changes.plan(edition.sections, register)
-  holds = plan_holds(edition, given else HerdList.empty(), register)
+  list = given else HerdList.empty()
+  holds = plan_holds(edition, list, register)
   next = follow(edition, planned, holds, number) catch _ { panic("a plan fits its edition") }
-  next_file = checker.encode_checked(next, register)
+  next_file = checker.encode_checked(next, register, list)
   bytes = encode(Update {
     base: Name.of(edition, file),
     next: Name.of(next, next_file),
