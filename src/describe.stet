@@ -1,4 +1,5 @@
-// Says in words what's in an edition or an update.
+// Says in words what's in an edition or an update, and what a check found.
+import ./checker { HerdReport }
 import ./editions { Edition }
 import ./sections { Filter }
 import ./updates { Name, Update }
@@ -31,4 +32,9 @@ pub fn update_line(update: Update, file: [u8]) -> Text {
   added = update.changes.count(change => change is :add(_, _))
   "update from {update.base} to {update.next}: {counted(flips, "tag")} flipped, "
     + "{counted(dropped, "section")} dropped, {added.with_commas()} added, {counted(file.size, "byte")}"
+}
+
+// The ending of a check's last line.
+pub fn herd_counts(report: HerdReport) -> Text {
+  "; {counted(report.checked_count, "herd")} checked, {report.wrong_count.with_commas()} wrong"
 }

@@ -7,7 +7,7 @@ import ./checker
 import ./describe { counted }
 import ./edition_file
 import ./editions { Edition }
-import ./herds { HerdList }
+import ./herds { HerdList, HerdRowCount }
 import ./register { Register, RowCount }
 import ./tags
 import ./updates { Name }
@@ -22,21 +22,27 @@ type Command =
   | info(file: cli.File)  // describe an edition or an update
 
 data Build {
-  out: cli.File,     // where to save the edition
-  edition: u32 = 1,  // the edition's number
-  rows: RowCount?,   // refuse the register unless it has this many animals' rows
-  quiet: Bool,       // don't say what was built
-}
+  out: cli.File,             // where to save the edition
+  edition: u32 = 1,          // the edition's number
+  rows: RowCount?,           // refuse the register unless it has this many animals' rows
+  herds: cli.File?,          // a CSV file whose column "herd" lists every herd that's held
+  herd_rows: HerdRowCount?,  // refuse that list unless it has this many herds' rows
+  quiet: Bool,               // don't say what was built
+} where herds is not none or herd_rows is none, "--herd-rows needs --herds"
 
 data Check {
-  rows: RowCount?,  // refuse the register unless it has this many animals' rows
-}
+  rows: RowCount?,           // refuse the register unless it has this many animals' rows
+  herds: cli.File?,          // a CSV file whose column "herd" lists every herd that's held
+  herd_rows: HerdRowCount?,  // refuse that list unless it has this many herds' rows
+} where herds is not none or herd_rows is none, "--herd-rows needs --herds"
 
 data Diff {
-  out: cli.File,    // where to save the update
-  rows: RowCount?,  // refuse the register unless it has this many animals' rows
-  quiet: Bool,      // don't say what was made
-}
+  out: cli.File,             // where to save the update
+  rows: RowCount?,           // refuse the register unless it has this many animals' rows
+  herds: cli.File?,          // a CSV file whose column "herd" lists every herd that's held
+  herd_rows: HerdRowCount?,  // refuse that list unless it has this many herds' rows
+  quiet: Bool,               // don't say what was made
+} where herds is not none or herd_rows is none, "--herd-rows needs --herds"
 
 data Apply {
   quiet: Bool,  // don't say which edition the file has become
@@ -45,11 +51,20 @@ data Apply {
 Command is cli.Cli
 
 Build is cli.Cli {
-  out as "-o --out FILE", edition as "--edition NUMBER", rows as "--rows N"
+  out as "-o --out FILE",
+  edition as "--edition NUMBER",
+  rows as "--rows N",
+  herds as "--herds FILE",
+  herd_rows as "--herd-rows N"
 }
 
-Check is cli.Cli { rows as "--rows N" }
-Diff is cli.Cli { out as "-o --out FILE", rows as "--rows N" }
+Check is cli.Cli {
+  rows as "--rows N", herds as "--herds FILE", herd_rows as "--herd-rows N"
+}
+
+Diff is cli.Cli {
+  out as "-o --out FILE", rows as "--rows N", herds as "--herds FILE", herd_rows as "--herd-rows N"
+}
 
 const exit_yes: u8 = 0
 const exit_no: u8 = 1
@@ -70,9 +85,13 @@ claim before save(out, bytes) {
     and (checker.encode_checked returned bytes or updates.make returned bytes)
 }
 
-// A refused register changes no file.
+// A refused register changes no file, and nor does a refused list of herds.
 claim before io.update(_, _) {
   register.Parser.add_line never failed and register.Parser.finish never failed
+}
+
+claim before io.update(_, _) {
+  herds.Parser.add_line never failed and herds.Parser.finish never failed
 }
 
 // Every edition is right for a register with no animals, so nothing is built from one, updated to
@@ -103,6 +122,38 @@ spec fn stated_rows(command: Command) -> RowCount? {
   }
 }
 
+// The herds are those that were read from --herds, once they've been compared with --herd-rows.
+claim before Edition.build(_, _, _, list) { is_stated_list_or_empty(list) }
+claim before checker.check_herds(_, _, list) { is_stated_list_or_empty(list) }
+claim before updates.make(_, _, given) { is_stated_list(given) }
+
+spec fn is_stated_list_or_empty(used: HerdList) -> Bool {
+  is_stated_list(used) or (is_stated_list(none) and used.herds.is_empty())
+}
+
+spec fn is_stated_list(used: HerdList?) -> Bool {
+  any cli.read<Command>(_, _, _, _, _) returned command {
+    (has_list, stated) = stated_list(command)
+    if has_list {
+      any herds.Parser.finish(parser, _) returned read {
+        used == read and if stated is some(rows) { parser.row_count() == rows }
+      }
+    } else {
+      used is none and stated is none
+    }
+  }
+}
+
+// Whether the command has --herds, and its --herd-rows.
+spec fn stated_list(command: Command) -> (Bool, HerdRowCount?) {
+  match command {
+    :build(_, options) => (options.herds is not none, options.herd_rows)
+    :check(_, _, options) => (options.herds is not none, options.herd_rows)
+    :diff(_, _, options) => (options.herds is not none, options.herd_rows)
+    :lookup(_, _) | :apply(_, _, _) | :info(_) => (false, none)
+  }
+}
+
 fn main() -> u8 {
   command = cli.read<Command>("tagfilter") catch e { return cli.report(e) }
   run(command) catch e {
@@ -121,12 +172,10 @@ fn report(exit_code: u8, message: Str) -> u8 {
 
 fn run(command: Command) -> u8 {
   match command {
-    :build(source, options) =>
-      build(source.path(), options.rows, options.out.path(), options.edition, options.quiet)
+    :build(source, options) => build(source.path(), options)
     :lookup(file, given) => lookup(file.path(), tags_among(given.texts()))
-    :check(file, source, options) => check(file.path(), source.path(), options.rows)
-    :diff(file, source, options) =>
-      diff(file.path(), source.path(), options.rows, options.out.path(), options.quiet)
+    :check(file, source, options) => check(file.path(), source.path(), options)
+    :diff(file, source, options) => diff(file.path(), source.path(), options)
     :apply(file, update, options) => apply(file.path(), update.path(), options.quiet)
     :info(file) => info(file.path())
   }
@@ -138,12 +187,14 @@ fn tags_among(arguments: [Text]) -> [Text] {
   if arguments is ["--", _, ..] { arguments[1..] } else { arguments }
 }
 
-fn build(source: Path?, rows: RowCount?, out: Path, number: u32, is_quiet: Bool) -> u8 {
-  register = read_register(open_apart_from(out, source), rows)
-  edition = Edition.build(register, number)
-  bytes = checker.encode_checked(edition, register, HerdList.empty())
+fn build(source: Path?, options: Build) -> u8 {
+  out = options.out.path()
+  list = read_herds_apart_from(out, options.herds?.path(), options.herd_rows) else HerdList.empty()
+  register = read_register(open_apart_from(out, source), options.rows)
+  edition = Edition.build(register, options.edition, held: list)
+  bytes = checker.encode_checked(edition, register, list)
   save(out, bytes)
-  if is_quiet { return exit_yes }
+  if options.quiet { return exit_yes }
   Console.print(
     "built {Name.of(edition, bytes)}: {counted(register.entries.size, "tag")} in "
       + "{counted(edition.sections.size, "section")}, {counted(bytes.size, "byte")}"
@@ -232,18 +283,29 @@ fn print_answer(edition: Edition, text: [u8]) -> Bool {
   answer == :clear
 }
 
-fn check(file: Path, source: Path?, rows: RowCount?) -> u8 {
+fn check(file: Path, source: Path?, options: Check) -> u8 {
   claim never uses files except [files.read]
 
-  // It passes exactly when no section is damaged and every registered tag gets its status.
+  // It passes exactly when nothing is damaged, every registered tag gets its status, and just the
+  // listed herds are held, each in full.
   claim if succeeds {
     any checker.check(edition, register) returned _ {
-      (result == 0) == (edition.is_intact() and checker.is_exact(edition, register))
+      any read_herds(_, _) returned given {
+        (result == 0)
+          == (edition.is_intact()
+            and checker.is_exact(edition, register)
+            and edition.holds_just(given else HerdList.empty(), register))
+      }
     }
   }
 
+  // Without a list, it only runs on an edition that holds no herd.
+  claim before checker.check(edition, _) { options.herds is not none or edition.holds.is_empty() }
+
   edition = read_edition(file)
-  register = read_register(io.reader_or_stdin(source), rows)
+  given = read_herds(options.herds?.path(), options.herd_rows)
+  edition.insist_on_list(given)
+  register = read_register(io.reader_or_stdin(source), options.rows)
   for section in edition.sections {
     if section.filter is none { Console.print("section {section.range} is damaged") }
   }
@@ -254,22 +316,29 @@ fn check(file: Path, source: Path?, rows: RowCount?) -> u8 {
     Console.print("{tags.show(entry.tag())} is {entry.status().name}, but reads as {answer.name}")
   }
 
-  has_passed = findings.wrong_count == 0 and edition.is_intact()
+  of_herds = checker.check_herds(edition, register, given else HerdList.empty())
+  for wrong in of_herds.examples { Console.print("herd {wrong.herd} {wrong.fault.text}") }
+
+  has_passed = findings.wrong_count == 0 and of_herds.wrong_count == 0 and edition.is_intact()
   Console.print(
     "{if has_passed { "passed" } else { "FAILED" }}: "
       + "{counted(register.entries.size, "tag")} checked, "
       + "{findings.wrong_count.with_commas()} wrong, "
       + "{findings.cleared_count.with_commas()} cleared while held"
+      + if given is none { "" } else { describe.herd_counts(of_herds) }
   )
 
   if has_passed { exit_yes } else { exit_no }
 }
 
-fn diff(file: Path, source: Path?, rows: RowCount?, out: Path, is_quiet: Bool) -> u8 {
+fn diff(file: Path, source: Path?, options: Diff) -> u8 {
+  out = options.out.path()
   refuse_to_overwrite(file, out)
-  bytes = updates.make(io.read(file), read_register(open_apart_from(out, source), rows))
+  edition = io.read(file)
+  given = read_herds_apart_from(out, options.herds?.path(), options.herd_rows)
+  bytes = updates.make(edition, read_register(open_apart_from(out, source), options.rows), given)
   save(out, bytes)
-  if is_quiet { return exit_yes }
+  if options.quiet { return exit_yes }
   update = updates.decode(bytes)
   Console.print("made an update from {update.base} to {update.next}: {counted(bytes.size, "byte")}")
   exit_yes
@@ -307,6 +376,25 @@ fn read_register(take input: io.Reader, rows: RowCount?) -> Register {
     if e is io.Error(error) { fail error }
     fail Trouble { message: "the register: {e}" }
   }
+}
+
+// Returns none if there's no list, which isn't the same as a list with no herds.
+fn read_herds(source: Path?, rows: HerdRowCount?) -> HerdList? {
+  claim if succeeds { (result is none) == (source is none) }
+
+  var input = io.reader(try source), parser = herds.Parser()
+  {
+    input.each_line(line => parser.add_line(line))
+    parser.finish(rows)
+  } catch e {
+    if e is io.Error(error) { fail error }
+    fail Trouble { message: "the list of herds: {e}" }
+  }
+}
+
+fn read_herds_apart_from(out: Path, source: Path?, rows: HerdRowCount?) -> HerdList? {
+  if source is some(path) { refuse_to_overwrite(path, out) }
+  read_herds(source, rows)
 }
 
 fn read_edition(file: Path) -> Edition { decode_edition(io.read(file), file) }

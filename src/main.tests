@@ -365,11 +365,11 @@ test "info describes an update, and each section of an edition" with scenarios {
   })
 }
 
-// Runs a command that has to refuse its register, and to leave every file as it was.
+// Runs a command that has to refuse its input, and to leave every file as it was.
 fn expect_refused(command: Str, message: Str, input: Str = "") {
-  paths = ["holds", "update", "new", "register.csv"]
+  paths = ["holds", "update", "new", "register.csv", "herds.csv"]
   before = paths.map(path => read_file_bytes(path))
-  expect run_command(command, input: input) == trouble("the register: {message}")
+  expect run_command(command, input: input) == trouble(message)
   expect paths.map(path => read_file_bytes(path)) == before
 }
 
@@ -386,8 +386,8 @@ const register_commands: List<Text> = [
 fn expect_refused_by_all(text: Str, message: Str, options: Str = "") {
   write_file("register.csv", text)
   for command in register_commands {
-    expect_refused("{command} register.csv {options}", message)
-    expect_refused("{command} - {options}", message, input: text)
+    expect_refused("{command} register.csv {options}", "the register: {message}")
+    expect_refused("{command} - {options}", "the register: {message}", input: text)
   }
 }
 
@@ -574,5 +574,186 @@ test "--quiet drops the line on standard output, and nothing else" with scenario
     (loud, files) = effects_of(command, monday)
     expect loud.exit_code == exit_code and loud.stdout.is_empty() == (exit_code != 0)
     expect effects_of("{command} --quiet", monday) == (CommandResult { ..loud, stdout: "" }, files)
+  })
+}
+
+const monday_herds =
+  "reason,herd\r\nTB,826012345\r\n\"import, untested\",372 1234\r\n\r\nagain,826012345\r\n"
+
+// Runs a test's commands on a machine whose edition holds two herds, and that has the next day's
+// register and list.
+fn with_herds(scene: fn()) {
+  with_tool(() => {
+    write_file(
+      "monday.csv",
+      "tag,status\n826012345600001,clear\n826012345600002,held\n"
+        + "826012345600003,clear\n826054321000007,clear\n",
+    )
+    write_file(
+      "tuesday.csv",
+      "tag,status\n826012345600001,clear\n826012345600002,held\n"
+        + "826012345600004,clear\n826054321000007,held\n",
+    )
+    write_file("monday-herds.csv", monday_herds)
+    write_file("tuesday-herds.csv", "herd\n826054321\n826012345\n")
+    expect run_command(
+      "build monday.csv -o holds --rows 4 --herds monday-herds.csv --herd-rows 3 --quiet"
+    ) == CommandResult {}
+    scene()
+  })
+}
+
+// Looks up the tag that each line starts with, and expects those lines.
+fn expect_lookup(lines: Str) {
+  expect run_command("lookup holds {lines.lines().map(line => line[..15]).join(" ")}")
+    == CommandResult { exit_code: 1, stdout: lines + "\n" }
+}
+
+test "a held herd's calves are held, and its registered animals keep their status" with scenarios {
+  with_herds(() => {
+    expect_lookup("""
+      826012345600001 clear
+      826012345600002 held
+      826012345600003 clear
+      826012345600004 held
+      826012345000000 held
+      826012345999999 held
+      826012344999999 unknown
+      372123400000009 held
+      372123500000000 unknown
+      826054321000007 clear
+      826054321000008 unknown
+      """)
+  })
+}
+
+test "an update places and lifts holds, and follows the register" with scenarios {
+  with_herds(() => {
+    expect run_command("diff holds tuesday.csv -o update --herds tuesday-herds.csv --quiet")
+      == CommandResult {}
+    expect run_command("apply holds update --quiet") == CommandResult {}
+    expect_lookup("""
+      826012345600001 clear
+      826012345600003 held
+      826012345600004 clear
+      826054321000007 held
+      826054321000008 held
+      826054322000000 unknown
+      372123400000009 unknown
+      """)
+  })
+}
+
+test "check names the wrong herds after the wrong tags" with scenarios {
+  with_herds(() => {
+    expect run_command("check holds monday.csv --herds monday-herds.csv --herd-rows 3")
+      == CommandResult {
+        stdout: "passed: 4 tags checked, 0 wrong, 0 cleared while held; 2 herds checked, 0 wrong\n",
+      }
+
+    expect run_command("check holds tuesday.csv --herds tuesday-herds.csv") == CommandResult {
+      exit_code: 1,
+      stdout: """
+        826012345600004 is clear, but reads as held
+        826054321000007 is held, but reads as clear
+        herd 3721234 is held, but isn't listed
+        herd 826012345 isn't held in full
+        herd 826054321 isn't held in full
+        FAILED: 4 tags checked, 2 wrong, 1 cleared while held; 3 herds checked, 3 wrong
+
+        """,
+    }
+  })
+}
+
+test "a wrong herd alone fails a check" with scenarios {
+  with_tool(() => {
+    write_file("herds.csv", "herd\n8260\n")
+    expect run_command("check holds monday.csv --herds herds.csv") == CommandResult {
+      exit_code: 1,
+      stdout: "herd 8260 isn't held in full\n"
+        + "FAILED: 5 tags checked, 0 wrong, 0 cleared while held; 1 herd checked, 1 wrong\n",
+    }
+  })
+}
+
+test "forgetting --herds doesn't lift every hold" with scenarios {
+  with_herds(() => {
+    if each(false, true) { damage("holds", -1) }
+    command = each("diff holds tuesday.csv -o update", "check holds monday.csv")
+    expect_refused(command, "the edition holds a herd, so give --herds")
+  })
+}
+
+test "a list with just its header saves the same files as no list" with scenarios {
+  with_update(() => {
+    write_file("herds.csv", "herd\n")
+    for command in ["build - -o holds", "diff holds - -o update"] {
+      expect effects_of("{command} --herds herds.csv --herd-rows 0", tuesday)
+        == effects_of(command, tuesday)
+    }
+
+    expect run_command("check holds monday.csv --herds herds.csv").stdout
+      == "passed: 5 tags checked, 0 wrong, 0 cleared while held; 0 herds checked, 0 wrong\n"
+  })
+}
+
+test "a list that's refused changes no file" with scenarios {
+  with_update(() => {
+    (text, options, message) = each<(Str, Str, Str)>(
+      (
+        "herd\n826012345\n3721234\n82601234\n",
+        "",
+        "herd 826012345 begins with herd 82601234, so a digit was lost",
+      ),
+      ("", "--herd-rows 0", "the first line has to name the column herd"),
+      ("826012345\n", "", "the first line has to name the column herd"),
+      ("herd\n8260\n826\n", "", "line 3: a herd has to be 4 to 14 digits"),
+      (
+        "herd,note\n8260,\"\n8261,\"\n",
+        "",
+        "line 2: a cell has a line break in it, or a quote isn't closed",
+      ),
+      (monday_herds, "--herd-rows 2", "expected 2 rows, but found 3"),
+      (monday_herds, "--herd-rows 0", "expected 0 rows, but found 3"),
+      ("herd\n", "--herd-rows 1", "expected 1 row, but found 0"),
+    )
+
+    write_file("herds.csv", text)
+    for command in register_commands {
+      expect_refused(
+        "{command} monday.csv --herds herds.csv {options}",
+        "the list of herds: {message}",
+      )
+    }
+  })
+}
+
+test "--herds has to name a file, and --herd-rows needs it" with scenarios {
+  with_update(() => {
+    write_file("herds.csv", "herd\n")
+    (options, message) = each<(Text, Text)>(
+      ("--herd-rows 0", "--herd-rows needs --herds (see --help)"),
+      ("--herds herds.csv --herd-rows -1", "--herd-rows must be at least 0 (see --help)"),
+      (
+        "--herds -",
+        "--herds: - isn't accepted in place of a file. For a file with that name, write ./- "
+          + "(see --help)",
+      ),
+      ("--herds x", "x: no such file or folder"),
+    )
+
+    for command in register_commands { expect_refused("{command} monday.csv {options}", message) }
+  })
+}
+
+test "--out doesn't overwrite the list" with scenarios {
+  with_tool(() => {
+    write_file("herds.csv", "herd\n8260\n")
+    command = each("build", "diff holds")
+    expect_refused(
+      "{command} monday.csv --herds herds.csv -o ./herds.csv",
+      "--out would overwrite the input herds.csv",
+    )
   })
 }
