@@ -757,3 +757,43 @@ test "--out doesn't overwrite the list" with scenarios {
     )
   })
 }
+
+test "info lists the held herds after the sections" with scenarios {
+  with_herds(() => {
+    sound = run_command("info holds")
+    expect sound.exit_code == 0
+      and sound.stdout.lines()[1..] == [
+        "826012345600001-826054321000007 held tags in a plain list, 0 flipped, 5 bytes",
+        "herd 3721234 held, 0 tags clear",
+        "herd 826012345 held, 2 tags clear",
+      ]
+
+    damage("holds", -1)
+    damaged = run_command("info holds")
+    expect damaged.exit_code == 1
+      and damaged.stdout.lines()[2..]
+        == ["herd 3721234 held, 0 tags clear", "herd 826012345 damaged"]
+    expect_lookup("""
+      826012345600001 damaged
+      826012345600004 damaged
+      372123400000009 held
+      826054321000007 clear
+      """)
+  })
+}
+
+test "info says how many holds an update places and lifts, if any" with scenarios {
+  with_herds(() => {
+    (listed, counts) = each(
+      ("826012345\n3721234", ""),
+      ("826012345\n3721234\n5280", "1 herd hold placed, 0 lifted, "),
+      ("", "0 herd holds placed, 2 lifted, "),
+    )
+
+    write_file("herds.csv", "herd\n{listed}")
+    expect run_command("diff holds monday.csv -o update --herds herds.csv").exit_code == 0
+    size = bytes_of("update").size
+    expect run_command("info update").stdout
+      .ends_with(": 0 tags flipped, 0 sections dropped, 0 added, {counts}{size} bytes\n")
+  })
+}
