@@ -4,12 +4,13 @@ set -eu
 
 mkdir kept
 printf 'tag,status\n826000000000010,clear\n826000000000011,held\n' > kept/register
+printf 'herd\n8260\n' > kept/herds
 "$PROGRAM" build kept/register -o kept/holds > /dev/null
 
 # Runs a command line on new copies of the files, and checks its exit code and that they survive.
 try() {
   rm -rf work && mkdir work && cd work
-  for name in register holds; do
+  for name in register holds herds; do
     cp "../kept/$name" .
     ln "$name" "$name.hard"
     ln -s "$name" "$name.soft"
@@ -23,6 +24,7 @@ try() {
   [ "$code" = 0 ] || grep -q 'would overwrite' printed || { echo "$2: $(cat printed)"; exit 1; }
   cmp kept/register work/register
   cmp kept/holds work/holds
+  cmp kept/herds work/herds
 }
 
 for command in build 'diff holds'; do
@@ -39,5 +41,14 @@ done
 for edition in holds holds.hard holds.soft '/dev/fd/3 3< holds'; do
   for out in holds ../work/holds holds.hard holds.soft; do
     try 2 "diff $edition register -o $out"
+  done
+done
+
+for command in build 'diff holds'; do
+  for list in herds herds.hard herds.soft '/dev/stdin < herds' '/dev/fd/3 3< herds'; do
+    for out in herds ../work/herds herds.hard herds.soft; do
+      try 2 "$command register -o $out --herds $list"
+    done
+    try 0 "$command register -o new --herds $list"
   done
 done

@@ -41,30 +41,49 @@ def check_seal(stream):
     assert u32(stream) == expected
 
 
-def read_sections(data):
-    stream = io.BytesIO(data)
-    assert stream.read(5) == b"TAGF1"
-    second_seal = u32(stream)
-    check_seal(stream)
-    u32(stream)
+def read_listings(stream):
     listings, floor = [], 0
     for _ in range(number(stream)):
         first = floor + number(stream)
         floor = first + number(stream) + 1
         listings.append((first, floor - 1, number(stream), u32(stream)))
+    return listings
+
+
+def checked_part(stream, size, checksum):
+    body = io.BytesIO(stream.read(size))
+    assert zlib.crc32(body.getvalue()) == checksum
+    return body
+
+
+def read_edition(data, magic):
+    stream = io.BytesIO(data)
+    assert stream.read(5) == magic
+    second_seal = u32(stream)
+    check_seal(stream)
+    u32(stream)
+    listings = read_listings(stream)
+    herd_listings = read_listings(stream) if magic == b"TAGF2" else []
     assert stream.tell() == second_seal
     check_seal(stream)
 
-    sections = []
+    sections, herds = [], []
     for first, last, size, checksum in listings:
-        body = io.BytesIO(stream.read(size))
-        assert zlib.crc32(body.getvalue()) == checksum
+        body = checked_part(stream, size, checksum)
         lists_held = number(body) == 1
         layers = [(number(body), body.read(number(body))) for _ in range(number(body))]
         sections.append((first, last, lists_held, layers, offsets(body), offsets(body)))
         assert not body.read()
+    for first, last, size, checksum in herd_listings:
+        body = checked_part(stream, size, checksum)
+        herds.append((first, last, offsets(body)))
+        assert not body.read()
     assert not stream.read()
-    return sections
+    return sections, herds
+
+
+def read_sections(data):
+    return read_edition(data, b"TAGF1")[0]
 
 
 def bit_is_set(bits, offset, depth, probe):
@@ -125,6 +144,20 @@ def compare_readers(animals, held):
         assert is_held(sections[bisect.bisect_left(lasts, tag)], tag) == (animal in held), tag
 
 
+def write_herds(herds):
+    with open("herds.csv", "w") as out:
+        out.write("herd\n" + "".join(f"{str(tag_of(100 * herd))[:10]}\n" for herd in herds))
+
+
+def expect_herds_held(herds, held):
+    """Looks up each of their animals, and a calf whose tag comes just after it."""
+    animals = [100 * herd + i for herd in herds for i in range(100)]
+    scans = "".join(f"{tag_of(a)}\n{tag_of(a) + 1}\n" for a in animals)
+    assert run("lookup holds", 1, scans) == "".join(
+        f"{tag_of(a)} {'held' if a in held else 'clear'}\n{tag_of(a) + 1} held\n" for a in animals
+    )
+
+
 rng = random.Random(1)
 held = set(rng.sample(range(COUNT), COUNT // 100))
 write_register(COUNT, held)
@@ -151,3 +184,28 @@ assert run("check holds register.csv").startswith("passed: 10,001,000 tags")
 assert run(f"check holds register.csv --rows {COUNT + 1_001}", 2) == ""
 assert "plain list" in run("info holds")
 compare_readers(changed + list(standstill[::50]) + list(range(COUNT, COUNT + 1_000)), held)
+
+# Then 348 herds are held, which leaves the sections as they were.
+unheld = contents("holds")
+herds = sorted(rng.sample(range(COUNT // 100), 348))
+write_herds(herds)
+run("diff holds register.csv -o update --herds herds.csv --herd-rows 348")
+run("apply holds update")
+expect_herds_held(herds, held)
+assert len(contents("holds")) < len(unheld) + 40_000, len(contents("holds"))
+sections, records = read_edition(contents("holds"), b"TAGF2")
+assert sections == read_sections(unheld)
+assert records == [
+    (tag_of(first), tag_of(first) + 99_999, {3 * i for i in range(100) if first + i not in held})
+    for first in (100 * herd for herd in herds)
+]
+
+# With every herd in the country held, lifting one hold still takes a small update.
+write_herds(range(COUNT // 100 + 10))
+run("build register.csv -o holds --herds herds.csv")
+write_herds(range(COUNT // 100 + 9))
+run("diff holds register.csv -o update --herds herds.csv")
+assert len(contents("update")) < 300, len(contents("update"))
+run("apply holds update")
+assert run("check holds register.csv --herds herds.csv").endswith("100,009 herds checked, 0 wrong\n")
+expect_herds_held(herds, held)
