@@ -74,7 +74,7 @@ pub fn check_herds(edition: Edition, register: Register, list: HerdList) -> Herd
   }
 
   partial = list.herds.filter(herd => not is_held_in_full(edition, herd, register))
-  unlisted = herds.without(edition.holds.map(hold => hold.herd), list.herds)
+  unlisted = herds.without(holds.herds_of(edition.holds), list.herds)
   var wrong = partial.map(herd => WrongHerd { herd, fault: :not_in_full })
     + unlisted.map(herd => WrongHerd { herd, fault: :not_listed })
 

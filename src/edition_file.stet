@@ -53,6 +53,9 @@ pub fn encode(edition: Edition) -> List<u8> {
 
   claim is_file_of(result, edition)
 
+  // It starts as earlier releases expect exactly when no herd is held.
+  claim result.starts_with("TAGF1") == edition.holds.is_empty()
+
   var directory = List<u8>(), body = List<u8>()
   directory.put_le32(edition.number)
   write_sections(edition.sections, edit directory, edit body)
@@ -145,10 +148,8 @@ pub fn decode(bytes: [u8]) -> Edition fails Unreadable {
   // So is each herd, however its record has fared.
   claim if succeeds {
     directory = read_directory(header_of(bytes))
-    result.holds.size == directory.herds.size and every i, listing in directory.herds {
-      result.holds[i].herd.range == listing.range
-        and result.holds[i] == read_hold(bytes, listing, result.holds[i].herd)
-    }
+    result.holds.size == directory.herds.size
+      and every i, listing in directory.herds { is_read_from(result.holds[i], bytes, listing) }
   }
 
   directory = read_directory(header_of(bytes)) catch Malformed {} { fail :bad_header }
@@ -160,11 +161,7 @@ pub fn decode(bytes: [u8]) -> Edition fails Unreadable {
     filter: read_filter(bytes, listing),
   })
 
-  held = directory.herds.map(listing => {
-    read_hold(bytes, listing, Herd.of(listing.range) else fail Unreadable.bad_header)
-  })
-
-  Edition(directory.number, found, held)
+  Edition(directory.number, found, read_holds(bytes, directory.herds))
 }
 
 // Returns the header, without its last seal.
@@ -281,6 +278,29 @@ fn read_filter(bytes: [u8], listing: Listing) -> Filter? {
   claim if result is not none { listing.is_sound_in(bytes) }
 
   Filter.decode(try read_block(bytes, listing)) catch Malformed {} { none }
+}
+
+fn read_holds(bytes: [u8], listings: [Listing]) -> List<Hold> fails Unreadable {
+  claim succeeds == every listing in listings { Herd.of(listing.range) is not none }
+  claim if succeeds {
+    result.size == listings.size
+      and every i, listing in listings { is_read_from(result[i], bytes, listing) }
+  }
+
+  var held = List<Hold>()
+  for at, listing in listings {
+    invariant held.size == at and every i in 0..at { is_read_from(held[i], bytes, listings[i]) }
+
+    held.push(read_hold(bytes, listing, Herd.of(listing.range) else fail :bad_header))
+  }
+
+  held
+}
+
+spec fn is_read_from(hold: Hold, bytes: [u8], listing: Listing) -> Bool {
+  hold.herd.range == listing.range
+    and read_hold(bytes, listing, hold.herd) returns _
+    and read_hold(bytes, listing, hold.herd) == hold
 }
 
 fn read_hold(bytes: [u8], listing: Listing, herd: Herd) -> Hold {

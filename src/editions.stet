@@ -185,6 +185,15 @@ pub fn build_sections(entries: [Entry], section_size: SectionSize) -> List<Secti
   built
 }
 
+// Holds that agree with the register leave its tags their answers, and hold all the others.
+pub proof fn holds_fit(edition: Edition, list: HerdList, register: Register) {
+  require edition.is_intact(), holds.are_for(edition.holds, list, register)
+  require every entry in register.entries { is_answered(entry, edition.sections) }
+
+  claim every entry in register.entries { edition.answer(entry.tag()) == Answer.of(entry.status()) }
+  claim edition.holds_just(list, register)
+}
+
 pub spec fn is_answered(entry: Entry, sections: [Section]) -> Bool {
   any section in sections { section.answer(entry.tag()) == Answer.of(entry.status()) }
 }

@@ -94,7 +94,11 @@ pub fn HerdList.of(listed: [Herd]) -> HerdList fails Problem {
   }
 
   var herds = List<Herd>()
-  for herd in listed.sorted_by(herd => herd.rank()) {
+  sorted = listed.sorted_by(herd => herd.rank())
+  for i, herd in sorted {
+    invariant are_apart(herds)
+    invariant every one: Herd { herds.has(one) == sorted[..i].has(one) }
+
     if herds.last() is some(previous) {
       if previous == herd { continue }
       if previous.range.last >= herd.range.first { fail :nested(previous, herd) }
@@ -122,6 +126,9 @@ pub fn Parser.add_line(edit self, line: [u8]) {
 
 pub fn Parser.finish(take self, expected_rows: HerdRowCount?) -> HerdList {
   claim if succeeds and expected_rows is some(expected) { (old self).row_count() == expected }
+  claim if succeeds {
+    every herd: Herd { result.herds.has(herd) == (old @herds).has(herd) }
+  }
 
   // A list with no rows lifts every hold, so an empty file or a lone herd mustn't pass for one.
   if not @rows.names.has("herd") { fail Problem.no_header }

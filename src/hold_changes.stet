@@ -2,8 +2,9 @@
 import ./herds { Herd, HerdList, without }
 import ./holds { Hold, are_in_order, are_intact }
 import ./lists { Offset, PlainList, list_bytes }
-import ./register { Register }
+import ./register { Entry, Register }
 import ./sections { Range }
+import ./tags { Tag }
 import ./wire { Malformed, number_bytes }
 
 // A hold that doesn't change isn't mentioned. `flipped` has whole tags, each of which joins its
@@ -16,13 +17,38 @@ pub fn plan(held: [Hold], list: HerdList, register: Register) -> HoldChanges {
   // Then just the listed herds are held, and each lists just its registered clear tags.
   claim follow(held, result) returns next and holds.are_for(next, list, register)
 
-  before = held.map(hold => hold.herd)
-  wrong = list.herds.flat_map(herd => current(held, herd).wrong_tags(register))
+  before = holds.herds_of(held)
   HoldChanges {
     lifted: without(before, list.herds),
     placed: without(list.herds, before),
-    flipped: PlainList.of(wrong.map(tag => Offset(tag))),
+    flipped: flips(held, list, register),
   }
+}
+
+fn flips(held: [Hold], list: HerdList, register: Register) -> PlainList {
+  proved require are_in_order(held) and are_intact(held)
+
+  claim every herd in list.herds {
+    every tag: Tag {
+      if herd.range.covers(tag) {
+        result.has(tag) == (was_listed(held, herd, tag) != register.entries.has(Entry(tag, :clear)))
+      }
+    }
+  }
+
+  var wrong = List<Offset>()
+  for at, herd in list.herds {
+    invariant every tag: Tag {
+      wrong.has(tag) == any done in list.herds[..at] {
+        done.range.covers(tag)
+          and was_listed(held, done, tag) != register.entries.has(Entry(tag, :clear))
+      }
+    }
+
+    wrong.append(current(held, herd).wrong_tags(register).map(tag => Offset(tag)))
+  }
+
+  PlainList.of(wrong)
 }
 
 pub fn follow(held: [Hold], changes: HoldChanges) -> List<Hold> fails Malformed {
@@ -30,9 +56,40 @@ pub fn follow(held: [Hold], changes: HoldChanges) -> List<Hold> fails Malformed 
 
   claim if succeeds { are_in_order(result) and are_intact(result) }
 
-  kept = without(held.map(hold => hold.herd), changes.lifted)
+  // It holds the herds that are left or placed, unless two of them overlap.
+  claim every list: HerdList {
+    if every herd: Herd { list.herds.has(herd) == is_held_after(held, changes, herd) } { succeeds }
+  }
+
+  claim if succeeds {
+    every herd: Herd {
+      is_held_after(held, changes, herd) == any hold in result { hold.herd == herd }
+    }
+  }
+
+  // Just the flipped tags join or leave a list.
+  claim if succeeds {
+    every hold in result {
+      every tag: Tag {
+        if hold.herd.range.covers(tag) {
+          (hold.lists(tag) != was_listed(held, hold.herd, tag)) == changes.flipped.has(tag)
+        }
+      }
+    }
+  }
+
+  kept = without(holds.herds_of(held), changes.lifted)
   list = HerdList.of(kept + changes.placed) catch _ { fail Malformed {} }
   list.herds.map(herd => current(held, herd).with_flips(changes.flipped))
+}
+
+spec fn is_held_after(held: [Hold], changes: HoldChanges, herd: Herd) -> Bool {
+  changes.placed.has(herd)
+    or (not changes.lifted.has(herd) and any hold in held { hold.herd == herd })
+}
+
+spec fn was_listed(held: [Hold], herd: Herd, tag: Tag) -> Bool {
+  any hold in held { hold.herd == herd and hold.lists(tag) }
 }
 
 // The hold that a herd's flips start from. One that's newly placed starts with no clear tags.
@@ -40,6 +97,7 @@ fn current(held: [Hold], herd: Herd) -> Hold {
   proved require are_in_order(held) and are_intact(held)
 
   claim result.herd == herd and result.clear is not none
+  claim every tag: Tag { result.lists(tag) == was_listed(held, herd, tag) }
 
   if holds.find(held, herd.range.first) is some(hold) and hold.herd == herd {
     hold

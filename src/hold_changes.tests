@@ -1,4 +1,3 @@
-import ./register { Entry }
 import ./samples { Animal, HerdOf, digits_of, herd, herd_named, list_named, register_of, uk }
 
 fn holds_for(list: HerdList, register: Register) -> List<Hold> {

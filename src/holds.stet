@@ -82,6 +82,14 @@ fn Hold.list(self) -> read PlainList {
   @clear else panic("the hold is intact")
 }
 
+pub fn herds_of(holds: [Hold]) -> List<Herd> {
+  claim every herd: Herd {
+    result.has(herd) == any hold in holds { hold.herd == herd }
+  }
+
+  holds.map(hold => hold.herd)
+}
+
 // Returns the hold on the tag's herd.
 pub fn find(holds: [Hold], tag: Tag) -> read Hold? {
   proved require are_in_order(holds)

@@ -85,6 +85,13 @@ claim before save(out, bytes) {
     and (checker.encode_checked returned bytes or updates.make returned bytes)
 }
 
+// Nor until it's known not to be the list of herds.
+claim before save(out, _) {
+  every read_herds(source, _) returned _ {
+    if source is some(path) { refuse_to_overwrite(path, out) returned _ }
+  }
+}
+
 // A refused register changes no file, and nor does a refused list of herds.
 claim before io.update(_, _) {
   register.Parser.add_line never failed and register.Parser.finish never failed

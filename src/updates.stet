@@ -72,10 +72,17 @@ pub fn make(file: [u8], register: Register, given: HerdList? = none) -> List<u8>
   }
 
   // The next sections depend on just these sections and the register, and not on any hold.
-  claim if succeeds {
-    before = edition_file.decode(file).sections
-    edition_file.decode(apply(result, file)).sections
-      == changes.follow(before, changes.plan(before, register))
+  claim if succeeds
+      and edition_file.decode(file) returns edition
+      and changes.plan(edition.sections, register) returns planned
+      and changes.follow(edition.sections, planned) returns sections {
+    edition_file.decode(apply(result, file)).sections == sections
+  }
+
+  // It starts as earlier releases expect exactly when no herd is held, before or after.
+  claim if succeeds and edition_file.decode(file) returns edition {
+    result.starts_with("TAGU1")
+      == (edition.holds.is_empty() and (given else HerdList.empty()).herds.is_empty())
   }
 
   // The next edition has the next number, no damage, and no section without a registered tag. Its
@@ -106,6 +113,7 @@ pub fn make(file: [u8], register: Register, given: HerdList? = none) -> List<u8>
   list = given else HerdList.empty()
   holds = plan_holds(edition, list, register)
   next = follow(edition, planned, holds, number) catch _ { panic("a plan fits its edition") }
+  proof editions.holds_fit(next, list, register)
   next_file = checker.encode_checked(next, register, list)
   bytes = encode(Update {
     base: Name.of(edition, file),
@@ -206,6 +214,7 @@ fn magic_of(update: Update) -> Str {
 
 fn encode(update: Update) -> List<u8> {
   claim result == sealed(body_bytes(update))
+  claim result.starts_with("TAGU1") == (update.holds is none)
 
   // An update reads back as it was written.
   claim decode(result) == update
