@@ -1,12 +1,13 @@
 # tagfilter
 
 Builds a tiny file that tells offline readers which registered cattle tags are under a movement
-hold. Each range of tags gets a cascade of Bloom filters, or a plain list where that's smaller.
-[FORMAT.md](FORMAT.md) has what you need to write another reader.
+hold, and which whole herds. Each range of tags gets a cascade of Bloom filters, or a plain list
+where that's smaller. [FORMAT.md](FORMAT.md) has what you need to write another reader.
 
 Ten million tags, with one in a hundred held, take 179 KB and about 4 seconds to build. A day with
 5,000 changes is a 17 KB update, and the edition grows by about as much until a new `build` is
-handed out. Building takes 16 bytes of memory for each tag.
+handed out. Building takes 16 bytes of memory for each tag. A held herd adds about 10 bytes to the
+file, and each of its clear animals a byte or more, and up to about 30 bytes of memory.
 
 ## Using it
 
@@ -64,13 +65,13 @@ be left running, since each answer comes from the file as it is after that scan.
 |-|-|
 | `clear` | Not under a hold. This is the only answer that lets an animal travel |
 | `held` | Under a hold |
-| `unknown` | Outside the file's ranges |
-| `damaged` | This tag's section is damaged, so get a new copy of the file |
+| `unknown` | Outside the file's ranges and its held herds |
+| `damaged` | This tag's section or held herd is damaged, so get a new copy of the file |
 | `invalid` | Not 15 digits |
 
-**The answers are exact only for registered tags.** An unregistered tag that falls inside a range
-may read as either clear or held, and if holds are rare, nearly always as clear. That includes a
-calf that's newer than the reader's edition.
+**The answers are exact only for registered tags and in held herds.** Any other tag that falls
+inside a range may read as either clear or held, and if holds are rare, nearly always as clear. That
+includes a calf that's newer than the reader's edition, unless its herd is held.
 
 - **A tag is 15 digits,** as on an electronic ear tag (ISO 11784). A printed number with letters,
   such as UK123456700001, isn't one.
@@ -80,9 +81,60 @@ calf that's newer than the reader's edition.
 | Exit code | Meaning |
 |-|-|
 | 0 | Success, which for `lookup` means that every tag is clear |
-| 1 | A tag isn't clear, a check fails, `diff` or `apply` refuses its edition or update, or `info` finds a damaged section or update |
-| 2 | Other trouble, such as a missing file or a bad register |
+| 1 | A tag isn't clear, a check fails, `diff` or `apply` refuses its edition or update, or `info` finds a damaged section, herd or update |
+| 2 | Other trouble, such as a missing file, a bad register or list of herds, or a forgotten `--herds` |
 | 101, 141 | What it printed was lost, to a full disk or a closed pipe. It may have saved its file. A panic also gives 101 |
+
+`--quiet` drops the line that `build`, `diff` or `apply` prints on standard output, and nothing else.
+
+## Holding whole herds
+
+Give `build`, `diff` and `check` `--herds FILE`, a CSV file whose column `herd` lists every herd now
+held. A herd is the 4 to 14 digits with which its tags begin. A registered tag keeps its register's
+status, and every other tag of a held herd reads `held`, such as a calf born since the export.
+
+The list follows the register's rules for rows, and `--herd-rows N` guards it as `--rows` does, but
+N may be 0. It's refused if one herd begins with another, since then a digit was lost. This places a
+hold:
+
+```console
+$ printf 'tag,status\n826012345600001,clear\n826012345600002,held\n' > register.csv
+$ printf 'herd,reason\n826012345,TB\n' > herds.csv
+$ tagfilter diff holds.tags register.csv --herds herds.csv --herd-rows 1 -o place.update --quiet
+$ tagfilter apply holds.tags place.update
+updated to edition 4 (2828e0014c3b)
+$ tagfilter lookup holds.tags 826012345600001 826012345600003
+826012345600001 clear
+826012345600003 held
+$ tagfilter check holds.tags register.csv --herds herds.csv --herd-rows 1
+passed: 2 tags checked, 0 wrong, 0 cleared while held; 1 herd checked, 0 wrong
+$ tagfilter info holds.tags
+edition 4 (2828e0014c3b): 1 section, 62 bytes
+826012345600001-826012345600002 clear tags in a plain list, 1 flipped, 5 bytes
+herd 826012345 held, 1 tag clear
+```
+
+A hold is lifted by leaving its herd off the list, and a list with just its header lifts them all.
+
+```console
+$ printf 'herd,reason\n' > herds.csv
+$ tagfilter diff holds.tags register.csv --herds herds.csv --herd-rows 0 -o lift.update --quiet
+$ tagfilter info lift.update
+update from edition 4 (2828e0014c3b) to edition 5 (c7fc8a7f6297): 0 tags flipped, 0 sections dropped, 0 added, 0 herd holds placed, 1 lifted, 97 bytes
+$ tagfilter apply holds.tags lift.update --quiet
+$ tagfilter lookup holds.tags 826012345600001 826012345600003
+826012345600001 clear
+826012345600003 unknown
+```
+
+`check` prints the first ten wrong herds after the wrong tags, as `herd 826012345 isn't held in
+full` or `herd 3721234 is held, but isn't listed`, and fails for any of them.
+
+- **A fresh `build` needs `--herds` too,** or it holds no herd. `diff` and `check` refuse to run
+  without it on an edition that holds one.
+- **Earlier releases refuse an edition that holds a herd,** and an update to or from one. Such a
+  reader keeps its last edition and those old answers, until it gets this release and catches up.
+  Where no herd is held, before or after, the files are byte for byte what those releases made.
 
 ## How sure it is
 
@@ -93,13 +145,23 @@ assume that memory doesn't run out, and that there's stack for 64 layers.
 - They don't use a register in which no row was read, or with `--rows N`, one in which more or fewer
   than N were read. Finding the rows in the CSV is only tested, and so is that the right `--rows`
   changes nothing.
-- Nothing is saved once the register has been refused.
+- With `--herds`, they use just the herds that were read, and with `--herd-rows N`, only if N rows
+  were read. Finding the herds in the CSV is only tested.
+- Nothing is saved once the register or the list has been refused.
+- Without `--herds`, `diff` and `check` don't work on an edition that holds a herd.
+
+**Proved of held herds,** after a build and after every update
+- Just the listed herds are held, and each of their unregistered tags reads as held.
+- Every registered tag gets its status, whichever herds are held.
+- The sections don't depend on which herds are held, and they alone answer for a tag in no held herd.
+- An edition starts with `TAGF1` exactly when it holds no herd, and an update with `TAGU1` exactly
+  when neither of its editions does.
 
 **Proved of a build**
 - Every register that's accepted gets an edition, and its bytes read back as the same edition. That
   gives every registered tag exactly the right answer.
 - Each range runs from one registered tag to another of the same country. So every tag from a
-  country that the register doesn't have is unknown.
+  country that the register doesn't have is unknown, unless its herd is held.
 - No section's filter is larger than a plain list of its held tags, or of its clear ones.
 - A register keeps just the entries that it's made from. Those are refused only if a tag is both
   held and clear.
@@ -107,8 +169,8 @@ assume that memory doesn't run out, and that there's stack for 64 layers.
 **Proved of a lookup**
 - A text is a tag exactly when it has 15 digits and nothing else but spaces, and a tag that's
   printed reads back as the same tag.
-- A tag is unknown exactly when it's outside every recorded range.
-- A section that's cut short or fails its checksum never clears an animal.
+- A tag is unknown exactly when it's outside every recorded range and every held herd.
+- If a section or a herd's record is cut short or fails its checksum, all its tags read as damaged.
 - If any one byte of a sound file is changed, the file is refused, or else each tag reads as damaged
   or keeps its answer. Wider damage relies on CRC-32, which misses about one case in four billion.
 - Decoding any bytes as an edition and looking up a tag can't crash.
@@ -117,41 +179,46 @@ assume that memory doesn't run out, and that there's stack for 64 layers.
   and every answer was `clear`.
 
 **Proved of an update**
-- `diff` makes an update for any sound edition and any register, until the edition numbers run out.
-  That edition accepts it, and then gives every registered tag exactly the right answer.
+- `diff` makes an update for any sound edition, register and list of herds, until the edition
+  numbers run out. That edition accepts it, and then gives every registered tag exactly the right
+  answer.
 - The next edition has the next number, and no section without a registered tag. If no range spanned
   two countries before, none does after.
 - No section that it adds or replaces is larger than a plain list. One that only has tags flipped
   may grow past that.
 - An update is accepted only for the edition whose number and SHA-256 it names, and only if the
   result has the SHA-256 that it promises. It is accepted if both match, the two editions differ,
-  neither file is damaged, and its changes fit the edition's sections.
+  neither file is damaged, and its changes fit the edition's sections and herds.
 
 **Proved of the checker.** Its counts of wrong answers and of animals cleared while held are exact,
-and its examples are the first ten wrong tags. It passes an edition exactly when no answer is wrong
-and no section is damaged.
+and its examples are the first ten wrong tags. Each herd that it names is wrong in the way that it
+says. It passes an edition exactly when no answer is wrong, nothing is damaged, and just the listed
+herds are held, each in full.
 
 Building an edition, making an update and applying any bytes as one are proved to end without a
 panic, but for one limit: an edition's header can't be over 4 GiB, which takes more than a hundred
-million sections. The compiler checks that `lookup`, `check` and `info` write no file, and that the
-other commands only write by the calls that replace a whole file.
+million sections and herds. The compiler checks that `lookup`, `check` and `info` write no file, and
+that the other commands only write by the calls that replace a whole file.
 
-**Also checked on every run.** Before it saves, `build` reads its own bytes back and looks up every
-registered tag. `diff` applies its own update, and does the same with the result. These checks are
-proved to pass, and stay in case the machine is at fault. `--out` is proved to get its bytes only
-from the two functions that make these checks.
+**Also checked on every run.** Before it saves, `build` reads its own bytes back, looks up every
+registered tag and checks every herd. `diff` applies its own update, and does the same with the
+result. These checks are proved to pass, and stay in case the machine is at fault. `--out` is proved
+to get its bytes only from the two functions that make these checks.
 
 **Only tested**
 - Reading the CSV into entries: that a cell with a line break is refused, and that every line after
   the header is either empty or one animal's row.
+- Reading the list of herds, and that a herd's digits stand for just the tags that begin with them.
+- That an update's size doesn't depend on the holds that didn't change.
+- The checker's counts of herds, and that it names the ten with the lowest tags.
 - That the bytes are the ones FORMAT.md describes. An edition is compared with a second reader and
   with a file from the first release, and an update with one that was worked by hand.
 - That sections have the intended number of tags, and that a cascade or an update is as small as the
   figures above say.
-- That damage to one section leaves the others readable.
+- That damage to one section or herd leaves the others readable.
 - That each command reads and saves the files that it's given, and that a refused update changes
-  nothing. `--out` is proved to be saved only after the test for whether it's the register, but that
-  test itself isn't proved.
+  nothing. `--out` is proved to be saved only after the test for whether it's the register or the
+  list, but that test itself isn't proved.
 - That `lookup` answers every argument and every scan, from the file as it then is.
 - What's printed and the exit codes, apart from the answers and the verdict of `lookup` and the
   verdict of `check`, which are proved.
