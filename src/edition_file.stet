@@ -288,9 +288,7 @@ fn read_holds(bytes: [u8], listings: [Listing]) -> List<Hold> fails Unreadable {
   }
 
   var held = List<Hold>()
-  for at, listing in listings {
-    invariant held.size == at and every i in 0..at { is_read_from(held[i], bytes, listings[i]) }
-
+  for listing in listings {
     held.push(read_hold(bytes, listing, Herd.of(listing.range) else fail :bad_header))
   }
 

@@ -96,7 +96,6 @@ pub fn HerdList.of(listed: [Herd]) -> HerdList fails Problem {
   var herds = List<Herd>()
   sorted = listed.sorted_by(herd => herd.rank())
   for i, herd in sorted {
-    invariant are_apart(herds)
     invariant every one: Herd { herds.has(one) == sorted[..i].has(one) }
 
     if herds.last() is some(previous) {

@@ -25,6 +25,7 @@ pub proof fn a_changed_byte_never_misleads(good: [u8], bad: [u8], at: Int, tag: 
       harmed.holds[i].herd == sound.holds[i].herd
         and (harmed.holds[i].clear is none or harmed.holds[i] == sound.holds[i])
     } by {
+      // A herd's record is guarded just as a filter is.
       block_is_lost_or_unchanged(good, bad, at, directory.herds[i])
     }
   }

@@ -130,6 +130,7 @@ proof fn filter_reads_back(bytes: [u8], edition: Edition, listing: Listing, i: I
 
   claim read_filter(bytes, listing) == edition.sections[i].filter
 
+  // The filters come straight after the header.
   block_reads_back(bytes, body_at(edition), section_blocks(edition.sections), listing, i)
 }
 
@@ -139,6 +140,7 @@ proof fn hold_reads_back(bytes: [u8], edition: Edition, listing: Listing, i: Int
 
   claim read_hold(bytes, listing, edition.holds[i].herd) == edition.holds[i]
 
+  // The records come after the filters.
   block_reads_back(bytes, records_at(edition), hold_blocks(edition.holds), listing, i)
 }
 
@@ -165,6 +167,7 @@ proof fn holds_read_back(bytes: [u8], listings: [Listing]) {
       }
     }
   } by {
+    // As for the filters, one at a time.
     hold_reads_back(bytes, edition, listing, i)
   }
 }
