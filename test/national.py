@@ -207,5 +207,6 @@ write_herds(range(COUNT // 100 + 9))
 run("diff holds register.csv -o update --herds herds.csv")
 assert len(contents("update")) < 300, len(contents("update"))
 run("apply holds update")
-assert run("check holds register.csv --herds herds.csv").endswith("100,009 herds checked, 0 wrong\n")
+checked = run("check holds register.csv --herds herds.csv")
+assert checked.endswith("100,009 herds checked, 0 wrong\n")
 expect_herds_held(herds, held)
