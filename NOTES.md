@@ -1,8 +1,9 @@
 # Notes
 
 ## Open questions for the owner
-1. Should `build` refuse to run without `--herds` when `--out` is an edition that holds a herd? The
-   ticket asks that only of `diff` and `check`, so a fresh build without the list holds no herd.
+1. Should a spare from another edition ever answer from its own data? The ticket doesn't say, but a
+   spare that has missed an update could clear an animal that's now held, against rules 1, 3, 5 and
+   11. So it can't (rule 20), and a yard has to update its spare along with its file.
 
 ## Rules that must always hold
 1. Every tag in the register that a file was built from gets the right answer, held or clear.
@@ -25,6 +26,11 @@
 15. `diff` and `check` don't run without `--herds` on an edition that holds a herd.
 16. Where no herd is held, before or after, the saved files are as they were before herds could be
     held. The releases from then refuse every other file.
+17. A `build` without `--herds` leaves an edition that holds a herd as it was, even one with a
+    damaged section or herd.
+18. A spare changes no answer but `damaged`, and a bad one never stops `lookup`.
+19. `lookup` changes neither its file nor the spare.
+20. A tag that the spare settles gets the answer that the file would give if it were sound.
 
 ## Other rules
 - The register's rows can be in any order, and other columns are ignored. Spaces in a tag are
@@ -55,6 +61,14 @@
 - `lookup` with no tag at all fails, so that it can't pass for "all clear". For the same reason,
   each argument after its file is taken as a tag, even `-h`, but for a `--` before the first.
 - A running `lookup` stops with exit code 2 at its next scan if its file has gone or is unreadable.
-- `--out` replaces an existing file, unless that's one of the command's inputs, whether it's named
-  or comes by `< FILE`. The command can't tell which file is behind a pipe.
+- A spare stands in for a damaged section or herd only if it has a sound one with the range, size
+  and checksum that the file's header lists, whatever its edition's number. A tag in a held herd may
+  take its section from one file and its herd from the other.
+- A spare has to be an ordinary file, so a pipe or a device counts as unreadable. It's only read
+  when a tag reads as damaged, and nothing is said of one that can't help.
+- The line that says that the spare is in use is printed once in a run, even if a file changes.
+- `--out` replaces an existing file, unless rule 17 keeps it or it's one of the command's inputs,
+  whether it's named or comes by `< FILE`. The command can't tell which file is behind a pipe.
+- `build` replaces a file that can't be read as an edition without asking for `--herds`, even if it
+  held a herd before its header was damaged.
 - `--out` can't be a pipe or a device, such as /dev/stdout or /dev/null.
