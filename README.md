@@ -130,8 +130,9 @@ $ tagfilter lookup holds.tags 826012345600001 826012345600003
 `check` prints the first ten wrong herds after the wrong tags, as `herd 826012345 isn't held in
 full` or `herd 3721234 is held, but isn't listed`, and fails for any of them.
 
-- **A fresh `build` needs `--herds` too,** or it holds no herd. `diff` and `check` refuse to run
-  without it on an edition that holds one.
+- **A fresh `build` needs `--herds` too,** or it holds no herd. Without it, `build` refuses to
+  replace an edition that holds one, and `diff` and `check` refuse to run on one. Nothing warns you
+  if `--out` is a new name, or a file that can't be read as an edition.
 - **Earlier releases refuse an edition that holds a herd,** and an update to or from one. Such a
   reader keeps its last edition and those old answers, until it gets this release and catches up.
   Where no herd is held, before or after, the files are byte for byte what those releases made.

@@ -80,13 +80,13 @@ claim never uses files except [files.read, io.update]
 // have been checked against a register.
 claim never uses io.update except [save, apply]
 
-claim before save(out, bytes) {
+claim before save(out, bytes, _) {
   open_apart_from(out: out) returned _
     and (checker.encode_checked returned bytes or updates.make returned bytes)
 }
 
 // Nor until it's known not to be the list of herds.
-claim before save(out, _) {
+claim before save(out, _, _) {
   every read_herds(source, _) returned _ {
     if source is some(path) { refuse_to_overwrite(path, out) returned _ }
   }
@@ -196,11 +196,12 @@ fn tags_among(arguments: [Text]) -> [Text] {
 
 fn build(source: Path?, options: Build) -> u8 {
   out = options.out.path()
-  list = read_herds_apart_from(out, options.herds?.path(), options.herd_rows) else HerdList.empty()
+  given = read_herds_apart_from(out, options.herds?.path(), options.herd_rows)
+  list = given else HerdList.empty()
   register = read_register(open_apart_from(out, source), options.rows)
   edition = Edition.build(register, options.edition, held: list)
   bytes = checker.encode_checked(edition, register, list)
-  save(out, bytes)
+  save(out, bytes, keeps_holds: given is none)
   if options.quiet { return exit_yes }
   Console.print(
     "built {Name.of(edition, bytes)}: {counted(register.entries.size, "tag")} in "
@@ -344,7 +345,7 @@ fn diff(file: Path, source: Path?, options: Diff) -> u8 {
   edition = io.read(file)
   given = read_herds_apart_from(out, options.herds?.path(), options.herd_rows)
   bytes = updates.make(edition, read_register(open_apart_from(out, source), options.rows), given)
-  save(out, bytes)
+  save(out, bytes, keeps_holds: false)
   if options.quiet { return exit_yes }
   update = updates.decode(bytes)
   Console.print("made an update from {update.base} to {update.next}: {counted(bytes.size, "byte")}")
@@ -411,7 +412,19 @@ fn decode_edition(bytes: [u8], file: Path) -> Edition {
 }
 
 // Unlike io.save, this waits for an `apply` to finish, and refuses a device such as /dev/stdout.
-fn save(out: Path, bytes: [u8]) { io.update(out, _ => copy bytes) }
+// With `keeps_holds`, it refuses to replace an edition that holds a herd. That's tested during its
+// turn, so that an `apply` can't place a hold between the test and the save.
+fn save(out: Path, bytes: [u8], keeps_holds: Bool) {
+  io.update(out, existing => {
+    if keeps_holds and existing is some(file) and holds_a_herd(file) { fail editions.ListNeeded {} }
+    copy bytes
+  })
+}
+
+fn holds_a_herd(file: [u8]) -> Bool {
+  edition = edition_file.decode(file) catch _ { return false }
+  not edition.holds.is_empty()
+}
 
 // Opens `source`, or standard input if there's none, unless saving to `out` would overwrite it.
 fn open_apart_from(out: Path, source: Path?) -> io.Reader {

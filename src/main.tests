@@ -685,6 +685,57 @@ test "forgetting --herds doesn't lift every hold" with scenarios {
   })
 }
 
+test "nor does forgetting it on a fresh build, whatever is damaged after the header"
+    with scenarios {
+  with_herds(() => {
+    // The filter and the two herds' records follow the header, whose seal is 4 bytes long.
+    sound = bytes_of("holds")
+    filter_at = Int(sound.load_le32(5)) + 4
+    match each("sound", "section", "herd", "cut") {
+      "section" => damage("holds", filter_at)
+      "herd" => damage("holds", -1)
+      "cut" => write_file("holds", sound[..filter_at])
+      else => {}
+    }
+
+    command = each("build monday.csv -o holds", "build - -o ./holds --edition 2 --quiet")
+    expect_refused(command, "the edition holds a herd, so give --herds", input: monday)
+  })
+}
+
+test "a build with just a list's header lifts every hold" with scenarios {
+  with_herds(() => {
+    write_file("herds.csv", "herd\n")
+    expect run_command("build monday.csv -o holds --herds herds.csv --quiet") == CommandResult {}
+    expect_lookup("826012345000000 unknown")
+  })
+}
+
+test "a build replaces a file that can't be read as an edition" with scenarios {
+  with_herds(() => {
+    match each("header", "longer", "empty") {
+      "header" => damage("holds", 20)
+      "longer" => write_file("holds", bytes_of("holds") + [0])
+      else => write_file("holds", "")
+    }
+
+    for out in ["holds", "new"] {
+      expect run_command("build monday.csv -o {out} --quiet") == CommandResult {}
+    }
+
+    expect bytes_of("holds") == bytes_of("new")
+  })
+}
+
+test "a build without --herds doesn't lift a hold that's placed while it runs" with scenarios {
+  with_tool(() => {
+    write_file("herds.csv", "herd\n8260\n")
+    expect run_command("diff holds monday.csv -o update --herds herds.csv").exit_code == 0
+    placing = each("apply holds update", "build monday.csv -o holds --herds herds.csv")
+    check_concurrent("build monday.csv -o holds --edition 5", placing)
+  })
+}
+
 test "a list with just its header saves the same files as no list" with scenarios {
   with_update(() => {
     write_file("herds.csv", "herd\n")
