@@ -70,6 +70,12 @@ Layer `d` matches if its bit `position` is set for every probe `p`. Both count f
     x = (x ^ (x >> 27)) * 0x94d049bb133111eb
     position = (x ^ (x >> 31)) % (8 * number of bytes)
 
+## Using a spare
+
+A damaged filter or record may be taken from another edition's file, if that file's header lists one
+of the same kind with the same range, number of bytes and checksum, and its bytes pass that checksum.
+The tag is then looked up as above. Nothing else in the spare counts, and that includes its number.
+
 ## An update
 
 | Part | Contents |

@@ -152,8 +152,7 @@ pub fn decode(bytes: [u8]) -> Edition fails Unreadable {
       and every i, listing in directory.herds { is_read_from(result.holds[i], bytes, listing) }
   }
 
-  directory = read_directory(header_of(bytes)) catch Malformed {} { fail :bad_header }
-  if bytes.size > directory.file_size { fail :too_long }
+  directory = directory_of(bytes)
   proof filters_read_back(bytes, directory.sections)
   proof holds_read_back(bytes, directory.herds)
   found = directory.sections.map(listing => Section {
@@ -162,6 +161,52 @@ pub fn decode(bytes: [u8]) -> Edition fails Unreadable {
   })
 
   Edition(directory.number, found, read_holds(bytes, directory.herds))
+}
+
+// Decodes a file, and takes each damaged section or herd from the spare, if that has its twin. A
+// spare may have missed an update, so all that it can give is what the file's own header lists.
+pub fn decode_with_spare(bytes: [u8], spare: [u8]) -> Edition fails Unreadable {
+  offered = directory_of(spare)
+  (edition, listed) = (decode(bytes), directory_of(bytes))
+  found = List.filled_by(edition.sections.size, i => {
+    mend_section(edition.sections[i], listed.sections[i], spare, offered.sections)
+  })
+
+  held = List.filled_by(edition.holds.size, i => {
+    mend_hold(edition.holds[i], listed.herds[i], spare, offered.herds)
+  })
+
+  Edition(edition.number, found, held)
+}
+
+fn mend_section(section: Section, listing: Listing, spare: [u8], offered: [Listing]) -> Section {
+  if section.filter is not none { return section }
+  twin = listing.twin_in(offered) else return section
+  Section { range: section.range, filter: read_filter(spare, twin) }
+}
+
+fn mend_hold(hold: Hold, listing: Listing, spare: [u8], offered: [Listing]) -> Hold {
+  if hold.clear is not none { return hold }
+  twin = listing.twin_in(offered) else return hold
+  read_hold(spare, twin, hold.herd)
+}
+
+// A twin has the same range, size and checksum, though it may be elsewhere in its file.
+fn Listing.twin_in(self, others: [Listing]) -> Listing? {
+  proved require are_in_order(others)
+
+  other = try others.get(others.partition_point(one => one.range.last < @range.first))
+  is_twin = other.range == @range
+    and other.end - other.start == @end - @start
+    and other.checksum == @checksum
+
+  if is_twin { other } else { none }
+}
+
+fn directory_of(bytes: [u8]) -> Directory fails Unreadable {
+  directory = read_directory(header_of(bytes)) catch Malformed {} { fail :bad_header }
+  if bytes.size > directory.file_size { fail :too_long }
+  directory
 }
 
 // Returns the header, without its last seal.

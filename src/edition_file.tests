@@ -1,6 +1,8 @@
 import codec
 import ./register { Entry, Register }
-import ./samples { Animal, HerdOf, digits_of, herd, ireland, list_named, register_of, uk }
+import ./samples {
+  Animal, HerdOf, digits_of, herd, ireland, list_named, register_of, tags_to_try, uk,
+}
 
 // Three sections: a plain list, and two cascades.
 fn sample() -> Edition {
@@ -191,4 +193,66 @@ test "a herd that passes its checksums but breaks the format is damaged or refus
   expect decode(file_holding([20, 9], record)).answer(20) == :damaged
   expect decode(file_holding(each<List<u8>>([20, 8], [21, 9], [20, 0]), [0])) fails :bad_header
   expect decode(file_of("TAGF2", [1, 0, 0, 0, 0, 0], [])) fails :bad_header
+}
+
+// Damages the blocks whose bits are set in `lost`. The lowest is the first section, and the herds
+// follow the sections.
+fn with_damage(good: [u8], lost: u64) -> List<u8> {
+  directory = directory_of(good)
+  var bytes = copy good
+  for i, listing in directory.sections + directory.herds {
+    if ((lost >> i) & 1) == 1 { bytes[listing.start] ^= 1 }
+  }
+
+  bytes
+}
+
+test "two copies of an edition lose only what's damaged in both" {
+  good = encode(with_herds())
+  (in_file, in_spare) = (u64(each(0..8)), u64(each(0..8)))
+  expect decode_with_spare(with_damage(good, in_file), with_damage(good, in_spare))
+    == decode(with_damage(good, in_file & in_spare))
+}
+
+test "a spare gives back the end of a file that's cut short" {
+  good = encode(each(sample(), with_herds()))
+  for size in listings_of(good)[0].start..good.size {
+    expect decode_with_spare(good[..size], good) == decode(good)
+  }
+}
+
+test "a spare from another edition gives just the sections and herds that are the same" {
+  // In the spare, a British tag is clear, and another country's section comes before the rest.
+  others = [Entry(ireland, :clear), Entry(uk + 1, :clear)]
+  list = list_named(["3720", "8260"])
+  edition = Edition.build(Register.of(others + [Entry(uk + 2, :held)]), 2, held: list)
+  later = Register.of([Entry(5, :held)] + others + [Entry(uk + 2, :clear)])
+  spare = encode(Edition.build(later, each(1, 2, 3), held: list))
+  good = encode(edition)
+  expect decode_with_spare(with_damage(good, 0b1111), spare) == decode(with_damage(good, 0b1010))
+}
+
+test "whatever edition the spare is, a tag keeps its answer or reads as damaged" (
+  animals: List<Animal>,
+  drawn: List<HerdOf>,
+  changed: List<Animal>,
+  other_drawn: List<HerdOf>?,
+  lost: u64,
+) {
+  sound = Edition.build(register_of(animals), 1, 3, list_named(digits_of(drawn)))
+  other_list = list_named(digits_of(other_drawn else drawn))
+  spare = encode(Edition.build(register_of(animals + changed), 1, 3, other_list))
+  bytes = with_damage(encode(sound), lost)
+  (alone, mended) = (decode(bytes), decode_with_spare(bytes, spare))
+  for tag in tags_to_try() {
+    expect mended.answer(tag) == sound.answer(tag)
+      or (mended.answer(tag) == :damaged and alone.answer(tag) == :damaged)
+  }
+}
+
+test "a spare that can't be read as an edition is refused" {
+  good = encode(sample())
+  expect decode_with_spare(good, []) fails :wrong_kind
+  expect decode_with_spare(good, good[..20]) fails :bad_header
+  expect decode_with_spare(good, good + [0]) fails :too_long
 }
