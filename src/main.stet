@@ -8,6 +8,7 @@ import ./describe { counted }
 import ./edition_file
 import ./editions { Edition }
 import ./herds { HerdList, HerdRowCount }
+import ./readers { Reader }
 import ./register { Register, RowCount }
 import ./tags
 import ./updates { Name }
@@ -15,7 +16,7 @@ import ./updates { Name }
 // Tells offline readers which cattle tags are under a movement hold.
 type Command =
   | build(register: cli.FileOrDash, Build)  // build an edition from the register's CSV
-  | lookup(file: cli.File, tag: cli.Rest)  // look up tags, or each line of standard input
+  | lookup(file: cli.File, tag: cli.Rest, Lookup)  // look up tags, or each line of standard input
   | check(file: cli.File, register: cli.FileOrDash, Check)  // test an edition against the register
   | diff(file: cli.File, register: cli.FileOrDash, Diff)  // make the update that an edition needs
   | apply(file: cli.File, update: cli.File, Apply)  // turn an edition into the next, in place
@@ -29,6 +30,10 @@ data Build {
   herd_rows: HerdRowCount?,  // refuse that list unless it has this many herds' rows
   quiet: Bool,               // don't say what was built
 } where herds is not none or herd_rows is none, "--herd-rows needs --herds"
+
+data Lookup {
+  spare: cli.File?,  // a copy of FILE, to turn to when a tag reads as damaged
+}
 
 data Check {
   rows: RowCount?,           // refuse the register unless it has this many animals' rows
@@ -57,6 +62,8 @@ Build is cli.Cli {
   herds as "--herds FILE",
   herd_rows as "--herd-rows N"
 }
+
+Lookup is cli.Cli { spare as "--spare SPARE" }
 
 Check is cli.Cli {
   rows as "--rows N", herds as "--herds FILE", herd_rows as "--herd-rows N"
@@ -125,7 +132,7 @@ spec fn stated_rows(command: Command) -> RowCount? {
     :build(_, options) => options.rows
     :check(_, _, options) => options.rows
     :diff(_, _, options) => options.rows
-    :lookup(_, _) | :apply(_, _, _) | :info(_) => none
+    :lookup(_, _, _) | :apply(_, _, _) | :info(_) => none
   }
 }
 
@@ -157,7 +164,7 @@ spec fn stated_list(command: Command) -> (Bool, HerdRowCount?) {
     :build(_, options) => (options.herds is not none, options.herd_rows)
     :check(_, _, options) => (options.herds is not none, options.herd_rows)
     :diff(_, _, options) => (options.herds is not none, options.herd_rows)
-    :lookup(_, _) | :apply(_, _, _) | :info(_) => (false, none)
+    :lookup(_, _, _) | :apply(_, _, _) | :info(_) => (false, none)
   }
 }
 
@@ -180,7 +187,7 @@ fn report(exit_code: u8, message: Str) -> u8 {
 fn run(command: Command) -> u8 {
   match command {
     :build(source, options) => build(source.path(), options)
-    :lookup(file, given) => lookup(file.path(), tags_among(given.texts()))
+    :lookup(file, given, options) => lookup(file.path(), tags_among(given.texts()), options)
     :check(file, source, options) => check(file.path(), source.path(), options)
     :diff(file, source, options) => diff(file.path(), source.path(), options)
     :apply(file, update, options) => apply(file.path(), update.path(), options.quiet)
@@ -212,13 +219,19 @@ fn build(source: Path?, options: Build) -> u8 {
 }
 
 // Succeeds only if every tag is clear, so that a script can use it as a gate.
-fn lookup(file: Path, given: [Text]) -> u8 {
+fn lookup(file: Path, given: [Text], options: Lookup) -> u8 {
   claim never uses files except [files.read]
 
   // It gives 0 exactly when it has answered, and each answer was clear.
   claim if succeeds { print_answer called and (result == 0) == are_answers_clear() }
 
-  are_all_clear = if given.is_empty() { answer_scans(file) } else { answer_each(file, given) }
+  spare = options.spare?.path()
+  are_all_clear = {
+    if given.is_empty() { answer_scans(file, spare) } else { answer_each(file, spare, given) }
+  } catch edition_file.Unreadable(reason) {
+    fail unreadable(file, reason)
+  }
+
   if are_all_clear { exit_yes } else { exit_no }
 }
 
@@ -227,54 +240,51 @@ spec fn are_answers_clear() -> Bool {
 }
 
 // Returns whether every animal may travel.
-fn answer_each(file: Path, given: [Text]) -> Bool {
+fn answer_each(file: Path, spare: Path?, given: [Text]) -> Bool {
   // The verdict covers every tag.
   claim if succeeds {
-    any read_edition(path) returned edition {
-      path == file and result == every text in given { is_cleared(edition, text) }
-    }
+    result == are_answers_clear() and every text in given { print_answer(_, text) called }
   }
 
-  edition = read_edition(file)
-  var are_all_clear = true
+  var reader = Reader.open(file, spare), are_all_clear = true
   for text in given {
-    if not print_answer(edition, text) { are_all_clear = false }
+    if not print_answer(edit reader, text) { are_all_clear = false }
   }
 
   are_all_clear
 }
 
 // Answers each line of standard input, and returns whether every animal may travel.
-fn answer_scans(file: Path) -> Bool {
-  var edition = read_edition(file), input = io.stdin(), has_scanned = false, are_all_clear = true
+fn answer_scans(file: Path, spare: Path?) -> Bool {
+  var reader = Reader.open(file, spare), input = io.stdin()
+  var has_scanned = false, are_all_clear = true
   can_be_read_again = io.stat(file) is some(stat) and stat.kind == :file
   loop {
-    // A scanner may stay open for days, so the file is read again whenever more input arrives.
+    // A scanner may stay open for days, so the files are read again whenever more input arrives.
     was_waiting = not input.buffered().has('\n')
     line = input.read_line() else break
-    if was_waiting and can_be_read_again { edition = read_edition(file) }
+    if was_waiting {
+      if can_be_read_again { reader.read_again() } else { reader.forget_spare() }
+    }
+
     if line.trim().is_empty() { continue }
     has_scanned = true
-    if not print_answer(edition, line) { are_all_clear = false }
+    if not print_answer(edit reader, line) { are_all_clear = false }
   }
 
   if not has_scanned { fail Trouble { message: "no tag was given" } }
   are_all_clear
 }
 
-spec fn is_cleared(edition: Edition, text: [u8]) -> Bool {
-  tags.parse(text) is some(tag) and edition.answer(tag) == :clear
-}
-
 // Returns whether the animal may travel.
-fn print_answer(edition: Edition, text: [u8]) -> Bool {
-  claim result == is_cleared(edition, text)
+fn print_answer(edit reader: Reader, text: [u8]) -> Bool {
+  claim result == (tags.parse(text) is some(tag) and Reader.answer(_, tag) returned :clear)
 
-  // It prints one line, which has this tag and the edition's answer for it, or else says "invalid".
-  claim Console.print.calls.size == 1
+  // It prints one line, which has this tag and the reader's answer for it, or else says "invalid".
+  claim Console.print.calls.size == 1 and Reader.answer.calls.size <= 1
   claim before Console.print(line) {
     if tags.parse(text) is some(tag) {
-      line == "{tags.show(tag)} {edition.answer(tag).name}"
+      last Reader.answer(_, tag) returned answer and line == "{tags.show(tag)} {answer.name}"
     } else {
       line.starts_with("\"") and line.ends_with("\" invalid")
     }
@@ -286,7 +296,7 @@ fn print_answer(edition: Edition, text: [u8]) -> Bool {
     return false
   }
 
-  answer = edition.answer(tag)
+  answer = reader.answer(tag)
   Console.print("{tags.show(tag)} {answer.name}")
   answer == :clear
 }
@@ -408,7 +418,11 @@ fn read_herds_apart_from(out: Path, source: Path?, rows: HerdRowCount?) -> HerdL
 fn read_edition(file: Path) -> Edition { decode_edition(io.read(file), file) }
 
 fn decode_edition(bytes: [u8], file: Path) -> Edition {
-  edition_file.decode(bytes) catch e { fail Trouble { message: "{file}: {e.message}" } }
+  edition_file.decode(bytes) catch reason { fail unreadable(file, reason) }
+}
+
+fn unreadable(file: Path, reason: edition_file.Unreadable) -> Trouble {
+  Trouble { message: "{file}: {reason.message}" }
 }
 
 // Unlike io.save, this waits for an `apply` to finish, and refuses a device such as /dev/stdout.

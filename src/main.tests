@@ -848,3 +848,171 @@ test "info says how many holds an update places and lifts, if any" with scenario
       .ends_with(": 0 tags flipped, 0 sections dropped, 0 added, {counts}{size} bytes\n")
   })
 }
+
+const yard_register = """
+  tag,status
+  724009233582305,clear
+  724009233582311,held
+  724009233582314,clear
+  826862659309005,clear
+  826862659309011,held
+  826862659309117,clear
+  """
+
+// Runs a test's commands on a machine with three copies of an edition. `spare` is sound. In `worn`
+// the Spanish section is damaged, and in `yard` so is herd 8268626593090.
+fn with_spares(scene: fn()) {
+  with_tool(() => {
+    write_file("register.csv", yard_register)
+    write_file("herds.csv", "herd\n8268626593090\n8268626593091\n")
+    expect run_command("build register.csv -o spare --herds herds.csv --edition 16 --quiet")
+      == CommandResult {}
+    header = "54414746324300000014786d261000000002e191bac9b8cfa40109051c13daace2899eefb6b1177005"
+      + "1c13daac02c89bd8b8ef80bc01630231d7a8280063024c03723257084544"
+
+    write_hex("yard", header + "0100010700010001060001040111")
+    write_hex("worn", header + "0100010500010001060001050111")
+    scene()
+  })
+}
+
+const spare_in_use = "tagfilter: the file is damaged, so the spare is in use\n"
+
+// Looks up the tag that each line starts with, as arguments and as scans, and expects those lines.
+fn expect_with_spare(spare: Str, file: Str, lines: Str, exit_code: Int, stderr: Str) {
+  asked = lines.lines().map(line => line[..15])
+  expected = CommandResult { exit_code, stdout: lines + "\n", stderr }
+  before = (read_file_bytes(spare), read_file_bytes(file))
+  expect run_command("lookup --spare {spare} {file} {asked.join(" ")}") == expected
+  expect run_command("lookup --spare {spare} {file}", input: asked.join("\n")) == expected
+  expect (read_file_bytes(spare), read_file_bytes(file)) == before
+}
+
+test "a spare settles a damaged section and a damaged herd, and says so once" with scenarios {
+  with_spares(() => {
+    lines = """
+      724009233582305 clear
+      724009233582311 held
+      826862659309005 clear
+      826862659309011 held
+      826862659309006 held
+      826862659309117 clear
+      372123400000009 unknown
+      """
+
+    expect_with_spare("spare", "yard", lines, 1, spare_in_use)
+    all_clear = "826862659309117 clear\n724009233582314 clear\n826862659309005 clear"
+    expect_with_spare("spare", "yard", all_clear, 0, spare_in_use)
+    expect_with_spare("spare", "yard", "826862659309117 clear", 0, "")
+  })
+}
+
+test "a spare that's damaged in the same place settles only the rest" with scenarios {
+  with_spares(() => {
+    unsettled = "724009233582305 damaged\n724009233582311 damaged"
+    expect_with_spare("worn", "yard", unsettled, 1, "")
+    settled = "826862659309005 clear\n826862659309000 held"
+    expect_with_spare("worn", "yard", "{unsettled}\n{settled}", 1, spare_in_use)
+  })
+}
+
+test "a tag can take its section from one file and its herd from the other" with scenarios {
+  with_spares(() => {
+    damage("spare", -5)
+    (spare, file) = each(("spare", "yard"), ("yard", "spare"))
+    expect run_command("lookup spare 826862659309005").stdout == "826862659309005 damaged\n"
+    expect_with_spare(spare, file, "826862659309005 clear\n826862659309006 held", 1, spare_in_use)
+  })
+}
+
+test "a spare that's missing or unreadable changes nothing" with scenarios {
+  with_spares(() => {
+    write_file("empty", "")
+    write_file("longer", bytes_of("spare") + [0])
+    write_file("cut", bytes_of("spare")[..30])
+    damage("spare", 20)
+    lines = """
+      724009233582305 damaged
+      826862659309005 damaged
+      826862659309117 clear
+      826862659309118 held
+      """
+
+    spare = each("missing", "card/spare", ".", "register.csv", "empty", "longer", "cut", "spare")
+    expect_with_spare(spare, "yard", lines, 1, "")
+  })
+}
+
+test "a spare doesn't stand in for a file that's missing or unreadable" with scenarios {
+  with_spares(() => {
+    expect run_command("lookup --spare spare missing 724009233582305")
+      == trouble("missing: no such file or folder")
+    damage("yard", 20)
+    expect run_command("lookup --spare spare yard", input: "724009233582305\n")
+      == trouble("yard: its header is damaged")
+  })
+}
+
+test "--spare after the file is taken as a tag" with scenarios {
+  with_spares(() => {
+    expect run_command("lookup yard --spare spare 724009233582305") == CommandResult {
+      exit_code: 1,
+      stdout: "\"--spare\" invalid\n\"spare\" invalid\n724009233582305 damaged\n",
+    }
+  })
+}
+
+test "a spare from before a hold doesn't clear the animal, whatever its number" with scenarios {
+  with_spares(() => {
+    earlier = yard_register.replace("311,held", "311,clear")
+    expect run_command("build - -o stale --edition {each(15, 16, 17)}", input: earlier).exit_code
+      == 0
+    expect run_command("lookup stale 724009233582311 826862659309006").exit_code == 0
+    expect_with_spare("stale", "yard", "724009233582311 damaged\n826862659309006 damaged", 1, "")
+
+    // Its British section is still right, and the file's own hold lies over that.
+    damage("worn", -5)
+    lines = "826862659309005 clear\n826862659309006 held"
+    expect_with_spare("stale", "worn", lines, 1, spare_in_use)
+  })
+}
+
+test "a running scanner uses the spare as it is at each scan" with scenarios {
+  with_spares(() => {
+    scanner = start_command("lookup --spare card yard")
+    expect scan(scanner, "724009233582305") == "724009233582305 damaged\n"
+    expect scanner.stderr() == ""
+    for (card, answer) in [("spare", "clear"), ("worn", "damaged"), ("spare", "clear")] {
+      write_file("card", bytes_of(card))
+      expect scan(scanner, "724009233582305") == "724009233582305 {answer}\n"
+    }
+
+    // A new edition arrives, and is damaged too. The card has been left behind.
+    later = yard_register.replace("305,clear", "305,held")
+    expect run_command("build - -o yard --herds herds.csv", input: later).exit_code == 0
+    damage("yard", -10)
+    expect scan(scanner, "724009233582305") == "724009233582305 damaged\n"
+    scanner.close_input()
+    expect scanner.wait_for_exit(1s) == 1 and scanner.stderr() == spare_in_use
+  })
+}
+
+test "a build without --herds leaves a yard's damaged edition as it was" with scenarios {
+  with_spares(() => {
+    before = bytes_of("yard")
+    expect run_command("build register.csv -o yard --edition 17")
+      == trouble("the edition holds a herd, so give --herds")
+    expect bytes_of("yard") == before
+    expect run_command("lookup yard 724009233582305 826862659309117 826862659309118").stdout
+      == "724009233582305 damaged\n826862659309117 clear\n826862659309118 held\n"
+  })
+}
+
+test "a lookup sees a whole spare, even while that's being replaced" with scenarios {
+  with_spares(() => {
+    check_concurrent(
+      "lookup --spare worn yard 724009233582305 826862659309005",
+      "build register.csv -o worn --herds herds.csv",
+    )
+  })
+}

@@ -1,0 +1,57 @@
+// A reader answers from its file, and turns to the spare copy when a tag reads as damaged.
+import io
+import ./edition_file
+import ./editions { Edition }
+import ./sections { Answer }
+import ./tags { Tag }
+
+pub type Reader {
+  file: Path,
+  spare: Path?,
+  bytes: List<u8>,
+  edition: Edition,
+  from_spare: FromSpare = :not_tried,
+  has_used_spare: Bool = false,
+}
+
+type FromSpare = not_tried | nothing | mended(Edition)
+
+pub fn Reader.open(file: Path, spare: Path?) -> Reader {
+  bytes = io.read(file)
+  edition = edition_file.decode(bytes)
+  Reader { file, spare, bytes, edition }
+}
+
+pub fn Reader.read_again(edit self) {
+  self = Reader { ..Reader.open(@file, @spare), has_used_spare: @has_used_spare }
+}
+
+// The spare will be read again when it's next needed.
+pub fn Reader.forget_spare(edit self) { @from_spare = :not_tried }
+
+pub fn Reader.answer(edit self, tag: Tag) -> Answer {
+  own = @edition.answer(tag)
+  if own != :damaged { return own }
+  if @from_spare is :not_tried { @from_spare = @try_spare() }
+  :mended(mended) = @from_spare else return :damaged
+  answer = mended.answer(tag)
+  if answer != :damaged and not @has_used_spare {
+    io.print_error("tagfilter: the file is damaged, so the spare is in use")
+    @has_used_spare = true
+  }
+
+  answer
+}
+
+// Whatever is wrong with the spare, the reader goes on without it.
+fn Reader.try_spare(self) -> FromSpare {
+  path = @spare else return :nothing
+  :mended(edition_file.decode_with_spare(@bytes, read_spare(path))) catch _ { :nothing }
+}
+
+// A pipe or a device could keep the reader waiting for ever.
+fn read_spare(path: Path) -> List<u8> {
+  file = io.open(path)
+  if file.stat().kind != :file { fail file.error(:not_file) }
+  file.read_all()
+}
