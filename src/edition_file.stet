@@ -203,6 +203,14 @@ fn Listing.twin_in(self, others: [Listing]) -> Listing? {
   if is_twin { other } else { none }
 }
 
+// Returns the size that a file should have, from just its header. `first_bytes` reads that many
+// from the start of the file, and returns none if it's shorter.
+pub fn stated_size<E>(first_bytes: fn(Int) -> List<u8>? fails E) -> Size fails E | Unreadable {
+  start = first_bytes(directory_at) else fail Unreadable.bad_header
+  header = first_bytes(header_size(start) + seal_size) else fail Unreadable.bad_header
+  directory_of(header).file_size
+}
+
 fn directory_of(bytes: [u8]) -> Directory fails Unreadable {
   directory = read_directory(header_of(bytes)) catch Malformed {} { fail :bad_header }
   if bytes.size > directory.file_size { fail :too_long }
@@ -215,11 +223,15 @@ fn header_of(bytes: [u8]) -> [u8] fails Unreadable {
     if is_file_of(bytes, edition) { succeeds and result == header_bytes(edition) }
   }
 
-  if not bytes.starts_with(magic) and not bytes.starts_with(herds_magic) { fail :wrong_kind }
-  if not is_sealed_at(bytes, first_seal_at) { fail :bad_header }
-  size = Int(bytes.load_le32(header_size_at))
+  size = header_size(bytes)
   if size < directory_at or not is_sealed_at(bytes, size) { fail :bad_header }
   bytes[..size]
+}
+
+fn header_size(bytes: [u8]) -> Int fails Unreadable {
+  if not bytes.starts_with(magic) and not bytes.starts_with(herds_magic) { fail :wrong_kind }
+  if not is_sealed_at(bytes, first_seal_at) { fail :bad_header }
+  Int(bytes.load_le32(header_size_at))
 }
 
 fn read_directory(header: [u8]) -> Directory fails Malformed {

@@ -256,3 +256,12 @@ test "a spare that can't be read as an edition is refused" {
   expect decode_with_spare(good, good[..20]) fails :bad_header
   expect decode_with_spare(good, good + [0]) fails :too_long
 }
+
+test "the header alone gives a file's size" {
+  good = encode(each(sample(), with_herds()))
+  header_end = listings_of(good)[0].start
+  expect stated_size(count => copy try good[..header_end].slice(0, count)) == good.size
+  for size in 0..header_end {
+    expect stated_size(count => copy try good[..size].slice(0, count)) fails :bad_header
+  }
+}

@@ -49,9 +49,10 @@ fn Reader.try_spare(self) -> FromSpare {
   :mended(edition_file.decode_with_spare(@bytes, read_spare(path))) catch _ { :nothing }
 }
 
-// A pipe or a device could keep the reader waiting for ever.
+// A pipe or a device could keep the reader waiting for ever, and a huge file that isn't an edition
+// could use up its memory.
 fn read_spare(path: Path) -> List<u8> {
   file = io.open(path)
   if file.stat().kind != :file { fail file.error(:not_file) }
-  file.read_all()
+  file.read_all(max_bytes: edition_file.stated_size(count => file.read_exact(0, count)))
 }

@@ -210,3 +210,13 @@ run("apply holds update")
 checked = run("check holds register.csv --herds herds.csv")
 assert checked.endswith("100,009 herds checked, 0 wrong\n")
 expect_herds_held(herds, held)
+
+# With its second half lost, that edition answers from a spare just as it did.
+whole = contents("holds")
+with open("cut", "wb") as out:
+    out.write(whole[: len(whole) // 2])
+scans = "".join(f"{tag_of(a) + a % 2}\n" for a in rng.sample(range(COUNT), 50_000))
+assert run("lookup cut", 1, scans).count("damaged") > 20_000
+assert run("lookup --spare holds cut", 1, scans) == run("lookup holds", 1, scans)
+run("build register.csv -o holds", 2)
+assert contents("holds") == whole
