@@ -10,6 +10,7 @@ import ./editions { Edition }
 import ./herds { HerdList, HerdRowCount }
 import ./readers { Reader }
 import ./register { Register, RowCount }
+import ./sections { Answer }
 import ./tags
 import ./updates { Name }
 
@@ -202,6 +203,10 @@ fn tags_among(arguments: [Text]) -> [Text] {
 }
 
 fn build(source: Path?, options: Build) -> u8 {
+  // Without --herds, its one way to write a file keeps an edition that holds a herd.
+  claim never uses io.update except [save]
+  claim before save(_, _, keeps_holds) { keeps_holds == (options.herds is none) }
+
   out = options.out.path()
   given = read_herds_apart_from(out, options.herds?.path(), options.herd_rows)
   list = given else HerdList.empty()
@@ -246,8 +251,24 @@ fn answer_each(file: Path, spare: Path?, given: [Text]) -> Bool {
     result == are_answers_clear() and every text in given { print_answer(_, text) called }
   }
 
+  // It's the file's own verdict, unless there's a spare and the file has lost one of the tags.
+  claim if succeeds {
+    any Reader.open(path, _) returned reader {
+      path == file
+        and if needs_no_spare(spare, reader.edition, given) {
+          result == every text in given { reads_as(:clear, reader.edition, text) }
+        }
+    }
+  }
+
   var reader = Reader.open(file, spare), are_all_clear = true
-  for text in given {
+  spec opened = reader
+  for at, text in given {
+    invariant reader.edition == opened.edition and (reader.spare is none) == (spare is none)
+    invariant if needs_no_spare(spare, opened.edition, given) {
+      are_all_clear == every earlier in given[..at] { reads_as(:clear, opened.edition, earlier) }
+    }
+
     if not print_answer(edit reader, text) { are_all_clear = false }
   }
 
@@ -274,6 +295,14 @@ fn answer_scans(file: Path, spare: Path?) -> Bool {
 
   if not has_scanned { fail Trouble { message: "no tag was given" } }
   are_all_clear
+}
+
+spec fn needs_no_spare(spare: Path?, edition: Edition, given: [Text]) -> Bool {
+  spare is none or every text in given { not reads_as(:damaged, edition, text) }
+}
+
+spec fn reads_as(answer: Answer, edition: Edition, text: [u8]) -> Bool {
+  tags.parse(text) is some(tag) and edition.answer(tag) == answer
 }
 
 // Returns whether the animal may travel.
@@ -430,6 +459,12 @@ fn unreadable(file: Path, reason: edition_file.Unreadable) -> Trouble {
 // turn, so that an `apply` can't place a hold between the test and the save.
 fn save(out: Path, bytes: [u8], keeps_holds: Bool) {
   io.update(out, existing => {
+    claim fails
+      == (keeps_holds
+        and existing is some(file)
+        and edition_file.decode(file) returns edition
+        and not edition.holds.is_empty())
+
     if keeps_holds and existing is some(file) and holds_a_herd(file) { fail editions.ListNeeded {} }
     copy bytes
   })

@@ -7,16 +7,29 @@ import ./tags { Tag }
 
 pub type Reader {
   file: Path,
-  spare: Path?,
+  pub readonly spare: Path?,
   bytes: List<u8>,
-  edition: Edition,
+  pub readonly edition: Edition,
   from_spare: FromSpare = :not_tried,
   has_used_spare: Bool = false,
 }
+  claim edition_file.decode(@bytes) returns decoded and decoded == @edition
+  claim if @from_spare is :mended(mended) { @spare is not none and is_mended(mended, @bytes) }
 
 type FromSpare = not_tried | nothing | mended(Edition)
 
+// Whether some spare makes this edition of the file's bytes, so that it's one that can't mislead.
+spec fn is_mended(mended: Edition, bytes: [u8]) -> Bool {
+  any spare: List<u8> {
+    edition_file.decode_with_spare(bytes, spare) returns made and made == mended
+  }
+}
+
 pub fn Reader.open(file: Path, spare: Path?) -> Reader {
+  claim if succeeds {
+    any io.read(path, _) returned contents { path == file and result.bytes == contents }
+  }
+
   bytes = io.read(file)
   edition = edition_file.decode(bytes)
   Reader { file, spare, bytes, edition }
@@ -30,6 +43,19 @@ pub fn Reader.read_again(edit self) {
 pub fn Reader.forget_spare(edit self) { @from_spare = :not_tried }
 
 pub fn Reader.answer(edit self, tag: Tag) -> Answer {
+  // A spare changes no answer but "damaged", and nothing that's wrong with it is a failure.
+  claim succeeds and @edition == old @edition and (@spare is none) == (old @spare is none)
+  claim result
+    == if @edition.answer(tag) == :damaged and @from_spare is :mended(mended) {
+      mended.answer(tag)
+    } else {
+      @edition.answer(tag)
+    }
+
+  // The notice is printed the first time that the spare settles a tag, and only then.
+  claim @has_used_spare == (old @has_used_spare or result != @edition.answer(tag))
+  claim io.print_error.calls.size == Int(@has_used_spare != old @has_used_spare)
+
   own = @edition.answer(tag)
   if own != :damaged { return own }
   if @from_spare is :not_tried { @from_spare = @try_spare() }
