@@ -66,7 +66,7 @@ be left running, since each answer comes from the file as it is after that scan.
 | `clear` | Not under a hold. This is the only answer that lets an animal travel |
 | `held` | Under a hold |
 | `unknown` | Outside the file's ranges and its held herds |
-| `damaged` | This tag's section or held herd is damaged, so get a new copy of the file |
+| `damaged` | This tag's section or held herd is damaged, and no spare has settled it, so get a new copy of the file |
 | `invalid` | Not 15 digits |
 
 **The answers are exact only for registered tags and in held herds.** Any other tag that falls
@@ -137,6 +137,29 @@ full` or `herd 3721234 is held, but isn't listed`, and fails for any of them.
   reader keeps its last edition and those old answers, until it gets this release and catches up.
   Where no herd is held, before or after, the files are byte for byte what those releases made.
 
+## Keeping a spare copy
+
+Give `lookup` `--spare SPARE`, before the file, and it turns to that copy for a tag that would read
+`damaged`. The first time that the spare settles a tag, it says so on standard error.
+
+```console
+$ mkdir card && cp holds.tags card/holds.tags
+$ truncate -s -1 holds.tags
+$ tagfilter lookup holds.tags 826012345600001
+826012345600001 damaged
+$ tagfilter lookup --spare card/holds.tags holds.tags 826012345600001
+tagfilter: the file is damaged, so the spare is in use
+826012345600001 clear
+```
+
+The tag still reads `damaged` if the spare is missing, unreadable or damaged in the same place. The
+card can be put in while `lookup` is running. Neither file is changed, and if the file itself is
+missing or unreadable, `lookup` stops as it would without a spare.
+
+**Keep the spare up to date,** by applying each update to it too. One that has missed an update
+could clear an animal that's now held, so a spare from another edition is only used for the sections
+and herds that are the same in both. For the rest, the tag still reads `damaged`.
+
 ## How sure it is
 
 The proofs run from a register's entries to a file's bytes, and from those bytes to an answer. They
@@ -149,7 +172,8 @@ assume that memory doesn't run out, and that there's stack for 64 layers.
 - With `--herds`, they use just the herds that were read, and with `--herd-rows N`, only if N rows
   were read. Finding the herds in the CSV is only tested.
 - Nothing is saved once the register or the list has been refused.
-- Without `--herds`, `diff` and `check` don't work on an edition that holds a herd.
+- Without `--herds`, `diff` and `check` don't work on an edition that holds a herd, and `build`
+  refuses to replace one. `build` doesn't refuse any other file for that reason.
 
 **Proved of held herds,** after a build and after every update
 - Just the listed herds are held, and each of their unregistered tags reads as held.
@@ -171,13 +195,23 @@ assume that memory doesn't run out, and that there's stack for 64 layers.
 - A text is a tag exactly when it has 15 digits and nothing else but spaces, and a tag that's
   printed reads back as the same tag.
 - A tag is unknown exactly when it's outside every recorded range and every held herd.
-- If a section or a herd's record is cut short or fails its checksum, all its tags read as damaged.
+- If a section or a herd's record is cut short or fails its checksum, all its tags read as damaged,
+  unless a spare settles them.
 - If any one byte of a sound file is changed, the file is refused, or else each tag reads as damaged
   or keeps its answer. Wider damage relies on CRC-32, which misses about one case in four billion.
 - Decoding any bytes as an edition and looking up a tag can't crash.
-- Each tag that's answered gets one line, with the edition's answer or `invalid`.
+- Each tag that's answered gets one line, with the file's answer, the one that a spare settles, or
+  `invalid`.
 - A `lookup` that runs to its end gives exit code 0 exactly when it has answered at least one tag,
   and every answer was `clear`.
+
+**Proved of a spare**
+- It changes no answer but `damaged`, and no failure to read it stops a lookup.
+- Whichever edition it is, and whatever is damaged after the file's header, each tag reads as
+  damaged or gets the answer that the sound file would give. That assumes that two different
+  versions of a section or a herd don't have the same size and CRC-32.
+- Once a sound copy of the file has been read as the spare, no tag reads as damaged. That the spare
+  is read when it's needed is only tested.
 
 **Proved of an update**
 - `diff` makes an update for any sound edition, register and list of herds, until the edition
@@ -220,7 +254,9 @@ to get its bytes only from the two functions that make these checks.
 - That each command reads and saves the files that it's given, and that a refused update changes
   nothing. `--out` is proved to be saved only after the test for whether it's the register or the
   list, but that test itself isn't proved.
-- That `lookup` answers every argument and every scan, from the file as it then is.
+- That `lookup` answers every argument and every scan, from the file and the spare as they then are.
+- That a spare which is a pipe, a device or a huge file doesn't hold up a lookup, and that the line
+  about the spare is printed once in a run.
 - What's printed and the exit codes, apart from the answers and the verdict of `lookup` and the
   verdict of `check`, which are proved.
 - That a crash, or two commands at once, leave a whole file.
