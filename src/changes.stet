@@ -44,6 +44,8 @@ pub fn plan(
     invariant register.entries == planned + rest and is_in_order(rest)
     invariant every entry in rest { entry.tag() >= floor }
     invariant correct(changes, done, planned) and stay_between(changes, done, 0, floor)
+
+    // No section that's been added so far is larger than a plain list.
     invariant add_compactly(changes, register.entries)
 
     spec (first, last) = (section.range.first, section.range.last)
@@ -62,7 +64,6 @@ pub fn plan(
     changes.append(revised)
     spec planned = planned + rest[..end]
     rest = rest[end..]
-    prove sections[..at + 1] == done + [section]
   }
 
   beyond = additions(rest, section_size)

@@ -264,7 +264,6 @@ fn answer_each(file: Path, spare: Path?, given: [Text]) -> Bool {
   var reader = Reader.open(file, spare), are_all_clear = true
   spec opened = reader
   for at, text in given {
-    invariant reader.edition == opened.edition and (reader.spare is none) == (spare is none)
     invariant if needs_no_spare(spare, opened.edition, given) {
       are_all_clear == every earlier in given[..at] { reads_as(:clear, opened.edition, earlier) }
     }

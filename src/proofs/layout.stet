@@ -118,6 +118,7 @@ proof fn block_reads_back(bytes: [u8], start: Int, blocks: [Block], listing: Lis
 
   claim read_block(bytes, listing) is some(stored) and stored == blocks[i].bytes
 
+  // The block starts where those before it end, which is where its listing points.
   block_is_in_place(blocks, i)
 }
 

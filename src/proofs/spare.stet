@@ -111,8 +111,6 @@ proof fn holds_agree(
   require is_read_from(sound, one, first[i]), is_read_from(found, other, second[at])
 
   claim found.herd == sound.herd and (found.clear is none or found == sound)
-
-  twins_read_alike(one, first, other, second, i)
 }
 
 spec fn share_a_header(one: [u8], other: [u8]) -> Bool {
