@@ -196,12 +196,12 @@ test "a herd that passes its checksums but breaks the format is damaged or refus
 }
 
 // Damages the blocks whose bits are set in `lost`. The lowest is the first section, and the herds
-// follow the sections.
+// follow the sections. After 64 blocks, the bits are used again.
 fn with_damage(good: [u8], lost: u64) -> List<u8> {
   directory = directory_of(good)
   var bytes = copy good
   for i, listing in directory.sections + directory.herds {
-    if ((lost >> i) & 1) == 1 { bytes[listing.start] ^= 1 }
+    if ((lost >> (i % 64)) & 1) == 1 { bytes[listing.start] ^= 1 }
   }
 
   bytes
