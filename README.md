@@ -162,18 +162,19 @@ and herds that are the same in both. For the rest, the tag still reads `damaged`
 
 ## How sure it is
 
-The proofs run from a register's entries to a file's bytes, and from those bytes to an answer. They
-assume that memory doesn't run out, and that there's stack for 64 layers.
+The proofs run from the tags and herds that were read to a file's bytes, and from those bytes to an
+answer. Reading them from the CSV is only tested. The proofs assume that memory doesn't run out, and
+that there's stack for 64 layers. A *sound* file is one with no damage.
 
 **Proved of `build`, `diff` and `check`**
 - They don't use a register in which no row was read, or with `--rows N`, one in which more or fewer
-  than N were read. Finding the rows in the CSV is only tested, and so is that the right `--rows`
-  changes nothing.
+  than N were read.
 - With `--herds`, they use just the herds that were read, and with `--herd-rows N`, only if N rows
-  were read. Finding the herds in the CSV is only tested.
+  were read.
 - Nothing is saved once the register or the list has been refused.
 - Without `--herds`, `diff` and `check` don't work on an edition that holds a herd, and `build`
-  refuses to replace one. `build` doesn't refuse any other file for that reason.
+  refuses to replace one. `build` doesn't ask for `--herds` for any other file, even an edition that
+  held a herd before its header was damaged or bytes were added to its end.
 
 **Proved of held herds,** after a build and after every update
 - Just the listed herds are held, and each of their unregistered tags reads as held.
@@ -188,8 +189,8 @@ assume that memory doesn't run out, and that there's stack for 64 layers.
 - Each range runs from one registered tag to another of the same country. So every tag from a
   country that the register doesn't have is unknown, unless its herd is held.
 - No section's filter is larger than a plain list of its held tags, or of its clear ones.
-- A register keeps just the entries that it's made from. Those are refused only if a tag is both
-  held and clear.
+- Sorting the rows that were read loses no animal and adds none. It refuses them only if a tag is
+  both held and clear.
 
 **Proved of a lookup**
 - A text is a tag exactly when it has 15 digits and nothing else but spaces, and a tag that's
@@ -198,7 +199,7 @@ assume that memory doesn't run out, and that there's stack for 64 layers.
 - If a section or a herd's record is cut short or fails its checksum, all its tags read as damaged,
   unless a spare settles them.
 - If any one byte of a sound file is changed, the file is refused, or else each tag reads as damaged
-  or keeps its answer. Wider damage relies on CRC-32, which misses about one case in four billion.
+  or keeps its answer.
 - Decoding any bytes as an edition and looking up a tag can't crash.
 - Each tag that's answered gets one line, with the file's answer, the one that a spare settles, or
   `invalid`.
@@ -206,12 +207,18 @@ assume that memory doesn't run out, and that there's stack for 64 layers.
   and every answer was `clear`.
 
 **Proved of a spare**
-- It changes no answer but `damaged`, and no failure to read it stops a lookup.
-- Whichever edition it is, and whatever is damaged after the file's header, each tag reads as
-  damaged or gets the answer that the sound file would give. That assumes that two different
-  versions of a section or a herd don't have the same size and CRC-32.
-- Once a sound copy of the file has been read as the spare, no tag reads as damaged. That the spare
-  is read when it's needed is only tested.
+- It changes no answer but `damaged`.
+- Each tag reads as damaged, or gets the answer that the file would give if it were sound. That's so
+  whichever edition the spare is, and whatever is damaged after the file's header. **A newer spare
+  doesn't bring newer holds,** so a calf can read `clear` though the spare holds its herd.
+- A sound copy of the file can settle every damaged tag. That `lookup` really uses it is only
+  tested.
+- A tag still gets its answer if reading the spare for it fails. That a bad spare can't stop
+  `lookup` in some other way is only tested.
+
+It takes a CRC-32 checksum to notice damage to more than one byte, or that a spare's section or herd
+isn't the file's. That misses about one case in four billion, and a tag may then get a wrong answer.
+The proofs leave that case out.
 
 **Proved of an update**
 - `diff` makes an update for any sound edition, register and list of herds, until the edition
@@ -241,8 +248,8 @@ result. These checks are proved to pass, and stay in case the machine is at faul
 to get its bytes only from the two functions that make these checks.
 
 **Only tested**
-- Reading the CSV into entries: that a cell with a line break is refused, and that every line after
-  the header is either empty or one animal's row.
+- Reading the register: that a cell with a line break is refused, that every line after the header
+  is either empty or one animal's row, and that the right `--rows` changes nothing.
 - Reading the list of herds, and that a herd's digits stand for just the tags that begin with them.
 - That an update's size doesn't depend on the holds that didn't change.
 - The checker's counts of herds, and that it names the ten with the lowest tags.
