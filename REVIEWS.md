@@ -75,3 +75,89 @@ has 826012345600001 and 826012345600009 clear, and 826012345600002 held.
 Two sentences on the spare said more than their claims. In a scratch copy, every claim was still
 proved when `lookup` read the spare and then ignored it, and when it stopped at the start for a
 missing spare. The real program does neither, and README.md now says which parts are only tested.
+
+## 2027-01-09, a second review, at 6bfd51e
+Two bugs. Neither makes `lookup` print a wrong answer. The code hasn't changed since the review
+above, so its bug and its seven gaps are still open. Both scripts start from these files:
+
+```sh
+printf 'tag,status\n826012345600001,clear\n826012345600002,held\n' > register.csv
+tagfilter build register.csv -o holds.tags
+```
+
+### Bug 1: on a full disk, `lookup` loses its answers without a word, if any tag isn't clear
+```sh
+{ yes 826012345600001 | head -100; echo 826012345600002; } > scans
+tagfilter lookup holds.tags < scans > /dev/full
+(ulimit -f 1; tagfilter lookup holds.tags < scans > answers)  # a disk that fills part of the way
+```
+
+Each should exit with 101, which README.md gives for "what it printed was lost, to a full disk".
+Without the held tag it does, and says so on standard error.
+
+Each exited with 1 and printed no message, just as a run that worked would. In bash, `answers` had
+46 whole lines of the 101, all `clear`, and not the held animal's. So whoever picks out the animals
+to keep back from that list misses it. It's the same with tags as arguments, a `check` that fails,
+and `info` on a damaged file. A running `lookup` goes on taking scans whose answers are all lost.
+
+### Bug 2: `--out` overwrites a register that comes by `< FILE`, once its first line has been read
+Here an export has its count of rows on its first line, and the script has the wrong name for `-o`.
+
+```sh
+{ echo 2; cat register.csv; } > export.csv
+{ read -r n; tagfilter build - --rows "$n" -o export.csv; } < export.csv
+```
+
+It should exit with 2 and leave export.csv alone. NOTES.md says that `--out` never replaces an
+input, "whether it's named or comes by `< FILE`", and excepts only a pipe. It does refuse without
+the `read`, or with `/dev/stdin` for `-`.
+
+It exited with 0 and replaced the register with the 41-byte edition. `diff` does the same, and so
+does `build - -o register.csv <> register.csv`.
+
+### For the owner to decide
+Each was tried, and is numbered on from the list above. The examples' register has 826012345600001
+and 826012345600009 clear, and 826012345600002 held. The calf is 826012345600005.
+
+8. **A second `--herds` silently drops the first list, and lifts its holds.** With herd 826012345
+   held and listed in tb.csv, `diff … --herds tb.csv --herds bvd.csv` exits with 0. After that
+   update the calf reads `clear`, and `check` with the same options passes. A `--herd-rows` for each
+   list doesn't catch it, and the first file needn't even exist. The last of a repeated option wins
+   in many commands, and does for `--rows` and `--spare` too. Should a repeat be refused?
+9. **A herd that has lost a digit holds other animals, unwarned.** A spreadsheet turns herd
+   040123456 into 40123456. `build` and `check` both pass, and its calf 040123456000005, between two
+   registered tags, reads `clear`. Should they name a listed herd that has no registered tag?
+10. **A held animal's tag with one digit misread usually reads `clear`.** In a register of ten
+    million with 1% held, 53,832 such slips gave a tag that isn't registered. 69% of them read
+    `clear`, and 31% `unknown`. README.md warns of calves, and not of tags that are typed in.
+11. **`info` can show no change in an update that frees an animal.** Hold herd 826012345, and then
+    register the calf as clear. The update turns it from `held` to `clear`, and FORMAT.md calls that
+    a flipped tag. `info` says `0 tags flipped, 0 sections dropped, 0 added`, as for an idle day.
+12. **A sound spare is no help with a damaged header, or a read error in the file.** `lookup` stops
+    with exit code 2, as the ticket says. But the header is 36 of the 41 bytes of README.md's first
+    edition, and 8% of a national one with 100,000 herds held. A running `lookup` also stops for
+    good if a scan comes while `cp` is putting a new copy in place.
+13. **One held herd cuts off every yard that has the earlier release.** It refuses that day's whole
+    update, so a registered animal that the same update holds still reads `clear` there, with exit
+    code 0. No lookup shows its edition's age.
+14. **A scanner that ends each tag with just a carriage return gets no answer,** through a pipe or a
+    raw serial line, and its scans end up as one `invalid` line. An ordinary terminal works.
+15. **`cat register.csv | tagfilter build - -o register.csv` destroys the register,** with exit code
+    0, as NOTES.md allows. Should `--out` only replace an edition or an update?
+
+### Tried, and found right
+- Three registers of up to 300,000 tags, each through 365 daily updates with births, deaths,
+  standstills and holds on herds. A reader written from FORMAT.md alone applied every update, and
+  made the same bytes. The release at a2b756e made the same sections, and the same files where no
+  herd was held, and refused the others.
+- 18,000 registers and lists with bytes added, changed or lost, against a strict CSV reader. None
+  lost a row or gave a wrong answer.
+- About 2,000 runs of five commands, each with one system call failed or killed. Each left the old
+  file or the new one, and a spare that failed never stopped `lookup`. If the last sync fails, the
+  exit code is 2 though the new file is in place, and a second `apply` says so.
+- Scans in pieces, from a terminal, a socket and a pipe that doesn't block, and with a slow reader
+  of the answers. 240,000 scans while `build` kept replacing the file. Odd numbers and names as
+  arguments, and `apply` through a link.
+- Ten million tags in other shapes: shuffled, reversed, all alike, half held, over 1,000 countries,
+  and in three million held herds. No `build`, `diff`, `apply` or `check` took over 6 s. README.md's
+  figures for size and memory hold for herds of a hundred.
