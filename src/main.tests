@@ -1016,3 +1016,54 @@ test "a lookup sees a whole spare, even while that's being replaced" with scenar
     )
   })
 }
+
+test "a second --herds doesn't lift the first list's holds" with scenarios {
+  with_herds(() => {
+    write_file("bvd.csv", "herd\n3721234\n")
+    command = each(
+      "diff holds monday.csv -o update --herds monday-herds.csv --herds bvd.csv",
+      "check holds monday.csv --herds bvd.csv --herds=monday-herds.csv",
+    )
+
+    expect_refused(command, "--herds was given twice (see --help)")
+  })
+}
+
+// The ways to give an option a value.
+fn spellings(option: Str, value: Str) -> List<Text> {
+  long: List<Text> = ["{option} {value}", "{option}={value}"]
+  if option == "--out" { long + ["-o {value}", "-o{value}"] } else { long }
+}
+
+test "an option is refused if it's given twice, in any spelling, even with the same value"
+    with scenarios {
+  with_update(() => {
+    write_file("herds.csv", "herd\n")
+    of_inputs: List<(Str, Str)> = [("--rows", "5"), ("--herds", "herds.csv"), ("--herd-rows", "0")]
+    (command, operands, options) = each<(Str, Str, List<(Str, Str)>)>(
+      ("build", "monday.csv", of_inputs + [("--out", "new"), ("--edition", "2")]),
+      ("diff", "holds monday.csv", of_inputs + [("--out", "new")]),
+      ("check", "holds monday.csv", of_inputs),
+      ("lookup", "holds 826000000000010", [("--spare", "holds")]),
+    )
+
+    for (option, value) in options {
+      others = options.filter(other => other.0 != option).map(other => "{other.0} {other.1}")
+      for first in spellings(option, value) {
+        for second in spellings(option, value) {
+          expect_refused(
+            "{command} {first} {others.join(" ")} {second} {operands}",
+            "{option} was given twice (see --help)",
+          )
+        }
+      }
+    }
+  })
+}
+
+test "an option that's repeated after lookup's file is still a tag" with scenarios {
+  with_tool(() => {
+    expect run_command("lookup --spare holds holds --spare=a --spare=a")
+      == CommandResult { exit_code: 1, stdout: "\"--spare=a\" invalid\n".repeat(2) }
+  })
+}
