@@ -31,6 +31,7 @@
 18. A spare changes no answer but `damaged`, and a bad one never stops `lookup`.
 19. `lookup` changes neither its file nor the spare.
 20. A tag that the spare settles gets the answer that the file would give if it were sound.
+21. A command that's given an option twice is refused, and changes no file.
 
 ## Other rules
 - The register's rows can be in any order, and other columns are ignored. Spaces in a tag are

@@ -86,6 +86,7 @@ includes a calf that's newer than the reader's edition, unless its herd is held.
 | 101, 141 | What it printed was lost, to a full disk or a closed pipe. It may have saved its file. A panic also gives 101 |
 
 `--quiet` drops the line that `build`, `diff` or `apply` prints on standard output, and nothing else.
+An option that's given twice is refused, even with the same value, so all held herds go in one list.
 
 ## Holding whole herds
 
@@ -261,6 +262,7 @@ to get its bytes only from the two functions that make these checks.
 - That each command reads and saves the files that it's given, and that a refused update changes
   nothing. `--out` is proved to be saved only after the test for whether it's the register or the
   list, but that test itself isn't proved.
+- That an option which is given twice is refused.
 - That `lookup` answers every argument and every scan, from the file and the spare as they then are.
 - That a spare which is a pipe, a device or a huge file doesn't hold up a lookup, and that the line
   about the spare is printed once in a run.

@@ -170,7 +170,8 @@ spec fn stated_list(command: Command) -> (Bool, HerdRowCount?) {
 }
 
 fn main() -> u8 {
-  command = cli.read<Command>("tagfilter") catch e { return cli.report(e) }
+  // Otherwise the last value would win, and a second --herds would lift the first list's holds.
+  command = cli.read<Command>("tagfilter", reject_repeats: true) catch e { return cli.report(e) }
   run(command) catch e {
     match e {
       Trouble(trouble) => report(exit_trouble, trouble.message)
