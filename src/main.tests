@@ -1067,3 +1067,45 @@ test "an option that's repeated after lookup's file is still a tag" with scenari
       == CommandResult { exit_code: 1, stdout: "\"--spare=a\" invalid\n".repeat(2) }
   })
 }
+
+test "a newer spare doesn't clear a calf that it holds" with scenarios {
+  with_tool(() => {
+    write_file(
+      "register.csv",
+      "tag,status\n826012345600001,clear\n826012345600002,held\n826012345600009,clear\n",
+    )
+    write_file("herds.csv", "herd\n826012345\n")
+    expect run_command("build register.csv -o card").exit_code == 0
+    sound = bytes_of("card")
+    write_file("yard", sound[..sound.size - 1])
+    expect run_command("diff card register.csv -o update --herds herds.csv").exit_code == 0
+    expect run_command("apply card update").exit_code == 0
+    expect run_command("apply yard update").exit_code == 1
+    expect run_command("lookup card 826012345600005").stdout == "826012345600005 held\n"
+
+    expect_with_spare("card", "yard", "826012345600005 damaged", 1, "")
+    expect_with_spare(
+      "card",
+      "yard",
+      "826012345600001 clear\n826012345600002 held",
+      1,
+      spare_in_use,
+    )
+  })
+}
+
+test "a spare that holds one more herd still settles the other tags" with scenarios {
+  with_spares(() => {
+    write_file("tb.csv", "herd\n7240092335823\n8268626593090\n8268626593091\n")
+    expect run_command("build register.csv -o card --herds tb.csv --edition 17").exit_code == 0
+    lines = """
+      724009233582306 damaged
+      724009233582305 clear
+      724009233582311 held
+      826862659309005 clear
+      826862659309006 held
+      """
+
+    expect_with_spare("card", "yard", lines, 1, spare_in_use)
+  })
+}
