@@ -14,15 +14,22 @@ pub type Reader {
   has_used_spare: Bool = false,
 }
   claim edition_file.decode(@bytes) returns decoded and decoded == @edition
-  claim if @from_spare is :mended(mended) { @spare is not none and is_mended(mended, @bytes) }
+  claim if @from_spare is :found(found) { @spare is not none and found.mends(@bytes) }
 
-type FromSpare = not_tried | nothing | mended(Edition)
+type FromSpare = not_tried | nothing | found(Spare)
 
-// Whether some spare makes this edition of the file's bytes, so that it's one that can't mislead.
-spec fn is_mended(mended: Edition, bytes: [u8]) -> Bool {
-  any spare: List<u8> {
-    edition_file.decode_with_spare(bytes, spare) returns made and made == mended
-  }
+type Spare {
+  bytes: List<u8>,
+  mended: Edition,  // the file's edition, with what the spare has of its damaged parts
+}
+
+spec fn Spare.mends(self, file: [u8]) -> Bool {
+  edition_file.decode_with_spare(file, @bytes) returns made and made == @mended
+}
+
+// Whether a lookup in just the spare would clear the animal.
+spec fn Spare.clears(self, tag: Tag) -> Bool {
+  edition_file.decode(@bytes) returns edition and edition.answer(tag) == :clear
 }
 
 pub fn Reader.open(file: Path, spare: Path?) -> Reader {
@@ -46,11 +53,16 @@ pub fn Reader.answer(edit self, tag: Tag) -> Answer {
   // A spare changes no answer but "damaged", and nothing that's wrong with it is a failure.
   claim succeeds and @edition == old @edition and (@spare is none) == (old @spare is none)
   claim result
-    == if @edition.answer(tag) == :damaged and @from_spare is :mended(mended) {
-      mended.answer(tag)
+    == if @edition.answer(tag) == :damaged and @from_spare is :found(spare) {
+      spare.mended.answer(tag)
     } else {
       @edition.answer(tag)
     }
+
+  // No animal is cleared unless one of the two files would clear it by itself.
+  claim if result == :clear {
+    @edition.answer(tag) == :clear or (@from_spare is :found(spare) and spare.clears(tag))
+  }
 
   // The notice is printed the first time that the spare settles a tag, and only then.
   claim @has_used_spare == (old @has_used_spare or result != @edition.answer(tag))
@@ -59,8 +71,8 @@ pub fn Reader.answer(edit self, tag: Tag) -> Answer {
   own = @edition.answer(tag)
   if own != :damaged { return own }
   if @from_spare is :not_tried { @from_spare = @try_spare() }
-  :mended(mended) = @from_spare else return :damaged
-  answer = mended.answer(tag)
+  :found(spare) = @from_spare else return :damaged
+  answer = spare.mended.answer(tag)
   if answer != :damaged and not @has_used_spare {
     io.print_error("tagfilter: the file is damaged, so the spare is in use")
     @has_used_spare = true
@@ -71,8 +83,13 @@ pub fn Reader.answer(edit self, tag: Tag) -> Answer {
 
 // Whatever is wrong with the spare, the reader goes on without it.
 fn Reader.try_spare(self) -> FromSpare {
-  path = @spare else return :nothing
-  :mended(edition_file.decode_with_spare(@bytes, read_spare(path))) catch _ { :nothing }
+  claim if result is :found(spare) {
+    any read_spare(path) returned contents { @spare == path and spare.bytes == contents }
+  }
+
+  bytes = read_spare(@spare else return :nothing) catch _ { return :nothing }
+  mended = edition_file.decode_with_spare(@bytes, bytes) catch _ { return :nothing }
+  :found(Spare { bytes, mended })
 }
 
 // A pipe or a device could keep the reader waiting for ever, and a huge file that isn't an edition
