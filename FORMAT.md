@@ -74,7 +74,8 @@ Layer `d` matches if its bit `position` is set for every probe `p`. Both count f
 
 A damaged filter or record may be taken from another edition's file, if that file's header lists one
 of the same kind with the same range, number of bytes and checksum, and its bytes pass that checksum.
-The tag is then looked up as above. Nothing else in the spare counts, and that includes its number.
+The tag is then looked up as above, but if that gives clear, it stays **damaged** unless a lookup in
+just the spare gives clear too. The spare's number doesn't count.
 
 ## An update
 

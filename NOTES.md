@@ -1,9 +1,7 @@
 # Notes
 
 ## Open questions for the owner
-1. Should a spare from another edition ever answer from its own data? The ticket doesn't say, but a
-   spare that has missed an update could clear an animal that's now held, against rules 1, 3, 5 and
-   11. So it can't (rule 20), and a yard has to update its spare along with its file.
+None.
 
 ## Rules that must always hold
 1. Every tag in the register that a file was built from gets the right answer, held or clear.
@@ -32,6 +30,7 @@
 19. `lookup` changes neither its file nor the spare.
 20. A tag that the spare settles gets the answer that the file would give if it were sound.
 21. A command that's given an option twice is refused, and changes no file.
+22. A spare never clears an animal that the spare alone wouldn't clear.
 
 ## Other rules
 - The register's rows can be in any order, and other columns are ignored. Spaces in a tag are
@@ -63,8 +62,9 @@
   each argument after its file is taken as a tag, even `-h`, but for a `--` before the first.
 - A running `lookup` stops with exit code 2 at its next scan if its file has gone or is unreadable.
 - A spare stands in for a damaged section or herd only if it has a sound one with the range, size
-  and checksum that the file's header lists, whatever its edition's number. A tag in a held herd may
-  take its section from one file and its herd from the other.
+  and checksum that the file's header lists, whatever its edition's number. A tag may be settled as
+  held with its section from one file and its herd from the other, even if each alone reads it as
+  damaged.
 - A spare has to be an ordinary file, so a pipe or a device counts as unreadable. It's only read
   when a tag reads as damaged, and nothing is said of one that can't help.
 - The line that says that the spare is in use is printed once in a run, even if a file changes.

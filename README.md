@@ -161,6 +161,9 @@ missing or unreadable, `lookup` stops as it would without a spare.
 could clear an animal that's now held, so a spare from another edition is only used for the sections
 and herds that are the same in both. For the rest, the tag still reads `damaged`.
 
+A spare settles a tag as `clear` only if the spare, looked up by itself, reads `clear` too. So a
+calf stays `damaged` if the spare holds its herd and the file has missed that update.
+
 ## How sure it is
 
 The proofs run from the tags and herds that were read to a file's bytes, and from those bytes to an
@@ -210,8 +213,8 @@ that there's stack for 64 layers. A *sound* file is one with no damage.
 **Proved of a spare**
 - It changes no answer but `damaged`.
 - Each tag reads as damaged, or gets the answer that the file would give if it were sound. That's so
-  whichever edition the spare is, and whatever is damaged after the file's header. **A newer spare
-  doesn't bring newer holds,** so a calf can read `clear` though the spare holds its herd.
+  whichever edition the spare is, and whatever is damaged after the file's header.
+- It settles a tag as `clear` only if the spare, as it was read, would clear that tag by itself.
 - A sound copy of the file can settle every damaged tag. That `lookup` really uses it is only
   tested.
 - A tag still gets its answer if reading the spare for it fails. That a bad spare can't stop

@@ -916,12 +916,14 @@ test "a spare that's damaged in the same place settles only the rest" with scena
   })
 }
 
-test "a tag can take its section from one file and its herd from the other" with scenarios {
+test "a section from one file and a herd from the other can hold a tag, but not clear it"
+    with scenarios {
   with_spares(() => {
     damage("spare", -5)
     (spare, file) = each(("spare", "yard"), ("yard", "spare"))
     expect run_command("lookup spare 826862659309005").stdout == "826862659309005 damaged\n"
-    expect_with_spare(spare, file, "826862659309005 clear\n826862659309006 held", 1, spare_in_use)
+    expect_with_spare(spare, file, "826862659309005 damaged", 1, "")
+    expect_with_spare(spare, file, "826862659309005 damaged\n826862659309006 held", 1, spare_in_use)
   })
 }
 

@@ -21,7 +21,9 @@ type FromSpare = not_tried | nothing | found(Spare)
 type Spare {
   bytes: List<u8>,
   mended: Edition,  // the file's edition, with what the spare has of its damaged parts
+  alone: Edition?,  // the spare's own edition
 }
+  claim @alone == if edition_file.decode(@bytes) returns edition { some(edition) } else { none }
 
 spec fn Spare.mends(self, file: [u8]) -> Bool {
   edition_file.decode_with_spare(file, @bytes) returns made and made == @mended
@@ -54,7 +56,8 @@ pub fn Reader.answer(edit self, tag: Tag) -> Answer {
   claim succeeds and @edition == old @edition and (@spare is none) == (old @spare is none)
   claim result
     == if @edition.answer(tag) == :damaged and @from_spare is :found(spare) {
-      spare.mended.answer(tag)
+      mended = spare.mended.answer(tag)
+      if mended == :clear and not spare.clears(tag) { :damaged } else { mended }
     } else {
       @edition.answer(tag)
     }
@@ -73,6 +76,9 @@ pub fn Reader.answer(edit self, tag: Tag) -> Answer {
   if @from_spare is :not_tried { @from_spare = @try_spare() }
   :found(spare) = @from_spare else return :damaged
   answer = spare.mended.answer(tag)
+
+  // The spare may have a hold that the file has missed.
+  if answer == :clear and spare.alone?.answer(tag) != :clear { return :damaged }
   if answer != :damaged and not @has_used_spare {
     io.print_error("tagfilter: the file is damaged, so the spare is in use")
     @has_used_spare = true
@@ -89,7 +95,8 @@ fn Reader.try_spare(self) -> FromSpare {
 
   bytes = read_spare(@spare else return :nothing) catch _ { return :nothing }
   mended = edition_file.decode_with_spare(@bytes, bytes) catch _ { return :nothing }
-  :found(Spare { bytes, mended })
+  alone: Edition? = edition_file.decode(bytes) catch _ { none }
+  :found(Spare { bytes, mended, alone })
 }
 
 // A pipe or a device could keep the reader waiting for ever, and a huge file that isn't an edition
