@@ -10,13 +10,12 @@ pub type Reader {
   pub readonly spare: Path?,
   bytes: List<u8>,
   pub readonly edition: Edition,
-  from_spare: FromSpare = :not_tried,
+  from_spare: Spare? = none,
+  has_tried_spare: Bool = false,
   has_used_spare: Bool = false,
 }
   claim edition_file.decode(@bytes) returns decoded and decoded == @edition
-  claim if @from_spare is :found(found) { @spare is not none and found.mends(@bytes) }
-
-type FromSpare = not_tried | nothing | found(Spare)
+  claim if @from_spare is some(found) { @spare is not none and found.mends(@bytes) }
 
 type Spare {
   bytes: List<u8>,
@@ -24,6 +23,12 @@ type Spare {
   alone: Edition?,  // the spare's own edition
 }
   claim @alone == if edition_file.decode(@bytes) returns edition { some(edition) } else { none }
+
+fn Spare.of(take bytes: List<u8>, file: [u8]) -> Spare? {
+  mended = edition_file.decode_with_spare(file, bytes) catch _ { return none }
+  alone: Edition? = edition_file.decode(bytes) catch _ { none }
+  Spare { bytes, mended, alone }
+}
 
 spec fn Spare.mends(self, file: [u8]) -> Bool {
   edition_file.decode_with_spare(file, @bytes) returns made and made == @mended
@@ -44,18 +49,20 @@ pub fn Reader.open(file: Path, spare: Path?) -> Reader {
   Reader { file, spare, bytes, edition }
 }
 
+// Decoding takes far longer than reading, so a file that hasn't changed isn't decoded again.
 pub fn Reader.read_again(edit self) {
+  if io.read(@file) == @bytes { return @forget_spare() }
   self = Reader { ..Reader.open(@file, @spare), has_used_spare: @has_used_spare }
 }
 
 // The spare will be read again when it's next needed.
-pub fn Reader.forget_spare(edit self) { @from_spare = :not_tried }
+pub fn Reader.forget_spare(edit self) { @has_tried_spare = false }
 
 pub fn Reader.answer(edit self, tag: Tag) -> Answer {
   // A spare changes no answer but "damaged", and nothing that's wrong with it is a failure.
   claim succeeds and @edition == old @edition and (@spare is none) == (old @spare is none)
   claim result
-    == if @edition.answer(tag) == :damaged and @from_spare is :found(spare) {
+    == if @edition.answer(tag) == :damaged and @from_spare is some(spare) {
       mended = spare.mended.answer(tag)
       if mended == :clear and not spare.clears(tag) { :damaged } else { mended }
     } else {
@@ -64,7 +71,7 @@ pub fn Reader.answer(edit self, tag: Tag) -> Answer {
 
   // No animal is cleared unless one of the two files would clear it by itself.
   claim if result == :clear {
-    @edition.answer(tag) == :clear or (@from_spare is :found(spare) and spare.clears(tag))
+    @edition.answer(tag) == :clear or (@from_spare is some(spare) and spare.clears(tag))
   }
 
   // The notice is printed the first time that the spare settles a tag, and only then.
@@ -73,8 +80,8 @@ pub fn Reader.answer(edit self, tag: Tag) -> Answer {
 
   own = @edition.answer(tag)
   if own != :damaged { return own }
-  if @from_spare is :not_tried { @from_spare = @try_spare() }
-  :found(spare) = @from_spare else return :damaged
+  if not @has_tried_spare { @try_spare() }
+  spare = @from_spare else return :damaged
   answer = spare.mended.answer(tag)
 
   // The spare may have a hold that the file has missed.
@@ -88,15 +95,15 @@ pub fn Reader.answer(edit self, tag: Tag) -> Answer {
 }
 
 // Whatever is wrong with the spare, the reader goes on without it.
-fn Reader.try_spare(self) -> FromSpare {
-  claim if result is :found(spare) {
+fn Reader.try_spare(edit self) {
+  claim if @from_spare is some(spare) {
     any read_spare(path) returned contents { @spare == path and spare.bytes == contents }
   }
 
-  bytes = read_spare(@spare else return :nothing) catch _ { return :nothing }
-  mended = edition_file.decode_with_spare(@bytes, bytes) catch _ { return :nothing }
-  alone: Edition? = edition_file.decode(bytes) catch _ { none }
-  :found(Spare { bytes, mended, alone })
+  @has_tried_spare = true
+  earlier = @from_spare.take()
+  bytes = read_spare(@spare else return) catch _ { return }
+  @from_spare = if earlier?.bytes == bytes { earlier } else { Spare.of(bytes, @bytes) }
 }
 
 // A pipe or a device could keep the reader waiting for ever, and a huge file that isn't an edition
