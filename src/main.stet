@@ -2,7 +2,7 @@
 import cli
 import io
 import printf
-import system
+import system { Stdout }
 import ./checker
 import ./describe { counted }
 import ./edition_file
@@ -170,6 +170,14 @@ spec fn stated_list(command: Command) -> (Bool, HerdRowCount?) {
 }
 
 fn main() -> u8 {
+  // It finds out whether each line that it printed was written, and owns up if one wasn't.
+  claim after Console.print(_) returned _ { Stdout.flush called }
+  claim every Stdout.flush() returned outcome {
+    if outcome is :failed(reason) {
+      result == if reason == :closed { 141 } else { 101 }
+    }
+  }
+
   // Otherwise the last value would win, and a second --herds would lift the first list's holds.
   command = cli.read<Command>("tagfilter", reject_repeats: true) catch e { return cli.report(e) }
   run(command) catch e {
@@ -277,6 +285,11 @@ fn answer_each(file: Path, spare: Path?, given: [Text]) -> Bool {
 
 // Answers each line of standard input, and returns whether every animal may travel.
 fn answer_scans(file: Path, spare: Path?) -> Bool {
+  // It asks for more input only once the answers so far have been written.
+  claim before io.Reader.read_line(input, _) {
+    input.buffered().has('\n') or after Console.print(_) returned _ { Stdout.flush returned :done }
+  }
+
   var reader = Reader.open(file, spare), input = io.stdin()
   var has_scanned = false, are_all_clear = true
   can_be_read_again = io.stat(file) is some(stat) and stat.kind == :file
