@@ -31,6 +31,7 @@ None.
 20. A tag that the spare settles gets the answer that the file would give if it were sound.
 21. A command that's given an option twice is refused, and changes no file.
 22. A spare never clears an animal that the spare alone wouldn't clear.
+23. A command that has lost any of its standard output never exits with 0 or 1.
 
 ## Other rules
 - The register's rows can be in any order, and other columns are ignored. Spaces in a tag are
@@ -61,6 +62,7 @@ None.
 - `lookup` with no tag at all fails, so that it can't pass for "all clear". For the same reason,
   each argument after its file is taken as a tag, even `-h`, but for a `--` before the first.
 - A running `lookup` stops with exit code 2 at its next scan if its file has gone or is unreadable.
+- Lost output gives 101 even if there's other trouble too. A closed pipe's 141 has no message.
 - A spare stands in for a damaged section or herd only if it has a sound one with the range, size
   and checksum that the file's header lists, whatever its edition's number. A tag may be settled as
   held with its section from one file and its herd from the other, even if each alone reads it as

@@ -83,7 +83,8 @@ includes a calf that's newer than the reader's edition, unless its herd is held.
 | 0 | Success, which for `lookup` means that every tag is clear |
 | 1 | A tag isn't clear, a check fails, `diff` or `apply` refuses its edition or update, or `info` finds a damaged section, herd or update |
 | 2 | Other trouble, such as a missing file, a bad register or list of herds, or a forgotten `--herds` |
-| 101, 141 | What it printed was lost, to a full disk or a closed pipe. It may have saved its file. A panic also gives 101 |
+| 101 | Some of its standard output was lost, as to a full disk, whatever the answers were. It says so, and a running `lookup` stops. It may have saved its file. A panic also gives 101 |
+| 141 | Its standard output was a pipe that had been closed. It may have saved its file |
 
 `--quiet` drops the line that `build`, `diff` or `apply` prints on standard output, and nothing else.
 An option that's given twice is refused, even with the same value, so all held herds go in one list.
@@ -207,8 +208,9 @@ that there's stack for 64 layers. A *sound* file is one with no damage.
 - Decoding any bytes as an edition and looking up a tag can't crash.
 - Each tag that's answered gets one line, with the file's answer, the one that a spare settles, or
   `invalid`.
-- A `lookup` that runs to its end gives exit code 0 exactly when it has answered at least one tag,
-  and every answer was `clear`.
+- A `lookup` that runs to its end and loses no output gives exit code 0 exactly when it has answered
+  at least one tag, and every answer was `clear`.
+- It asks for more scans only once its answers so far have been written.
 
 **Proved of a spare**
 - It changes no answer but `damaged`.
@@ -235,6 +237,10 @@ The proofs leave that case out.
 - An update is accepted only for the edition whose number and SHA-256 it names, and only if the
   result has the SHA-256 that it promises. It is accepted if both match, the two editions differ,
   neither file is damaged, and its changes fit the edition's sections and herds.
+
+**Proved of every command.** After it has printed, it asks the system whether its standard output
+was written, and if not, it exits with 101, or with 141 for a closed pipe. The message is only
+tested, and so is `--help`.
 
 **Proved of the checker.** Its counts of wrong answers and of animals cleared while held are exact,
 and its examples are the first ten wrong tags. Each herd that it names is wrong in the way that it
@@ -269,6 +275,6 @@ to get its bytes only from the two functions that make these checks.
 - That `lookup` answers every argument and every scan, from the file and the spare as they then are.
 - That a spare which is a pipe, a device or a huge file doesn't hold up a lookup, and that the line
   about the spare is printed once in a run.
-- What's printed and the exit codes, apart from the answers and the verdict of `lookup` and the
-  verdict of `check`, which are proved.
+- What's printed and the exit codes, apart from the answers and the verdict of `lookup`, the verdict
+  of `check` and the codes for lost output, which are proved.
 - That a crash, or two commands at once, leave a whole file.

@@ -2,7 +2,7 @@
 import cli
 import io
 import printf
-import system { Stdout }
+import system { FsError, Stdout }
 import ./checker
 import ./describe { counted }
 import ./edition_file
@@ -77,9 +77,13 @@ Diff is cli.Cli {
 const exit_yes: u8 = 0
 const exit_no: u8 = 1
 const exit_trouble: u8 = 2
+const exit_output_lost: u8 = 101
+const exit_pipe_closed: u8 = 141
 
 // The command couldn't do its job.
 data Trouble { message: Text }
+
+data OutputLost { reason: FsError }
 
 // A file is only ever replaced whole.
 claim never uses files except [files.read, io.update]
@@ -178,7 +182,23 @@ fn main() -> u8 {
     }
   }
 
-  // Otherwise the last value would win, and a second --herds would lift the first list's holds.
+  {
+    exit_code = run_and_report()
+    flush_output()
+    exit_code
+  } catch OutputLost { reason } {
+    if reason == :closed { return exit_pipe_closed }
+    report(exit_output_lost, "standard output was lost: {reason}")
+  }
+}
+
+// Printing never fails, and the runtime would only report lost output in place of exit code 0.
+fn flush_output() {
+  if Stdout.flush() is :failed(reason) { fail OutputLost { reason } }
+}
+
+fn run_and_report() -> u8 {
+  // If the last value won, a second --herds would lift the first list's holds.
   command = cli.read<Command>("tagfilter", reject_repeats: true) catch e { return cli.report(e) }
   run(command) catch e {
     match e {
@@ -186,6 +206,7 @@ fn main() -> u8 {
       updates.Refusal(refusal) => report(exit_no, "{refusal}")
       editions.ListNeeded(_) => report(exit_trouble, "the edition holds a herd, so give --herds")
       io.Error(error) => report(exit_trouble, "{error.unquoted()}")
+      OutputLost(lost) => fail lost
     }
   }
 }
@@ -296,6 +317,7 @@ fn answer_scans(file: Path, spare: Path?) -> Bool {
   loop {
     // A scanner may stay open for days, so the files are read again whenever more input arrives.
     was_waiting = not input.buffered().has('\n')
+    if was_waiting { flush_output() }
     line = input.read_line() else break
     if was_waiting {
       if can_be_read_again { reader.read_again() } else { reader.forget_spare() }
