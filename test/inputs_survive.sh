@@ -52,3 +52,17 @@ for command in build 'diff holds'; do
     try 0 "$command register -o new --herds $list"
   done
 done
+
+# A register survives even where the command can't tell that it's the input.
+{ echo 2; cat kept/register; } > kept/export
+for command in build 'diff kept/holds'; do
+  for line in "{ read -r n; \"\$PROGRAM\" $command - --rows \$n -o export; } < export" \
+    "tail -n +2 export | \"\$PROGRAM\" $command - -o export"; do
+    cp kept/export export
+    code=0
+    sh -c "$line" 2> printed || code=$?
+    [ $code = 2 ] || { echo "$line: expected exit code 2, but got $code"; exit 1; }
+    grep -q -- '--out would overwrite' printed
+    cmp kept/export export
+  done
+done
