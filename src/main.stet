@@ -494,6 +494,9 @@ fn unreadable(file: Path, reason: edition_file.Unreadable) -> Trouble {
 // turn, so that an `apply` can't place a hold between the test and the save.
 fn save(out: Path, bytes: [u8], keeps_holds: Bool) {
   io.update(out, existing => {
+    // Whatever the command's inputs were, no file of another kind is lost.
+    claim if succeeds and existing is some(file) { file.is_empty() or are_of_a_kind(file, bytes) }
+
     claim fails
       == (keeps_holds
         and existing is some(file)
@@ -503,6 +506,19 @@ fn save(out: Path, bytes: [u8], keeps_holds: Bool) {
     if keeps_holds and existing is some(file) and holds_a_herd(file) { fail editions.ListNeeded {} }
     copy bytes
   })
+}
+
+spec fn are_of_a_kind(one: [u8], other: [u8]) -> Bool {
+  (starts_as_edition(one) and starts_as_edition(other))
+    or (starts_as_update(one) and starts_as_update(other))
+}
+
+spec fn starts_as_edition(file: [u8]) -> Bool {
+  file.starts_with("TAGF1") or file.starts_with("TAGF2")
+}
+
+spec fn starts_as_update(file: [u8]) -> Bool {
+  file.starts_with("TAGU1") or file.starts_with("TAGU2")
 }
 
 fn holds_a_herd(file: [u8]) -> Bool {

@@ -1111,3 +1111,34 @@ test "a spare that holds one more herd still settles the other tags" with scenar
     expect_with_spare("card", "yard", lines, 1, spare_in_use)
   })
 }
+
+test "--out replaces just an empty file, or one that starts as its own kind does" (rest: List<u8>)
+    with scenarios {
+  with_tool(() => {
+    (command, kind, own) =
+      each(("build", "an edition", "TAGF"), ("diff holds", "an update", "TAGU"))
+    expect run_command("{command} monday.csv -o fresh --quiet") == CommandResult {}
+    for start in [
+      "",
+      "TAGF",
+      "TAGF1",
+      "TAGF2",
+      "TAGF3",
+      "TAGU",
+      "TAGU1",
+      "TAGU2",
+      "tagu1",
+      monday,
+    ] {
+      before = concat([start, rest])
+      write_file("new", before)
+      if before.is_empty() or before.starts_with("{own}1") or before.starts_with("{own}2") {
+        expect run_command("{command} monday.csv -o new --quiet") == CommandResult {}
+        expect bytes_of("new") == bytes_of("fresh")
+      } else {
+        message = "--out would overwrite new, which isn't {kind}"
+        expect_refused("{command} - -o new", message, input: monday)
+      }
+    }
+  })
+}
