@@ -32,6 +32,7 @@ None.
 21. A command that's given an option twice is refused, and changes no file.
 22. A spare never clears an animal that the spare alone wouldn't clear.
 23. A command that has lost any of its standard output never exits with 0 or 1.
+24. `--out` never replaces a file of another kind, unless it's empty.
 
 ## Other rules
 - The register's rows can be in any order, and other columns are ignored. Spaces in a tag are
@@ -70,8 +71,8 @@ None.
 - A spare has to be an ordinary file, so a pipe or a device counts as unreadable. It's only read
   when a tag reads as damaged, and nothing is said of one that can't help.
 - The line that says that the spare is in use is printed once in a run, even if a file changes.
-- `--out` replaces an existing file, unless rule 17 keeps it or it's one of the command's inputs,
-  whether it's named or comes by `< FILE`. The command can't tell which file is behind a pipe.
-- `build` replaces a file that can't be read as an edition without asking for `--herds`, even if it
-  held a herd before its header was damaged.
+- `--out` is refused if the command can tell that it's one of its inputs, even if it's of the right
+  kind. Its kind is tested last, so a bad register, list or edition is reported first.
+- `build` replaces a file that starts as an edition but can't be read as one without asking for
+  `--herds`, even if it held a herd before its header was damaged.
 - `--out` can't be a pipe or a device, such as /dev/stdout or /dev/null.

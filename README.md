@@ -58,6 +58,10 @@ $ tagfilter build tuesday.csv --rows 2 --edition 3 -o holds.tags
 built edition 3 (7a8ebad73ce4): 2 tags in 1 section, 40 bytes
 ```
 
+`--out` replaces only an empty file, or one that starts as the kind being saved does: `TAGF1` or
+`TAGF2` for `build`, and `TAGU1` or `TAGU2` for `diff`. Damage after those five bytes doesn't stop
+it, but **an edition whose first five bytes are damaged must be removed by hand.**
+
 With no tags, `lookup` answers each line of standard input as it arrives, as from a scanner. It can
 be left running, since each answer comes from the file as it is after that scan.
 
@@ -82,7 +86,7 @@ includes a calf that's newer than the reader's edition, unless its herd is held.
 |-|-|
 | 0 | Success, which for `lookup` means that every tag is clear |
 | 1 | A tag isn't clear, a check fails, `diff` or `apply` refuses its edition or update, or `info` finds a damaged section, herd or update |
-| 2 | Other trouble, such as a missing file, a bad register or list of herds, or a forgotten `--herds` |
+| 2 | Other trouble, such as a missing file, a bad register or list of herds, a forgotten `--herds`, a repeated option, or an `--out` of another kind |
 | 101 | Some of its standard output was lost, as to a full disk, whatever the answers were. It says so, and a running `lookup` stops. It may have saved its file. A panic also gives 101 |
 | 141 | Its standard output was a pipe that had been closed. It may have saved its file |
 
@@ -134,7 +138,7 @@ full` or `herd 3721234 is held, but isn't listed`, and fails for any of them.
 
 - **A fresh `build` needs `--herds` too,** or it holds no herd. Without it, `build` refuses to
   replace an edition that holds one, and `diff` and `check` refuse to run on one. Nothing warns you
-  if `--out` is a new name, or a file that can't be read as an edition.
+  if `--out` is a new name, or an edition whose header can't be read.
 - **Earlier releases refuse an edition that holds a herd,** and an update to or from one. Such a
   reader keeps its last edition and those old answers, until it gets this release and catches up.
   Where no herd is held, before or after, the files are byte for byte what those releases made.
@@ -177,6 +181,7 @@ that there's stack for 64 layers. A *sound* file is one with no damage.
 - With `--herds`, they use just the herds that were read, and with `--herd-rows N`, only if N rows
   were read.
 - Nothing is saved once the register or the list has been refused.
+- `--out` replaces only an empty file, or one that starts as the kind being saved does.
 - Without `--herds`, `diff` and `check` don't work on an edition that holds a herd, and `build`
   refuses to replace one. `build` doesn't ask for `--herds` for any other file, even an edition that
   held a herd before its header was damaged or bytes were added to its end.
@@ -271,6 +276,8 @@ to get its bytes only from the two functions that make these checks.
 - That each command reads and saves the files that it's given, and that a refused update changes
   nothing. `--out` is proved to be saved only after the test for whether it's the register or the
   list, but that test itself isn't proved.
+- That an `--out` of the right kind does get replaced, and that a huge one of another kind is
+  refused without being read.
 - That an option which is given twice is refused.
 - That `lookup` answers every argument and every scan, from the file and the spare as they then are.
 - That a spare which is a pipe, a device or a huge file doesn't hold up a lookup, and that the line

@@ -245,8 +245,10 @@ fn header_of(bytes: [u8]) -> [u8] fails Unreadable {
   bytes[..size]
 }
 
+pub fn has_magic(bytes: [u8]) -> Bool { bytes.starts_with(magic) or bytes.starts_with(herds_magic) }
+
 fn header_size(bytes: [u8]) -> Int fails Unreadable {
-  if not bytes.starts_with(magic) and not bytes.starts_with(herds_magic) { fail :wrong_kind }
+  if not has_magic(bytes) { fail :wrong_kind }
   if not is_sealed_at(bytes, first_seal_at) { fail :bad_header }
   Int(bytes.load_le32(header_size_at))
 }

@@ -74,6 +74,9 @@ Diff is cli.Cli {
   out as "-o --out FILE", rows as "--rows N", herds as "--herds FILE", herd_rows as "--herd-rows N"
 }
 
+// An edition or an update is known by this many bytes at its start.
+const magic_size = 5
+
 const exit_yes: u8 = 0
 const exit_no: u8 = 1
 const exit_trouble: u8 = 2
@@ -490,22 +493,42 @@ fn unreadable(file: Path, reason: edition_file.Unreadable) -> Trouble {
 }
 
 // Unlike io.save, this waits for an `apply` to finish, and refuses a device such as /dev/stdout.
-// With `keeps_holds`, it refuses to replace an edition that holds a herd. That's tested during its
-// turn, so that an `apply` can't place a hold between the test and the save.
+// It refuses to replace a file of another kind, or with `keeps_holds`, an edition that holds a
+// herd. That's tested during its turn, so that an `apply` can't place a hold between the test and
+// the save.
 fn save(out: Path, bytes: [u8], keeps_holds: Bool) {
+  // io.update reads the whole file, and one of another kind may be too large for memory.
+  if io.stat(out)?.kind == :file and io.open(out).read_exact(0, magic_size) is some(start) {
+    refuse_other_kind(out, start, bytes)
+  }
+
   io.update(out, existing => {
     // Whatever the command's inputs were, no file of another kind is lost.
     claim if succeeds and existing is some(file) { file.is_empty() or are_of_a_kind(file, bytes) }
 
     claim fails
-      == (keeps_holds
-        and existing is some(file)
-        and edition_file.decode(file) returns edition
-        and not edition.holds.is_empty())
+      == (existing is some(file)
+        and not file.is_empty()
+        and (not are_of_a_kind(file, bytes)
+          or (keeps_holds
+            and edition_file.decode(file) returns edition
+            and not edition.holds.is_empty())))
 
-    if keeps_holds and existing is some(file) and holds_a_herd(file) { fail editions.ListNeeded {} }
+    if existing is some(file) {
+      refuse_other_kind(out, file, bytes)
+      if keeps_holds and holds_a_herd(file) { fail editions.ListNeeded {} }
+    }
+
     copy bytes
   })
+}
+
+fn refuse_other_kind(out: Path, file: [u8], bytes: [u8]) {
+  if file.is_empty() { return }
+  if edition_file.has_magic(file) and edition_file.has_magic(bytes) { return }
+  if updates.has_magic(file) and updates.has_magic(bytes) { return }
+  kind = if updates.has_magic(bytes) { "an update" } else { "an edition" }
+  fail Trouble { message: "--out would overwrite {out}, which isn't {kind}" }
 }
 
 spec fn are_of_a_kind(one: [u8], other: [u8]) -> Bool {

@@ -711,7 +711,7 @@ test "a build with just a list's header lifts every hold" with scenarios {
   })
 }
 
-test "a build replaces a file that can't be read as an edition" with scenarios {
+test "a build replaces an edition that can't be read, or an empty file" with scenarios {
   with_herds(() => {
     match each("header", "longer", "empty") {
       "header" => damage("holds", 20)
@@ -1140,5 +1140,31 @@ test "--out replaces just an empty file, or one that starts as its own kind does
         expect_refused("{command} - -o new", message, input: monday)
       }
     }
+  })
+}
+
+test "a mistaken --out leaves the register, an edition or an update as it was" with scenarios {
+  with_spares(() => {
+    expect run_command("diff spare register.csv -o update --herds herds.csv").exit_code == 0
+    (command, out, kind) = each(
+      ("build -", "register.csv", "an edition"),
+      ("build -", "update", "an edition"),
+      ("diff spare -", "yard", "an update"),
+    )
+
+    before = bytes_of(out)
+    expect run_command("{command} -o {out} --herds herds.csv", input: yard_register)
+      == trouble("--out would overwrite {out}, which isn't {kind}")
+    expect bytes_of(out) == before
+  })
+}
+
+test "an edition whose first five bytes are damaged has to be removed by hand" with scenarios {
+  with_tool(() => {
+    damage("holds", each(0..5))
+    expect_refused(
+      "build monday.csv -o holds",
+      "--out would overwrite holds, which isn't an edition",
+    )
   })
 }

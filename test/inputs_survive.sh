@@ -1,5 +1,5 @@
 #!/bin/sh
-# However an input and --out are named, $PROGRAM refuses to save over the input, and only then.
+# However an input and --out are named, $PROGRAM refuses to save over the input.
 set -eu
 
 mkdir kept
@@ -15,7 +15,8 @@ try() {
     ln "$name" "$name.hard"
     ln -s "$name" "$name.soft"
   done
-  cp register spare
+  cp register copied
+  : > empty
 
   code=0
   sh -c "\"\$PROGRAM\" $2" > ../printed 2>&1 || code=$?
@@ -33,7 +34,8 @@ for command in build 'diff holds'; do
     for out in register ../work/register register.hard register.soft; do
       try 2 "$command $source -o $out"
     done
-    try 0 "$command $source -o spare"
+    try 2 "$command $source -o copied"
+    try 0 "$command $source -o empty"
     try 0 "$command $source -o new"
   done
 done
@@ -66,3 +68,9 @@ for command in build 'diff kept/holds'; do
     cmp kept/export export
   done
 done
+
+# A file of another kind is refused however large it is. This one takes no room on the disk.
+truncate -s 1T huge
+try 2 'build register -o ../huge'
+try 2 'diff holds register -o ../huge'
+rm huge
