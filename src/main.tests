@@ -1168,3 +1168,21 @@ test "an edition whose first five bytes are damaged has to be removed by hand" w
     )
   })
 }
+
+test "an empty --spare, or a dash, counts as a missing spare" with scenarios {
+  with_spares(() => {
+    write_file("-", bytes_of("spare"))
+    option = each("--spare ''", "--spare=", "--spare -", "--spare=-")
+    expect run_command("lookup {option} spare 724009233582305")
+      == CommandResult { stdout: "724009233582305 clear\n" }
+
+    // Standard input is neither taken for the spare, nor robbed of its scans.
+    expect run_command("lookup {option} yard 724009233582305", input: bytes_of("spare"))
+      == CommandResult { exit_code: 1, stdout: "724009233582305 damaged\n" }
+    scans = "826862659309117\n724009233582305\n826862659309118\n"
+    expect run_command("lookup {option} yard", input: scans) == CommandResult {
+      exit_code: 1,
+      stdout: "826862659309117 clear\n724009233582305 damaged\n826862659309118 held\n",
+    }
+  })
+}
