@@ -1186,3 +1186,20 @@ test "an empty --spare, or a dash, counts as a missing spare" with scenarios {
     }
   })
 }
+
+// None of these can name a sound spare.
+type NamePiece = dash | dot | slash | space | equals | letter
+
+fn NamePiece.text(self) -> Str { ["-", ".", "/", " ", "=", "é"][Int(self)] }
+
+test "whatever --spare is given, lookup answers as it would with no spare" (name: List<NamePiece>)
+    with scenarios {
+  with_spares(() => {
+    option = "'--spare={name.map(piece => piece.text()).join("")}'"
+    scans = "724009233582305\n826862659309117\n"
+    for file in ["spare", "yard"] {
+      expect run_command("lookup {option} {file}", input: scans)
+        == run_command("lookup {file}", input: scans)
+    }
+  })
+}
