@@ -158,9 +158,10 @@ tagfilter: the file is damaged, so the spare is in use
 826012345600001 clear
 ```
 
-The tag still reads `damaged` if the spare is missing, unreadable or damaged in the same place. The
-card can be put in while `lookup` is running. Neither file is changed, and if the file itself is
-missing or unreadable, `lookup` stops as it would without a spare.
+The tag still reads `damaged` if the spare is missing, unreadable or damaged in the same place.
+`--spare ""` and `--spare -` count as a missing spare. The card can be put in while `lookup` is
+running. Neither file is changed, and if the file itself is missing or unreadable, `lookup` stops as
+it would without a spare.
 
 **Keep the spare up to date,** by applying each update to it too. One that has missed an update
 could clear an animal that's now held, so a spare from another edition is only used for the sections

@@ -33,7 +33,7 @@ data Build {
 } where herds is not none or herd_rows is none, "--herd-rows needs --herds"
 
 data Lookup {
-  spare: cli.File?,  // a copy of FILE, to turn to when a tag reads as damaged
+  spare: cli.Setting?,  // a copy of FILE, to turn to when a tag reads as damaged
 }
 
 data Check {
@@ -263,7 +263,7 @@ fn lookup(file: Path, given: [Text], options: Lookup) -> u8 {
   // It gives 0 exactly when it has answered, and each answer was clear.
   claim if succeeds { print_answer called and (result == 0) == are_answers_clear() }
 
-  spare = options.spare?.path()
+  spare = options.spare_path()
   are_all_clear = {
     if given.is_empty() { answer_scans(file, spare) } else { answer_each(file, spare, given) }
   } catch edition_file.Unreadable(reason) {
@@ -271,6 +271,12 @@ fn lookup(file: Path, given: [Text], options: Lookup) -> u8 {
   }
 
   if are_all_clear { exit_yes } else { exit_no }
+}
+
+// A script with no card to name may pass "" or "-", for which a cli.File would stop the command.
+fn Lookup.spare_path(self) -> Path? {
+  name = (try @spare).setting()
+  if name == "" or name == "-" { none } else { "{name}" }
 }
 
 spec fn are_answers_clear() -> Bool {
