@@ -138,7 +138,7 @@ full` or `herd 3721234 is held, but isn't listed`, and fails for any of them.
 
 - **A fresh `build` needs `--herds` too,** or it holds no herd. Without it, `build` refuses to
   replace an edition that holds one, and `diff` and `check` refuse to run on one. Nothing warns you
-  if `--out` is a new name, or an edition whose header can't be read.
+  if `--out` is a new name, or a file that starts as an edition but can't be read as one.
 - **Earlier releases refuse an edition that holds a herd,** and an update to or from one. Such a
   reader keeps its last edition and those old answers, until it gets this release and catches up.
   Where no herd is held, before or after, the files are byte for byte what those releases made.

@@ -8,7 +8,9 @@ printf 'herd\n8260\n' > kept/herds
 "$PROGRAM" build kept/register -o kept/holds > /dev/null
 
 # Runs a command line on new copies of the files, and checks its exit code and that they survive.
+# A refusal has to be for overwriting an input, unless another reason is given.
 try() {
+  reason=${3:-'would overwrite (the|standard) input'}
   rm -rf work && mkdir work && cd work
   for name in register holds herds; do
     cp "../kept/$name" .
@@ -22,7 +24,7 @@ try() {
   sh -c "\"\$PROGRAM\" $2" > ../printed 2>&1 || code=$?
   cd ..
   [ "$code" = "$1" ] || { echo "$2: expected exit code $1, but got $code: $(cat printed)"; exit 1; }
-  [ "$code" = 0 ] || grep -q 'would overwrite' printed || { echo "$2: $(cat printed)"; exit 1; }
+  [ "$code" = 0 ] || grep -Eq "$reason" printed || { echo "$2: $(cat printed)"; exit 1; }
   cmp kept/register work/register
   cmp kept/holds work/holds
   cmp kept/herds work/herds
@@ -34,7 +36,7 @@ for command in build 'diff holds'; do
     for out in register ../work/register register.hard register.soft; do
       try 2 "$command $source -o $out"
     done
-    try 2 "$command $source -o copied"
+    try 2 "$command $source -o copied" "which isn't an"
     try 0 "$command $source -o empty"
     try 0 "$command $source -o new"
   done
@@ -71,6 +73,6 @@ done
 
 # A file of another kind is refused however large it is. This one takes no room on the disk.
 truncate -s 1T huge
-try 2 'build register -o ../huge'
-try 2 'diff holds register -o ../huge'
+try 2 'build register -o ../huge' "which isn't an edition"
+try 2 'diff holds register -o ../huge' "which isn't an update"
 rm huge

@@ -28,10 +28,10 @@ try 101 "$lost" 'ulimit -f 1; "$PROGRAM" lookup holds < scans > answers'
 
 for sink in '> /dev/full' '>&-' '1< register'; do
   cp holds next
-  for command in "lookup holds $clear" "lookup holds $held" 'lookup holds x' 'lookup holds < scans' \
-    "lookup --spare holds cut $held" 'check holds register' 'check holds later' 'info holds' \
-    'info cut' 'info update' 'build register -o new' 'diff holds later -o update' \
-    'apply next update' --help; do
+  for command in "lookup holds $clear" "lookup holds $held" 'lookup holds x' \
+    'lookup holds < scans' "lookup --spare holds cut $held" 'check holds register' \
+    'check holds later' 'info holds' 'info cut' 'info update' 'build register -o new' \
+    'diff holds later -o update' 'apply next update' --help; do
     try 101 "$lost" "\"\$PROGRAM\" $command $sink"
   done
 
