@@ -1203,3 +1203,112 @@ test "whatever --spare is given, lookup answers as it would with no spare" (name
     }
   })
 }
+
+test "a day on which a tag, a section and two herds change, from build to scanner" with scenarios {
+  with_tool(() => {
+    write_file(
+      "before.csv",
+      "tag,status\n826012345600009,clear\n826012345600002,held\n826012345600001,clear\n",
+    )
+    write_file("before-herds.csv", "herd\n3721234\n")
+    write_file(
+      "after.csv",
+      "tag,status\n826012345600001,held\n826012345600002,held\n826012345600009,clear\n"
+        + "826054321000007,clear\n",
+    )
+    write_file("after-herds.csv", "herd\n826012345\n")
+    (first, second) = ("edition 7 (8125e519120c)", "edition 8 (213d670e1276)")
+    expect run_command("build before.csv -o holds --herds before-herds.csv --edition 7")
+      == CommandResult { stdout: "built {first}: 3 tags in 1 section, 59 bytes\n" }
+    expect run_command("diff holds after.csv -o update --herds after-herds.csv")
+      == CommandResult { stdout: "made an update from {first} to {second}: 133 bytes\n" }
+    expect run_command("info update") == CommandResult {
+      stdout: "update from {first} to {second}: 1 tag flipped, 0 sections dropped, 1 added, "
+        + "1 herd hold placed, 1 lifted, 133 bytes\n",
+    }
+
+    expect run_command("apply holds update") == CommandResult { stdout: "updated to {second}\n" }
+    expect run_command("apply holds update")
+      == refusal("the update was already applied, and made this {second}")
+    expect run_command("info holds") == CommandResult {
+      stdout: """
+        {second}: 2 sections, 79 bytes
+        826012345600001-826012345600009 held tags in a plain list, 1 flipped, 6 bytes
+        826054321000007-826054321000007 held tags in a plain list, 0 flipped, 4 bytes
+        herd 826012345 held, 1 tag clear
+
+        """,
+    }
+
+    scans = "826 0123456 00009\r\n\n82601234560000\nUK123456700001\n826012345600005\n"
+      + "372123400000009\n826054321000007"
+    expect run_command("lookup --spare - holds", input: scans) == CommandResult {
+      exit_code: 1,
+      stdout: """
+        826012345600009 clear
+        \"82601234560000\" invalid
+        \"UK123456700001\" invalid
+        826012345600005 held
+        372123400000009 unknown
+        826054321000007 clear
+
+        """,
+    }
+  })
+}
+
+test "info says which sections and herds are damaged" with scenarios {
+  with_spares(() => {
+    expect run_command("info yard") == CommandResult {
+      exit_code: 1,
+      stdout: """
+        edition 16 (a4ac3966898b): 2 sections, 85 bytes
+        724009233582305-724009233582314 damaged
+        826862659309005-826862659309117 held tags in a plain list, 0 flipped, 5 bytes
+        herd 8268626593090 damaged
+        herd 8268626593091 held, 1 tag clear
+
+        """,
+    }
+  })
+}
+
+test "of several mistakes, build reports the one that it comes to first" with scenarios {
+  with_herds(() => {
+    write_file("bad.csv", "herd,tag,status\n1,1,held\n")
+    (arguments, message) = each(
+      ("bad.csv --herds bad.csv -o bad.csv", "--out would overwrite the input bad.csv"),
+      (
+        "monday.csv --herds bad.csv -o monday.csv",
+        "the list of herds: line 2: a herd has to be 4 to 14 digits",
+      ),
+      ("bad.csv -o bad.csv", "--out would overwrite the input bad.csv"),
+      ("bad.csv -o monday.csv", "the register: line 2: a tag has to be 15 digits"),
+      ("bad.csv -o holds", "the register: line 2: a tag has to be 15 digits"),
+    )
+
+    expect_refused("build {arguments}", message)
+  })
+}
+
+test "of several mistakes, diff reports the one that it comes to first" with scenarios {
+  with_herds(() => {
+    write_file("bad.csv", "herd,tag,status\n1,1,held\n")
+    (arguments, expected) = each(
+      ("holds bad.csv --herds bad.csv -o holds", trouble("--out would overwrite the input holds")),
+      ("x bad.csv --herds bad.csv -o bad.csv", trouble("x: no such file or folder")),
+      (
+        "holds monday.csv --herds bad.csv -o monday.csv",
+        trouble("the list of herds: line 2: a herd has to be 4 to 14 digits"),
+      ),
+      ("holds bad.csv -o monday.csv", trouble("the register: line 2: a tag has to be 15 digits")),
+      ("holds monday.csv -o bad.csv", trouble("the edition holds a herd, so give --herds")),
+      (
+        "bad.csv monday.csv -o holds",
+        refusal("the edition is damaged, or isn't one that this version can read"),
+      ),
+    )
+
+    expect run_command("diff {arguments}") == expected
+  })
+}
