@@ -2,12 +2,14 @@
 import cli
 import io
 import printf
-import system { FsError, Stdout }
+import system { Stdout }
 import ./checker
 import ./describe { counted }
 import ./edition_file
 import ./editions { Edition }
+import ./failures { OutputLost, Trouble, flush_output }
 import ./herds { HerdList, HerdRowCount }
+import ./inputs
 import ./readers { Reader }
 import ./register { Register, RowCount }
 import ./sections { Answer }
@@ -83,11 +85,6 @@ const exit_trouble: u8 = 2
 const exit_output_lost: u8 = 101
 const exit_pipe_closed: u8 = 141
 
-// The command couldn't do its job.
-data Trouble { message: Text }
-
-data OutputLost { reason: FsError }
-
 // A file is only ever replaced whole.
 claim never uses files except [files.read, io.update]
 
@@ -102,7 +99,7 @@ claim before save(out, bytes, _) {
 
 // Nor until it's known not to be the list of herds.
 claim before save(out, _, _) {
-  every read_herds(source, _) returned _ {
+  every inputs.read_herds(source, _) returned _ {
     if source is some(path) { refuse_to_overwrite(path, out) returned _ }
   }
 }
@@ -195,11 +192,6 @@ fn main() -> u8 {
   }
 }
 
-// Printing never fails, and the runtime would only report lost output in place of exit code 0.
-fn flush_output() {
-  if Stdout.flush() is :failed(reason) { fail OutputLost { reason } }
-}
-
 fn run_and_report() -> u8 {
   // If the last value won, a second --herds would lift the first list's holds.
   command = cli.read<Command>("tagfilter", reject_repeats: true) catch e { return cli.report(e) }
@@ -243,7 +235,7 @@ fn build(source: Path?, options: Build) -> u8 {
   out = options.out.path()
   given = read_herds_apart_from(out, options.herds?.path(), options.herd_rows)
   list = given else HerdList.empty()
-  register = read_register(open_apart_from(out, source), options.rows)
+  register = inputs.read_register(open_apart_from(out, source), options.rows)
   edition = Edition.build(register, options.edition, held: list)
   bytes = checker.encode_checked(edition, register, list)
   save(out, bytes, keeps_holds: given is none)
@@ -267,7 +259,7 @@ fn lookup(file: Path, given: [Text], options: Lookup) -> u8 {
   are_all_clear = {
     if given.is_empty() { answer_scans(file, spare) } else { answer_each(file, spare, given) }
   } catch edition_file.Unreadable(reason) {
-    fail unreadable(file, reason)
+    fail inputs.unreadable(file, reason)
   }
 
   if are_all_clear { exit_yes } else { exit_no }
@@ -381,7 +373,7 @@ fn check(file: Path, source: Path?, options: Check) -> u8 {
   // listed herds are held, each in full.
   claim if succeeds {
     any checker.check(edition, register) returned _ {
-      any read_herds(_, _) returned given {
+      any inputs.read_herds(_, _) returned given {
         (result == 0)
           == (edition.is_intact()
             and checker.is_exact(edition, register)
@@ -393,10 +385,10 @@ fn check(file: Path, source: Path?, options: Check) -> u8 {
   // Without a list, it only runs on an edition that holds no herd.
   claim before checker.check(edition, _) { options.herds is not none or edition.holds.is_empty() }
 
-  edition = read_edition(file)
-  given = read_herds(options.herds?.path(), options.herd_rows)
+  edition = inputs.read_edition(file)
+  given = inputs.read_herds(options.herds?.path(), options.herd_rows)
   edition.insist_on_list(given)
-  register = read_register(io.reader_or_stdin(source), options.rows)
+  register = inputs.read_register(io.reader_or_stdin(source), options.rows)
   for section in edition.sections {
     if section.filter is none { Console.print("section {section.range} is damaged") }
   }
@@ -427,7 +419,8 @@ fn diff(file: Path, source: Path?, options: Diff) -> u8 {
   refuse_to_overwrite(file, out)
   edition = io.read(file)
   given = read_herds_apart_from(out, options.herds?.path(), options.herd_rows)
-  bytes = updates.make(edition, read_register(open_apart_from(out, source), options.rows), given)
+  bytes =
+    updates.make(edition, inputs.read_register(open_apart_from(out, source), options.rows), given)
   save(out, bytes, keeps_holds: false)
   if options.quiet { return exit_yes }
   update = updates.decode(bytes)
@@ -451,51 +444,14 @@ fn info(file: Path) -> u8 {
     return exit_yes
   }
 
-  edition = decode_edition(bytes, file)
+  edition = inputs.decode_edition(bytes, file)
   for line in describe.edition_lines(edition, bytes) { Console.print(line) }
   if edition.is_intact() { exit_yes } else { exit_no }
 }
 
-fn read_register(take input: io.Reader, rows: RowCount?) -> Register {
-  claim if succeeds { not result.entries.is_empty() }
-
-  var parser = register.Parser()
-  {
-    input.each_line(line => parser.add_line(line))
-    parser.finish(rows)
-  } catch e {
-    if e is io.Error(error) { fail error }
-    fail Trouble { message: "the register: {e}" }
-  }
-}
-
-// Returns none if there's no list, which isn't the same as a list with no herds.
-fn read_herds(source: Path?, rows: HerdRowCount?) -> HerdList? {
-  claim if succeeds { (result is none) == (source is none) }
-
-  var input = io.reader(try source), parser = herds.Parser()
-  {
-    input.each_line(line => parser.add_line(line))
-    parser.finish(rows)
-  } catch e {
-    if e is io.Error(error) { fail error }
-    fail Trouble { message: "the list of herds: {e}" }
-  }
-}
-
 fn read_herds_apart_from(out: Path, source: Path?, rows: HerdRowCount?) -> HerdList? {
   if source is some(path) { refuse_to_overwrite(path, out) }
-  read_herds(source, rows)
-}
-
-fn read_edition(file: Path) -> Edition { decode_edition(io.read(file), file) }
-
-fn decode_edition(bytes: [u8], file: Path) -> Edition {
-  edition_file.decode(bytes) catch reason { fail unreadable(file, reason) }
-}
-
-fn unreadable(file: Path, reason: edition_file.Unreadable) -> Trouble {
-  Trouble { message: "{file}: {reason.message}" }
+  inputs.read_herds(source, rows)
 }
 
 // Unlike io.save, this waits for an `apply` to finish, and refuses a device such as /dev/stdout.
