@@ -10,6 +10,7 @@ import ./editions { Edition }
 import ./failures { OutputLost, Trouble, flush_output }
 import ./herds { HerdList, HerdRowCount }
 import ./inputs
+import ./out_file
 import ./readers { Reader }
 import ./register { Register, RowCount }
 import ./sections { Answer }
@@ -76,9 +77,6 @@ Diff is cli.Cli {
   out as "-o --out FILE", rows as "--rows N", herds as "--herds FILE", herd_rows as "--herd-rows N"
 }
 
-// An edition or an update is known by this many bytes at its start.
-const magic_size = 5
-
 const exit_yes: u8 = 0
 const exit_no: u8 = 1
 const exit_trouble: u8 = 2
@@ -90,17 +88,17 @@ claim never uses files except [files.read, io.update]
 
 // Nothing is saved as --out until that's known not to be the register, and then only bytes that
 // have been checked against a register.
-claim never uses io.update except [save, apply]
+claim never uses io.update except [out_file.save, apply]
 
-claim before save(out, bytes, _) {
-  open_apart_from(out: out) returned _
+claim before out_file.save(out, bytes, _) {
+  out_file.open_apart_from(out: out) returned _
     and (checker.encode_checked returned bytes or updates.make returned bytes)
 }
 
 // Nor until it's known not to be the list of herds.
-claim before save(out, _, _) {
+claim before out_file.save(out, _, _) {
   every inputs.read_herds(source, _) returned _ {
-    if source is some(path) { refuse_to_overwrite(path, out) returned _ }
+    if source is some(path) { out_file.refuse_to_overwrite(path, out) returned _ }
   }
 }
 
@@ -229,16 +227,18 @@ fn tags_among(arguments: [Text]) -> [Text] {
 
 fn build(source: Path?, options: Build) -> u8 {
   // Without --herds, its one way to write a file keeps an edition that holds a herd.
-  claim never uses io.update except [save]
-  claim before save(_, _, keeps_holds) { keeps_holds == (options.herds is none) }
+  claim never uses io.update except [out_file.save]
+  claim before out_file.save(_, _, given) { (given is none) == (options.herds is none) }
 
-  out = options.out.path()
-  given = read_herds_apart_from(out, options.herds?.path(), options.herd_rows)
-  list = given else HerdList.empty()
-  register = inputs.read_register(open_apart_from(out, source), options.rows)
+  (out, list_file) = (options.out.path(), options.herds?.path())
+  if list_file is some(path) { out_file.refuse_to_overwrite(path, out) }
+  given = inputs.read_herds(list_file, options.herd_rows)
+  register = inputs.read_register(out_file.open_apart_from(out, source), options.rows)
+
+  list: read HerdList = given else HerdList.empty()
   edition = Edition.build(register, options.edition, held: list)
   bytes = checker.encode_checked(edition, register, list)
-  save(out, bytes, keeps_holds: given is none)
+  out_file.save(out, bytes, given)
   if options.quiet { return exit_yes }
   Console.print(
     "built {Name.of(edition, bytes)}: {counted(register.entries.size, "tag")} in "
@@ -415,13 +415,15 @@ fn check(file: Path, source: Path?, options: Check) -> u8 {
 }
 
 fn diff(file: Path, source: Path?, options: Diff) -> u8 {
-  out = options.out.path()
-  refuse_to_overwrite(file, out)
+  (out, list_file) = (options.out.path(), options.herds?.path())
+  out_file.refuse_to_overwrite(file, out)
   edition = io.read(file)
-  given = read_herds_apart_from(out, options.herds?.path(), options.herd_rows)
-  bytes =
-    updates.make(edition, inputs.read_register(open_apart_from(out, source), options.rows), given)
-  save(out, bytes, keeps_holds: false)
+  if list_file is some(path) { out_file.refuse_to_overwrite(path, out) }
+  given = inputs.read_herds(list_file, options.herd_rows)
+  register = inputs.read_register(out_file.open_apart_from(out, source), options.rows)
+
+  bytes = updates.make(edition, register, given)
+  out_file.save(out, bytes, given)
   if options.quiet { return exit_yes }
   update = updates.decode(bytes)
   Console.print("made an update from {update.base} to {update.next}: {counted(bytes.size, "byte")}")
@@ -447,87 +449,4 @@ fn info(file: Path) -> u8 {
   edition = inputs.decode_edition(bytes, file)
   for line in describe.edition_lines(edition, bytes) { Console.print(line) }
   if edition.is_intact() { exit_yes } else { exit_no }
-}
-
-fn read_herds_apart_from(out: Path, source: Path?, rows: HerdRowCount?) -> HerdList? {
-  if source is some(path) { refuse_to_overwrite(path, out) }
-  inputs.read_herds(source, rows)
-}
-
-// Unlike io.save, this waits for an `apply` to finish, and refuses a device such as /dev/stdout.
-// It refuses to replace a file of another kind, or with `keeps_holds`, an edition that holds a
-// herd. That's tested during its turn, so that an `apply` can't place a hold between the test and
-// the save.
-fn save(out: Path, bytes: [u8], keeps_holds: Bool) {
-  // io.update reads the whole file, and one of another kind may be too large for memory.
-  if io.stat(out)?.kind == :file and io.open(out).read_exact(0, magic_size) is some(start) {
-    refuse_other_kind(out, start, bytes)
-  }
-
-  io.update(out, existing => {
-    // Whatever the command's inputs were, no file of another kind is lost.
-    claim if succeeds and existing is some(file) { file.is_empty() or are_of_a_kind(file, bytes) }
-
-    claim fails
-      == (existing is some(file)
-        and not file.is_empty()
-        and (not are_of_a_kind(file, bytes)
-          or (keeps_holds
-            and edition_file.decode(file) returns edition
-            and not edition.holds.is_empty())))
-
-    if existing is some(file) {
-      refuse_other_kind(out, file, bytes)
-      if keeps_holds and holds_a_herd(file) { fail editions.ListNeeded {} }
-    }
-
-    copy bytes
-  })
-}
-
-fn refuse_other_kind(out: Path, file: [u8], bytes: [u8]) {
-  if file.is_empty() { return }
-  if edition_file.has_magic(file) and edition_file.has_magic(bytes) { return }
-  if updates.has_magic(file) and updates.has_magic(bytes) { return }
-  kind = if updates.has_magic(bytes) { "an update" } else { "an edition" }
-  fail Trouble { message: "--out would overwrite {out}, which isn't {kind}" }
-}
-
-spec fn are_of_a_kind(one: [u8], other: [u8]) -> Bool {
-  (starts_as_edition(one) and starts_as_edition(other))
-    or (starts_as_update(one) and starts_as_update(other))
-}
-
-spec fn starts_as_edition(file: [u8]) -> Bool {
-  file.starts_with("TAGF1") or file.starts_with("TAGF2")
-}
-
-spec fn starts_as_update(file: [u8]) -> Bool {
-  file.starts_with("TAGU1") or file.starts_with("TAGU2")
-}
-
-fn holds_a_herd(file: [u8]) -> Bool {
-  edition = edition_file.decode(file) catch _ { return false }
-  not edition.holds.is_empty()
-}
-
-// Opens `source`, or standard input if there's none, unless saving to `out` would overwrite it.
-fn open_apart_from(out: Path, source: Path?) -> io.Reader {
-  if source is some(path) {
-    refuse_to_overwrite(path, out)
-    return io.reader(path)
-  }
-
-  redirected = io.open_stdin() else return io.stdin()
-  if io.stat(out) is some(stat) and stat.is_same_file(redirected.stat()) {
-    fail Trouble { message: "--out would overwrite standard input's file" }
-  }
-
-  redirected.into_reader()
-}
-
-fn refuse_to_overwrite(input: Path, out: Path) {
-  if io.is_same_file(input, out) {
-    fail Trouble { message: "--out would overwrite the input {input}" }
-  }
 }
