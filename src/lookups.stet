@@ -1,0 +1,104 @@
+// Answers the tags that `lookup` is given, as its arguments or as a scanner's lines.
+import io
+import printf
+import system { Stdout }
+import ./editions { Edition }
+import ./failures { Trouble, flush_output }
+import ./readers { Reader }
+import ./sections { Answer }
+import ./tags
+
+pub spec fn are_answers_clear() -> Bool {
+  every print_answer(_, _) returned is_clear { is_clear }
+}
+
+// Returns whether every animal may travel.
+pub fn answer_each(file: Path, spare: Path?, given: [Text]) -> Bool {
+  // The verdict covers every tag.
+  claim if succeeds {
+    result == are_answers_clear() and every text in given { print_answer(_, text) called }
+  }
+
+  // It's the file's own verdict, unless there's a spare and the file has lost one of the tags.
+  claim if succeeds {
+    any Reader.open(path, _) returned reader {
+      path == file
+        and if needs_no_spare(spare, reader.edition, given) {
+          result == every text in given { reads_as(:clear, reader.edition, text) }
+        }
+    }
+  }
+
+  var reader = Reader.open(file, spare), are_all_clear = true
+  spec opened = reader
+  for at, text in given {
+    invariant if needs_no_spare(spare, opened.edition, given) {
+      are_all_clear == every earlier in given[..at] { reads_as(:clear, opened.edition, earlier) }
+    }
+
+    if not print_answer(edit reader, text) { are_all_clear = false }
+  }
+
+  are_all_clear
+}
+
+// Answers each line of standard input, and returns whether every animal may travel.
+pub fn answer_scans(file: Path, spare: Path?) -> Bool {
+  // It asks for more input only once the answers so far have been written.
+  claim before io.Reader.read_line(input, _) {
+    input.buffered().has('\n') or after Console.print(_) returned _ { Stdout.flush returned :done }
+  }
+
+  var reader = Reader.open(file, spare), input = io.stdin()
+  var has_scanned = false, are_all_clear = true
+  can_be_read_again = io.stat(file) is some(stat) and stat.kind == :file
+  loop {
+    // A scanner may stay open for days, so the files are read again whenever more input arrives.
+    was_waiting = not input.buffered().has('\n')
+    if was_waiting { flush_output() }
+    line = input.read_line() else break
+    if was_waiting {
+      if can_be_read_again { reader.read_again() } else { reader.forget_spare() }
+    }
+
+    if line.trim().is_empty() { continue }
+    has_scanned = true
+    if not print_answer(edit reader, line) { are_all_clear = false }
+  }
+
+  if not has_scanned { fail Trouble { message: "no tag was given" } }
+  are_all_clear
+}
+
+spec fn needs_no_spare(spare: Path?, edition: Edition, given: [Text]) -> Bool {
+  spare is none or every text in given { not reads_as(:damaged, edition, text) }
+}
+
+spec fn reads_as(answer: Answer, edition: Edition, text: [u8]) -> Bool {
+  tags.parse(text) is some(tag) and edition.answer(tag) == answer
+}
+
+// Returns whether the animal may travel.
+fn print_answer(edit reader: Reader, text: [u8]) -> Bool {
+  claim result == (tags.parse(text) is some(tag) and Reader.answer(_, tag) returned :clear)
+
+  // It prints one line, which has this tag and the reader's answer for it, or else says "invalid".
+  claim Console.print.calls.size == 1 and Reader.answer.calls.size <= 1
+  claim before Console.print(line) {
+    if tags.parse(text) is some(tag) {
+      last Reader.answer(_, tag) returned answer and line == "{tags.show(tag)} {answer.name}"
+    } else {
+      line.starts_with("\"") and line.ends_with("\" invalid")
+    }
+  }
+
+  tag = tags.parse(text) else {
+    // The quotes keep input such as "826000000000010 clear" from looking like an answer.
+    Console.print("\"{printf.replace_control_chars(text.utf8_lossy())}\" invalid")
+    return false
+  }
+
+  answer = reader.answer(tag)
+  Console.print("{tags.show(tag)} {answer.name}")
+  answer == :clear
+}
