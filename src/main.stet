@@ -1,9 +1,9 @@
-// The command line: reads the arguments and files, and prints the results.
+// The command line: reads the arguments, takes each command's steps, and chooses the exit code.
 import cli
 import io
 import system { Stdout }
-import ./checker
-import ./describe { counted }
+import ./checker { HerdReport }
+import ./describe
 import ./edition_file
 import ./editions { Edition }
 import ./failures { OutputLost, Trouble, flush_output }
@@ -12,8 +12,7 @@ import ./inputs
 import ./lookups
 import ./out_file
 import ./register { Register, RowCount }
-import ./tags
-import ./updates { Name }
+import ./updates
 
 // Tells offline readers which cattle tags are under a movement hold.
 type Command =
@@ -237,12 +236,7 @@ fn build(source: Path?, options: Build) -> u8 {
   edition = Edition.build(register, options.edition, held: list)
   bytes = checker.encode_checked(edition, register, list)
   out_file.save(out, bytes, given)
-  if options.quiet { return exit_yes }
-  Console.print(
-    "built {Name.of(edition, bytes)}: {counted(register.entries.size, "tag")} in "
-      + "{counted(edition.sections.size, "section")}, {counted(bytes.size, "byte")}"
-  )
-
+  if not options.quiet { Console.print(describe.built_line(edition, register, bytes)) }
   exit_yes
 }
 
@@ -298,28 +292,13 @@ fn check(file: Path, source: Path?, options: Check) -> u8 {
   given = inputs.read_herds(options.herds?.path(), options.herd_rows)
   edition.insist_on_list(given)
   register = inputs.read_register(io.reader_or_stdin(source), options.rows)
-  for section in edition.sections {
-    if section.filter is none { Console.print("section {section.range} is damaged") }
-  }
 
-  findings = checker.check(edition, register)
-  for entry in findings.examples {
-    answer = edition.answer(entry.tag())
-    Console.print("{tags.show(entry.tag())} is {entry.status().name}, but reads as {answer.name}")
-  }
-
+  of_tags = checker.check(edition, register)
   of_herds = checker.check_herds(edition, register, given else HerdList.empty())
-  for wrong in of_herds.examples { Console.print("herd {wrong.herd} {wrong.fault.text}") }
-
-  has_passed = findings.wrong_count == 0 and of_herds.wrong_count == 0 and edition.is_intact()
-  Console.print(
-    "{if has_passed { "passed" } else { "FAILED" }}: "
-      + "{counted(register.entries.size, "tag")} checked, "
-      + "{findings.wrong_count.with_commas()} wrong, "
-      + "{findings.cleared_count.with_commas()} cleared while held"
-      + if given is none { "" } else { describe.herd_counts(of_herds) }
-  )
-
+  has_passed = of_tags.wrong_count == 0 and of_herds.wrong_count == 0 and edition.is_intact()
+  for line in describe.fault_lines(edition, of_tags, of_herds) { Console.print(line) }
+  of_list: HerdReport? = if given is none { none } else { of_herds }
+  Console.print(describe.verdict_line(has_passed, register, of_tags, of_list))
   if has_passed { exit_yes } else { exit_no }
 }
 
@@ -333,16 +312,17 @@ fn diff(file: Path, source: Path?, options: Diff) -> u8 {
 
   bytes = updates.make(edition, register, given)
   out_file.save(out, bytes, given)
-  if options.quiet { return exit_yes }
-  update = updates.decode(bytes)
-  Console.print("made an update from {update.base} to {update.next}: {counted(bytes.size, "byte")}")
+  if not options.quiet {
+    Console.print(describe.made_line(updates.decode(bytes), bytes))
+  }
+
   exit_yes
 }
 
 fn apply(file: Path, update_path: Path, is_quiet: Bool) -> u8 {
   update = io.read(update_path)
   io.update(file, contents => updates.apply(update, contents else fail io.error(file, :missing)))
-  if not is_quiet { Console.print("updated to {updates.decode(update).next}") }
+  if not is_quiet { Console.print(describe.applied_line(updates.decode(update))) }
   exit_yes
 }
 
