@@ -2,7 +2,7 @@
 import codec
 import sha256
 import server/scenarios {
-  CommandResult, HostProcess, becomes_true, check_all_or_nothing, check_concurrent, read_file,
+  CommandResult, HostProcess, becomes_true, check_all_or_nothing, check_concurrent, main_host,
   read_file_bytes, run_command, start_command, write_file,
 }
 import ./samples { Animal, statuses }
@@ -41,6 +41,19 @@ fn trouble(message: Str) -> CommandResult {
   CommandResult { exit_code: 2, stderr: "tagfilter: {message}\n" }
 }
 
+fn refusal(message: Str) -> CommandResult { CommandResult { ..trouble(message), exit_code: 1 } }
+
+type Files = Map<Text, List<u8>>
+
+fn all_files() -> Files { main_host().edit_disk(disk => copy disk.files) }
+
+// Runs a command that has to give this result, and to leave every file as it was.
+fn expect_unchanged(command: Str, expected: CommandResult, input: [u8] = []) {
+  before = all_files()
+  expect run_command(command, input: input) == expected
+  expect all_files() == before
+}
+
 // A register has to have an animal.
 type Animals = List<Animal> where not it.is_empty()
 
@@ -48,20 +61,25 @@ fn csv_of(animals: [Animal]) -> Text {
   "tag,status\n" + statuses(animals).map((tag, status) => "{tag},{status.name}\n").join("")
 }
 
-// Looks up each animal in the file `holds`, and compares the whole output with the register.
-fn expect_answers(animals: [Animal]) {
-  model = statuses(animals)
-  expect run_command("lookup holds", input: model.map((tag, _) => "{tag}\n").join(""))
-    == CommandResult {
-      exit_code: Int(model.any((_, status) => status == :held)),
-      stdout: model.map((tag, status) => "{tag} {status.name}\n").join(""),
-    }
+// The lines that `lookup` should print for these animals.
+fn answers_for(animals: [Animal]) -> Text {
+  statuses(animals).map((tag, status) => "{tag} {status.name}").join("\n")
+}
+
+// Looks up the tag that each line starts with, as arguments and then as scans. It expects just
+// those lines, no change to any file, and exit code 0 only if each line says "clear".
+fn expect_lookup(arguments: Str, lines: Str, stderr: Str = "") {
+  asked = lines.lines().map(line => line[..15])
+  is_all_clear = lines.lines().all(line => line.ends_with(" clear"))
+  expected = CommandResult { exit_code: Int(not is_all_clear), stdout: lines + "\n", stderr }
+  expect_unchanged("lookup {arguments} {asked.join(" ")}", expected)
+  expect_unchanged("lookup {arguments}", expected, input: asked.join("\n"))
 }
 
 test "lookup agrees with the register" (animals: Animals) with scenarios {
   with_tool(() => {
     expect run_command("build - -o holds", input: csv_of(animals)).exit_code == 0
-    expect_answers(animals)
+    expect_lookup("holds", answers_for(animals))
   })
 }
 
@@ -151,15 +169,21 @@ test "a damaged section clears nothing, and the others still answer" with scenar
 
 test "a build that's refused changes no file" with scenarios {
   with_tool(() => {
-    before = bytes_of("holds")
-    expect run_command("build - -o holds", input: monday + "\n372000000000001,held")
-      == trouble("the register: 372000000000001 is listed as both held and clear")
-    expect run_command("build - -o holds", input: monday + "\n372000000000003,")
-      == trouble("the register: line 7: a status has to be held or clear")
-    expect run_command("build x -o holds") == trouble("x: no such file or folder")
-    expect run_command("build monday.csv -o ./monday.csv")
-      == trouble("--out would overwrite the input monday.csv")
-    expect bytes_of("holds") == before and read_file("monday.csv") == monday
+    expect_unchanged(
+      "build - -o holds",
+      trouble("the register: 372000000000001 is listed as both held and clear"),
+      input: monday + "\n372000000000001,held",
+    )
+    expect_unchanged(
+      "build - -o holds",
+      trouble("the register: line 7: a status has to be held or clear"),
+      input: monday + "\n372000000000003,",
+    )
+    expect_unchanged("build x -o holds", trouble("x: no such file or folder"))
+    expect_unchanged(
+      "build monday.csv -o ./monday.csv",
+      trouble("--out would overwrite the input monday.csv"),
+    )
   })
 }
 
@@ -206,15 +230,13 @@ fn with_update(scene: fn()) {
   })
 }
 
-fn refusal(message: Str) -> CommandResult { CommandResult { ..trouble(message), exit_code: 1 } }
-
 test "after an update, lookup agrees with the new register" (before: Animals, after: Animals)
     with scenarios {
   with_tool(() => {
     expect run_command("build - -o holds", input: csv_of(before)).exit_code == 0
     expect run_command("diff holds - -o update", input: csv_of(after)).exit_code == 0
     expect run_command("apply holds update").exit_code == 0
-    expect_answers(after)
+    expect_lookup("holds", answers_for(after))
   })
 }
 
@@ -231,9 +253,10 @@ test "a day's work" with scenarios {
     expect run_command("lookup holds 826000000000011 826000000000020 826000000000030").stdout
       == "826000000000011 clear\n826000000000020 held\n826000000000030 held\n"
 
-    expect run_command("apply holds update")
-      == refusal("the update was already applied, and made this {second}")
-    expect name_of(2, "holds") == second
+    expect_unchanged(
+      "apply holds update",
+      refusal("the update was already applied, and made this {second}"),
+    )
   })
 }
 
@@ -298,12 +321,12 @@ test "a running scanner answers as a new lookup would" (shift: Shift) with scena
 test "an update leaves any other edition alone" with scenarios {
   with_update(() => {
     expect run_command("build - -o other", input: tuesday).exit_code == 0
-    other = name_of(1, "other")
-    expect run_command("apply other update")
-      == refusal("the update is for {name_of(1, "holds")}, but this is {other}")
-    expect name_of(1, "other") == other
-    expect run_command("apply x update") == trouble("x: no such file or folder")
-    expect read_file_bytes("x") is none
+    (wanted, found) = (name_of(1, "holds"), name_of(1, "other"))
+    expect_unchanged(
+      "apply other update",
+      refusal("the update is for {wanted}, but this is {found}"),
+    )
+    expect_unchanged("apply x update", trouble("x: no such file or folder"))
   })
 }
 
@@ -311,18 +334,20 @@ test "damage to either file stops an update, and changes nothing" with scenarios
   with_update(() => {
     (path, what) = each(("holds", "edition"), ("update", "update"))
     damage(path, -1)
-    before = bytes_of("holds")
-    expect run_command("apply holds update")
-      == refusal("the {what} is damaged, or isn't one that this version can read")
-    expect bytes_of("holds") == before
+    expect_unchanged(
+      "apply holds update",
+      refusal("the {what} is damaged, or isn't one that this version can read"),
+    )
   })
 }
 
 test "diff doesn't overwrite its inputs" with scenarios {
   with_tool(() => {
     input = each("holds", "monday.csv")
-    expect run_command("diff holds monday.csv -o {input}")
-      == trouble("--out would overwrite the input {input}")
+    expect_unchanged(
+      "diff holds monday.csv -o {input}",
+      trouble("--out would overwrite the input {input}"),
+    )
   })
 }
 
@@ -365,14 +390,6 @@ test "info describes an update, and each section of an edition" with scenarios {
   })
 }
 
-// Runs a command that has to refuse its input, and to leave every file as it was.
-fn expect_refused(command: Str, message: Str, input: Str = "") {
-  paths = ["holds", "update", "new", "register.csv", "herds.csv"]
-  before = paths.map(path => read_file_bytes(path))
-  expect run_command(command, input: input) == trouble(message)
-  expect paths.map(path => read_file_bytes(path)) == before
-}
-
 // Each command that reads a register, with an --out that exists and with one that doesn't.
 const register_commands: List<Text> = [
   "build -o holds",
@@ -386,8 +403,8 @@ const register_commands: List<Text> = [
 fn expect_refused_by_all(text: Str, message: Str, options: Str = "") {
   write_file("register.csv", text)
   for command in register_commands {
-    expect_refused("{command} register.csv {options}", "the register: {message}")
-    expect_refused("{command} - {options}", "the register: {message}", input: text)
+    expect_unchanged("{command} register.csv {options}", trouble("the register: {message}"))
+    expect_unchanged("{command} - {options}", trouble("the register: {message}"), input: text)
   }
 }
 
@@ -425,7 +442,7 @@ test "an edition with no sections still answers, and takes an update" (animals: 
     expect run_command("check holds monday.csv").exit_code == 1
     expect run_command("diff holds - -o update", input: csv_of(animals)).exit_code == 0
     expect run_command("apply holds update").exit_code == 0
-    expect_answers(animals)
+    expect_lookup("holds", answers_for(animals))
   })
 }
 
@@ -603,27 +620,24 @@ fn with_herds(scene: fn()) {
   })
 }
 
-// Looks up the tag that each line starts with, and expects those lines.
-fn expect_lookup(lines: Str) {
-  expect run_command("lookup holds {lines.lines().map(line => line[..15]).join(" ")}")
-    == CommandResult { exit_code: 1, stdout: lines + "\n" }
-}
-
 test "a held herd's calves are held, and its registered animals keep their status" with scenarios {
   with_herds(() => {
-    expect_lookup("""
-      826012345600001 clear
-      826012345600002 held
-      826012345600003 clear
-      826012345600004 held
-      826012345000000 held
-      826012345999999 held
-      826012344999999 unknown
-      372123400000009 held
-      372123500000000 unknown
-      826054321000007 clear
-      826054321000008 unknown
-      """)
+    expect_lookup(
+      "holds",
+      """
+        826012345600001 clear
+        826012345600002 held
+        826012345600003 clear
+        826012345600004 held
+        826012345000000 held
+        826012345999999 held
+        826012344999999 unknown
+        372123400000009 held
+        372123500000000 unknown
+        826054321000007 clear
+        826054321000008 unknown
+        """,
+    )
   })
 }
 
@@ -632,15 +646,18 @@ test "an update places and lifts holds, and follows the register" with scenarios
     expect run_command("diff holds tuesday.csv -o update --herds tuesday-herds.csv --quiet")
       == CommandResult {}
     expect run_command("apply holds update --quiet") == CommandResult {}
-    expect_lookup("""
-      826012345600001 clear
-      826012345600003 held
-      826012345600004 clear
-      826054321000007 held
-      826054321000008 held
-      826054322000000 unknown
-      372123400000009 unknown
-      """)
+    expect_lookup(
+      "holds",
+      """
+        826012345600001 clear
+        826012345600003 held
+        826012345600004 clear
+        826054321000007 held
+        826054321000008 held
+        826054322000000 unknown
+        372123400000009 unknown
+        """,
+    )
   })
 }
 
@@ -681,7 +698,7 @@ test "forgetting --herds doesn't lift every hold" with scenarios {
   with_herds(() => {
     if each(false, true) { damage("holds", -1) }
     command = each("diff holds tuesday.csv -o update", "check holds monday.csv")
-    expect_refused(command, "the edition holds a herd, so give --herds")
+    expect_unchanged(command, trouble("the edition holds a herd, so give --herds"))
   })
 }
 
@@ -699,7 +716,7 @@ test "nor does forgetting it on a fresh build, whatever is damaged after the hea
     }
 
     command = each("build monday.csv -o holds", "build - -o ./holds --edition 2 --quiet")
-    expect_refused(command, "the edition holds a herd, so give --herds", input: monday)
+    expect_unchanged(command, trouble("the edition holds a herd, so give --herds"), input: monday)
   })
 }
 
@@ -707,7 +724,7 @@ test "a build with just a list's header lifts every hold" with scenarios {
   with_herds(() => {
     write_file("herds.csv", "herd\n")
     expect run_command("build monday.csv -o holds --herds herds.csv --quiet") == CommandResult {}
-    expect_lookup("826012345000000 unknown")
+    expect_lookup("holds", "826012345000000 unknown")
   })
 }
 
@@ -772,9 +789,9 @@ test "a list that's refused changes no file" with scenarios {
 
     write_file("herds.csv", text)
     for command in register_commands {
-      expect_refused(
+      expect_unchanged(
         "{command} monday.csv --herds herds.csv {options}",
-        "the list of herds: {message}",
+        trouble("the list of herds: {message}"),
       )
     }
   })
@@ -794,7 +811,9 @@ test "--herds has to name a file, and --herd-rows needs it" with scenarios {
       ("--herds x", "x: no such file or folder"),
     )
 
-    for command in register_commands { expect_refused("{command} monday.csv {options}", message) }
+    for command in register_commands {
+      expect_unchanged("{command} monday.csv {options}", trouble(message))
+    }
   })
 }
 
@@ -802,9 +821,9 @@ test "--out doesn't overwrite the list" with scenarios {
   with_tool(() => {
     write_file("herds.csv", "herd\n8260\n")
     command = each("build", "diff holds")
-    expect_refused(
+    expect_unchanged(
       "{command} monday.csv --herds herds.csv -o ./herds.csv",
-      "--out would overwrite the input herds.csv",
+      trouble("--out would overwrite the input herds.csv"),
     )
   })
 }
@@ -824,12 +843,15 @@ test "info lists the held herds after the sections" with scenarios {
     expect damaged.exit_code == 1
       and damaged.stdout.lines()[2..]
         == ["herd 3721234 held, 0 tags clear", "herd 826012345 damaged"]
-    expect_lookup("""
-      826012345600001 damaged
-      826012345600004 damaged
-      372123400000009 held
-      826054321000007 clear
-      """)
+    expect_lookup(
+      "holds",
+      """
+        826012345600001 damaged
+        826012345600004 damaged
+        372123400000009 held
+        826054321000007 clear
+        """,
+    )
   })
 }
 
@@ -878,16 +900,6 @@ fn with_spares(scene: fn()) {
 
 const spare_in_use = "tagfilter: the file is damaged, so the spare is in use\n"
 
-// Looks up the tag that each line starts with, as arguments and as scans, and expects those lines.
-fn expect_with_spare(spare: Str, file: Str, lines: Str, exit_code: Int, stderr: Str) {
-  asked = lines.lines().map(line => line[..15])
-  expected = CommandResult { exit_code, stdout: lines + "\n", stderr }
-  before = (read_file_bytes(spare), read_file_bytes(file))
-  expect run_command("lookup --spare {spare} {file} {asked.join(" ")}") == expected
-  expect run_command("lookup --spare {spare} {file}", input: asked.join("\n")) == expected
-  expect (read_file_bytes(spare), read_file_bytes(file)) == before
-}
-
 test "a spare settles a damaged section and a damaged herd, and says so once" with scenarios {
   with_spares(() => {
     lines = """
@@ -900,19 +912,19 @@ test "a spare settles a damaged section and a damaged herd, and says so once" wi
       372123400000009 unknown
       """
 
-    expect_with_spare("spare", "yard", lines, 1, spare_in_use)
+    expect_lookup("--spare spare yard", lines, stderr: spare_in_use)
     all_clear = "826862659309117 clear\n724009233582314 clear\n826862659309005 clear"
-    expect_with_spare("spare", "yard", all_clear, 0, spare_in_use)
-    expect_with_spare("spare", "yard", "826862659309117 clear", 0, "")
+    expect_lookup("--spare spare yard", all_clear, stderr: spare_in_use)
+    expect_lookup("--spare spare yard", "826862659309117 clear")
   })
 }
 
 test "a spare that's damaged in the same place settles only the rest" with scenarios {
   with_spares(() => {
     unsettled = "724009233582305 damaged\n724009233582311 damaged"
-    expect_with_spare("worn", "yard", unsettled, 1, "")
+    expect_lookup("--spare worn yard", unsettled)
     settled = "826862659309005 clear\n826862659309000 held"
-    expect_with_spare("worn", "yard", "{unsettled}\n{settled}", 1, spare_in_use)
+    expect_lookup("--spare worn yard", "{unsettled}\n{settled}", stderr: spare_in_use)
   })
 }
 
@@ -922,8 +934,12 @@ test "a section from one file and a herd from the other can hold a tag, but not 
     damage("spare", -5)
     (spare, file) = each(("spare", "yard"), ("yard", "spare"))
     expect run_command("lookup spare 826862659309005").stdout == "826862659309005 damaged\n"
-    expect_with_spare(spare, file, "826862659309005 damaged", 1, "")
-    expect_with_spare(spare, file, "826862659309005 damaged\n826862659309006 held", 1, spare_in_use)
+    expect_lookup("--spare {spare} {file}", "826862659309005 damaged")
+    expect_lookup(
+      "--spare {spare} {file}",
+      "826862659309005 damaged\n826862659309006 held",
+      stderr: spare_in_use,
+    )
   })
 }
 
@@ -941,7 +957,7 @@ test "a spare that's missing or unreadable changes nothing" with scenarios {
       """
 
     spare = each("missing", "card/spare", ".", "register.csv", "empty", "longer", "cut", "spare")
-    expect_with_spare(spare, "yard", lines, 1, "")
+    expect_lookup("--spare {spare} yard", lines)
   })
 }
 
@@ -970,12 +986,12 @@ test "a spare from before a hold doesn't clear the animal, whatever its number" 
     expect run_command("build - -o stale --edition {each(15, 16, 17)}", input: earlier).exit_code
       == 0
     expect run_command("lookup stale 724009233582311 826862659309006").exit_code == 0
-    expect_with_spare("stale", "yard", "724009233582311 damaged\n826862659309006 damaged", 1, "")
+    expect_lookup("--spare stale yard", "724009233582311 damaged\n826862659309006 damaged")
 
     // Its British section is still right, and the file's own hold lies over that.
     damage("worn", -5)
     lines = "826862659309005 clear\n826862659309006 held"
-    expect_with_spare("stale", "worn", lines, 1, spare_in_use)
+    expect_lookup("--spare stale worn", lines, stderr: spare_in_use)
   })
 }
 
@@ -1001,12 +1017,11 @@ test "a running scanner uses the spare as it is at each scan" with scenarios {
 
 test "a build without --herds leaves a yard's damaged edition as it was" with scenarios {
   with_spares(() => {
-    before = bytes_of("yard")
-    expect run_command("build register.csv -o yard --edition 17")
-      == trouble("the edition holds a herd, so give --herds")
-    expect bytes_of("yard") == before
-    expect run_command("lookup yard 724009233582305 826862659309117 826862659309118").stdout
-      == "724009233582305 damaged\n826862659309117 clear\n826862659309118 held\n"
+    expect_unchanged(
+      "build register.csv -o yard --edition 17",
+      trouble("the edition holds a herd, so give --herds"),
+    )
+    expect_lookup("yard", "724009233582305 damaged\n826862659309117 clear\n826862659309118 held")
   })
 }
 
@@ -1027,7 +1042,7 @@ test "a second --herds doesn't lift the first list's holds" with scenarios {
       "check holds monday.csv --herds bvd.csv --herds=monday-herds.csv",
     )
 
-    expect_refused(command, "--herds was given twice (see --help)")
+    expect_unchanged(command, trouble("--herds was given twice (see --help)"))
   })
 }
 
@@ -1053,9 +1068,9 @@ test "an option is refused if it's given twice, in any spelling, even with the s
       others = options.filter(other => other.0 != option).map(other => "{other.0} {other.1}")
       for first in spellings(option, value) {
         for second in spellings(option, value) {
-          expect_refused(
+          expect_unchanged(
             "{command} {first} {others.join(" ")} {second} {operands}",
-            "{option} was given twice (see --help)",
+            trouble("{option} was given twice (see --help)"),
           )
         }
       }
@@ -1085,13 +1100,11 @@ test "a newer spare doesn't clear a calf that it holds" with scenarios {
     expect run_command("apply yard update").exit_code == 1
     expect run_command("lookup card 826012345600005").stdout == "826012345600005 held\n"
 
-    expect_with_spare("card", "yard", "826012345600005 damaged", 1, "")
-    expect_with_spare(
-      "card",
-      "yard",
+    expect_lookup("--spare card yard", "826012345600005 damaged")
+    expect_lookup(
+      "--spare card yard",
       "826012345600001 clear\n826012345600002 held",
-      1,
-      spare_in_use,
+      stderr: spare_in_use,
     )
   })
 }
@@ -1108,7 +1121,7 @@ test "a spare that holds one more herd still settles the other tags" with scenar
       826862659309006 held
       """
 
-    expect_with_spare("card", "yard", lines, 1, spare_in_use)
+    expect_lookup("--spare card yard", lines, stderr: spare_in_use)
   })
 }
 
@@ -1137,7 +1150,7 @@ test "--out replaces just an empty file, or one that starts as its own kind does
         expect bytes_of("new") == bytes_of("fresh")
       } else {
         message = "--out would overwrite new, which isn't {kind}"
-        expect_refused("{command} - -o new", message, input: monday)
+        expect_unchanged("{command} - -o new", trouble(message), input: monday)
       }
     }
   })
@@ -1152,19 +1165,20 @@ test "a mistaken --out leaves the register, an edition or an update as it was" w
       ("diff spare -", "yard", "an update"),
     )
 
-    before = bytes_of(out)
-    expect run_command("{command} -o {out} --herds herds.csv", input: yard_register)
-      == trouble("--out would overwrite {out}, which isn't {kind}")
-    expect bytes_of(out) == before
+    expect_unchanged(
+      "{command} -o {out} --herds herds.csv",
+      trouble("--out would overwrite {out}, which isn't {kind}"),
+      input: yard_register,
+    )
   })
 }
 
 test "an edition whose first five bytes are damaged has to be removed by hand" with scenarios {
   with_tool(() => {
     damage("holds", each(0..5))
-    expect_refused(
+    expect_unchanged(
       "build monday.csv -o holds",
-      "--out would overwrite holds, which isn't an edition",
+      trouble("--out would overwrite holds, which isn't an edition"),
     )
   })
 }
@@ -1228,8 +1242,10 @@ test "a day on which a tag, a section and two herds change, from build to scanne
     }
 
     expect run_command("apply holds update") == CommandResult { stdout: "updated to {second}\n" }
-    expect run_command("apply holds update")
-      == refusal("the update was already applied, and made this {second}")
+    expect_unchanged(
+      "apply holds update",
+      refusal("the update was already applied, and made this {second}"),
+    )
     expect run_command("info holds") == CommandResult {
       stdout: """
         {second}: 2 sections, 79 bytes
@@ -1287,7 +1303,7 @@ test "of several mistakes, build reports the one that it comes to first" with sc
       ("bad.csv -o holds", "the register: line 2: a tag has to be 15 digits"),
     )
 
-    expect_refused("build {arguments}", message)
+    expect_unchanged("build {arguments}", trouble(message))
   })
 }
 
@@ -1309,6 +1325,6 @@ test "of several mistakes, diff reports the one that it comes to first" with sce
       ),
     )
 
-    expect run_command("diff {arguments}") == expected
+    expect_unchanged("diff {arguments}", expected)
   })
 }
