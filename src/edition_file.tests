@@ -1,7 +1,7 @@
 import codec
 import ./register { Entry, Register }
 import ./samples {
-  Animal, HerdOf, digits_of, herd, ireland, list_named, register_of, tags_to_try, uk,
+  Animal, HerdOf, digits_of, herd, herd_named, ireland, list_named, register_of, tags_to_try, uk,
 }
 
 // Three sections: a plain list, and two cascades.
@@ -23,6 +23,25 @@ fn lost_sections(read: Edition, original: Edition) -> List<Int> {
 }
 
 fn listings_of(bytes: [u8]) -> List<Listing> { read_directory(header_of(bytes)).sections }
+
+// A part of a file for a test to damage. The last two suit an update as well as an edition.
+pub type Part = header | filter_for(tags.Tag) | record_of(herd: Text) | last_byte | byte(at: Size)
+
+// Returns the position of a byte in that part. A position past the end wraps around.
+pub fn Part.byte_in(self, file: [u8]) -> Int {
+  match self {
+    :header => directory_at + 7  // It's in the first section's range.
+    :filter_for(tag) => last_byte_for(tag, directory_of(file).sections)
+    :record_of(digits) => last_byte_for(herd_named(digits).range.first, directory_of(file).herds)
+    :last_byte => file.size - 1
+    :byte(at) => at % file.size
+  }
+}
+
+fn last_byte_for(tag: tags.Tag, listings: [Listing]) -> Int {
+  listing = listings.first_where(one => one.range.covers(tag)) else panic("nothing covers {tag}")
+  listing.end - 1
+}
 
 test "an edition reads back as it was written" (animals: List<Animal>, number: u32) {
   edition = Edition.build(register_of(animals), number, section_size: each(2, 100))

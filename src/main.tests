@@ -5,7 +5,8 @@ import server/scenarios {
   CommandResult, HostProcess, becomes_true, check_all_or_nothing, check_concurrent, main_host,
   read_file_bytes, run_command, start_command, write_file,
 }
-import ./samples { Animal, statuses }
+import ./edition_file { Part }
+import ./samples { Animal, body_start, statuses }
 
 const monday = """
   tag,status
@@ -30,10 +31,11 @@ fn name_of(number: Int, path: Str) -> Text {
   "edition {number} ({codec.hex(sha256.sha256(bytes_of(path)))[..12]})"
 }
 
-// Flips a bit, counting bytes from the end if `at` is negative.
-fn damage(path: Str, at: Int) {
+// Flips a bit in that part of the file.
+fn damage(path: Str, part: Part) {
   var bytes = bytes_of(path)
-  bytes[at.floor_mod(bytes.size)] ^= 1
+  at = part.byte_in(bytes)
+  bytes[at] ^= 1
   write_file(path, bytes)
 }
 
@@ -158,11 +160,11 @@ test "a misread scan doesn't stop the next" with scenarios {
 
 test "a damaged section clears nothing, and the others still answer" with scenarios {
   with_tool(() => {
-    damage("holds", -1)
+    damage("holds", :filter_for(826000000000010))
     expect run_command("lookup holds 826000000000010 372000000000001")
       == CommandResult { exit_code: 1, stdout: "826000000000010 damaged\n372000000000001 clear\n" }
 
-    damage("holds", 20)
+    damage("holds", :header)
     expect run_command("lookup holds 372000000000001") == trouble("holds: its header is damaged")
   })
 }
@@ -209,7 +211,7 @@ test "check passes an edition against its own register, and not against a later 
 
 test "check fails a damaged section, even if no registered tag is in it" with scenarios {
   with_tool(() => {
-    damage("holds", -1)
+    damage("holds", :filter_for(826000000000010))
     expect run_command("check holds -", input: "tag,status\n372000000000001,clear")
       == CommandResult {
         exit_code: 1,
@@ -293,7 +295,7 @@ fn Event.happen(self) {
     :rebuilt(animals) => {
       expect run_command("build - -o holds", input: csv_of(animals)).exit_code == 0
     }
-    :damaged(at) => damage("holds", at)
+    :damaged(at) => damage("holds", :byte(at))
     :garbled => write_file("holds", monday)
   }
 }
@@ -333,7 +335,7 @@ test "an update leaves any other edition alone" with scenarios {
 test "damage to either file stops an update, and changes nothing" with scenarios {
   with_update(() => {
     (path, what) = each(("holds", "edition"), ("update", "update"))
-    damage(path, -1)
+    damage(path, :last_byte)
     expect_unchanged(
       "apply holds update",
       refusal("the {what} is damaged, or isn't one that this version can read"),
@@ -376,7 +378,7 @@ test "info describes an update, and each section of an edition" with scenarios {
     }
 
     expect run_command("info holds").exit_code == 0
-    damage("holds", -1)
+    damage("holds", :filter_for(826000000000030))
     expect run_command("info holds") == CommandResult {
       exit_code: 1,
       stdout: """
@@ -594,27 +596,27 @@ test "--quiet drops the line on standard output, and nothing else" with scenario
   })
 }
 
-const monday_herds =
+const two_herds =
   "reason,herd\r\nTB,826012345\r\n\"import, untested\",372 1234\r\n\r\nagain,826012345\r\n"
 
-// Runs a test's commands on a machine whose edition holds two herds, and that has the next day's
-// register and list.
+// Runs a test's commands on a machine whose edition, `holds`, is built from today.csv and holds the
+// two herds in today-herds.csv. It has tomorrow's register and list too.
 fn with_herds(scene: fn()) {
   with_tool(() => {
     write_file(
-      "monday.csv",
+      "today.csv",
       "tag,status\n826012345600001,clear\n826012345600002,held\n"
         + "826012345600003,clear\n826054321000007,clear\n",
     )
     write_file(
-      "tuesday.csv",
+      "tomorrow.csv",
       "tag,status\n826012345600001,clear\n826012345600002,held\n"
         + "826012345600004,clear\n826054321000007,held\n",
     )
-    write_file("monday-herds.csv", monday_herds)
-    write_file("tuesday-herds.csv", "herd\n826054321\n826012345\n")
+    write_file("today-herds.csv", two_herds)
+    write_file("tomorrow-herds.csv", "herd\n826054321\n826012345\n")
     expect run_command(
-      "build monday.csv -o holds --rows 4 --herds monday-herds.csv --herd-rows 3 --quiet"
+      "build today.csv -o holds --rows 4 --herds today-herds.csv --herd-rows 3 --quiet"
     ) == CommandResult {}
     scene()
   })
@@ -643,7 +645,7 @@ test "a held herd's calves are held, and its registered animals keep their statu
 
 test "an update places and lifts holds, and follows the register" with scenarios {
   with_herds(() => {
-    expect run_command("diff holds tuesday.csv -o update --herds tuesday-herds.csv --quiet")
+    expect run_command("diff holds tomorrow.csv -o update --herds tomorrow-herds.csv --quiet")
       == CommandResult {}
     expect run_command("apply holds update --quiet") == CommandResult {}
     expect_lookup(
@@ -663,12 +665,12 @@ test "an update places and lifts holds, and follows the register" with scenarios
 
 test "check names the wrong herds after the wrong tags" with scenarios {
   with_herds(() => {
-    expect run_command("check holds monday.csv --herds monday-herds.csv --herd-rows 3")
+    expect run_command("check holds today.csv --herds today-herds.csv --herd-rows 3")
       == CommandResult {
         stdout: "passed: 4 tags checked, 0 wrong, 0 cleared while held; 2 herds checked, 0 wrong\n",
       }
 
-    expect run_command("check holds tuesday.csv --herds tuesday-herds.csv") == CommandResult {
+    expect run_command("check holds tomorrow.csv --herds tomorrow-herds.csv") == CommandResult {
       exit_code: 1,
       stdout: """
         826012345600004 is clear, but reads as held
@@ -696,8 +698,8 @@ test "a wrong herd alone fails a check" with scenarios {
 
 test "forgetting --herds doesn't lift every hold" with scenarios {
   with_herds(() => {
-    if each(false, true) { damage("holds", -1) }
-    command = each("diff holds tuesday.csv -o update", "check holds monday.csv")
+    if each(false, true) { damage("holds", :record_of("826012345")) }
+    command = each("diff holds tomorrow.csv -o update", "check holds today.csv")
     expect_unchanged(command, trouble("the edition holds a herd, so give --herds"))
   })
 }
@@ -705,17 +707,15 @@ test "forgetting --herds doesn't lift every hold" with scenarios {
 test "nor does forgetting it on a fresh build, whatever is damaged after the header"
     with scenarios {
   with_herds(() => {
-    // The filter and the two herds' records follow the header, whose seal is 4 bytes long.
     sound = bytes_of("holds")
-    filter_at = Int(sound.load_le32(5)) + 4
     match each("sound", "section", "herd", "cut") {
-      "section" => damage("holds", filter_at)
-      "herd" => damage("holds", -1)
-      "cut" => write_file("holds", sound[..filter_at])
+      "section" => damage("holds", :filter_for(826012345600001))
+      "herd" => damage("holds", :record_of("826012345"))
+      "cut" => write_file("holds", sound[..body_start(sound)])
       else => {}
     }
 
-    command = each("build monday.csv -o holds", "build - -o ./holds --edition 2 --quiet")
+    command = each("build today.csv -o holds", "build - -o ./holds --edition 2 --quiet")
     expect_unchanged(command, trouble("the edition holds a herd, so give --herds"), input: monday)
   })
 }
@@ -723,7 +723,7 @@ test "nor does forgetting it on a fresh build, whatever is damaged after the hea
 test "a build with just a list's header lifts every hold" with scenarios {
   with_herds(() => {
     write_file("herds.csv", "herd\n")
-    expect run_command("build monday.csv -o holds --herds herds.csv --quiet") == CommandResult {}
+    expect run_command("build today.csv -o holds --herds herds.csv --quiet") == CommandResult {}
     expect_lookup("holds", "826012345000000 unknown")
   })
 }
@@ -731,13 +731,13 @@ test "a build with just a list's header lifts every hold" with scenarios {
 test "a build replaces an edition that can't be read, or an empty file" with scenarios {
   with_herds(() => {
     match each("header", "longer", "empty") {
-      "header" => damage("holds", 20)
+      "header" => damage("holds", :header)
       "longer" => write_file("holds", bytes_of("holds") + [0])
       else => write_file("holds", "")
     }
 
     for out in ["holds", "new"] {
-      expect run_command("build monday.csv -o {out} --quiet") == CommandResult {}
+      expect run_command("build today.csv -o {out} --quiet") == CommandResult {}
     }
 
     expect bytes_of("holds") == bytes_of("new")
@@ -782,8 +782,8 @@ test "a list that's refused changes no file" with scenarios {
         "",
         "line 2: a cell has a line break in it, or a quote isn't closed",
       ),
-      (monday_herds, "--herd-rows 2", "expected 2 rows, but found 3"),
-      (monday_herds, "--herd-rows 0", "expected 0 rows, but found 3"),
+      (two_herds, "--herd-rows 2", "expected 2 rows, but found 3"),
+      (two_herds, "--herd-rows 0", "expected 0 rows, but found 3"),
       ("herd\n", "--herd-rows 1", "expected 1 row, but found 0"),
     )
 
@@ -838,7 +838,7 @@ test "info lists the held herds after the sections" with scenarios {
         "herd 826012345 held, 2 tags clear",
       ]
 
-    damage("holds", -1)
+    damage("holds", :record_of("826012345"))
     damaged = run_command("info holds")
     expect damaged.exit_code == 1
       and damaged.stdout.lines()[2..]
@@ -864,7 +864,7 @@ test "info says how many holds an update places and lifts, if any" with scenario
     )
 
     write_file("herds.csv", "herd\n{listed}")
-    expect run_command("diff holds monday.csv -o update --herds herds.csv").exit_code == 0
+    expect run_command("diff holds today.csv -o update --herds herds.csv").exit_code == 0
     size = bytes_of("update").size
     expect run_command("info update").stdout
       .ends_with(": 0 tags flipped, 0 sections dropped, 0 added, {counts}{size} bytes\n")
@@ -931,7 +931,7 @@ test "a spare that's damaged in the same place settles only the rest" with scena
 test "a section from one file and a herd from the other can hold a tag, but not clear it"
     with scenarios {
   with_spares(() => {
-    damage("spare", -5)
+    damage("spare", :filter_for(826862659309005))
     (spare, file) = each(("spare", "yard"), ("yard", "spare"))
     expect run_command("lookup spare 826862659309005").stdout == "826862659309005 damaged\n"
     expect_lookup("--spare {spare} {file}", "826862659309005 damaged")
@@ -948,7 +948,7 @@ test "a spare that's missing or unreadable changes nothing" with scenarios {
     write_file("empty", "")
     write_file("longer", bytes_of("spare") + [0])
     write_file("cut", bytes_of("spare")[..30])
-    damage("spare", 20)
+    damage("spare", :header)
     lines = """
       724009233582305 damaged
       826862659309005 damaged
@@ -965,7 +965,7 @@ test "a spare doesn't stand in for a file that's missing or unreadable" with sce
   with_spares(() => {
     expect run_command("lookup --spare spare missing 724009233582305")
       == trouble("missing: no such file or folder")
-    damage("yard", 20)
+    damage("yard", :header)
     expect run_command("lookup --spare spare yard", input: "724009233582305\n")
       == trouble("yard: its header is damaged")
   })
@@ -989,7 +989,7 @@ test "a spare from before a hold doesn't clear the animal, whatever its number" 
     expect_lookup("--spare stale yard", "724009233582311 damaged\n826862659309006 damaged")
 
     // Its British section is still right, and the file's own hold lies over that.
-    damage("worn", -5)
+    damage("worn", :filter_for(826862659309005))
     lines = "826862659309005 clear\n826862659309006 held"
     expect_lookup("--spare stale worn", lines, stderr: spare_in_use)
   })
@@ -1008,7 +1008,7 @@ test "a running scanner uses the spare as it is at each scan" with scenarios {
     // A new edition arrives, and is damaged too. The card has been left behind.
     later = yard_register.replace("305,clear", "305,held")
     expect run_command("build - -o yard --herds herds.csv", input: later).exit_code == 0
-    damage("yard", -10)
+    damage("yard", :filter_for(724009233582305))
     expect scan(scanner, "724009233582305") == "724009233582305 damaged\n"
     scanner.close_input()
     expect scanner.wait_for_exit(1s) == 1 and scanner.stderr() == spare_in_use
@@ -1038,8 +1038,8 @@ test "a second --herds doesn't lift the first list's holds" with scenarios {
   with_herds(() => {
     write_file("bvd.csv", "herd\n3721234\n")
     command = each(
-      "diff holds monday.csv -o update --herds monday-herds.csv --herds bvd.csv",
-      "check holds monday.csv --herds bvd.csv --herds=monday-herds.csv",
+      "diff holds today.csv -o update --herds today-herds.csv --herds bvd.csv",
+      "check holds today.csv --herds bvd.csv --herds=today-herds.csv",
     )
 
     expect_unchanged(command, trouble("--herds was given twice (see --help)"))
@@ -1175,7 +1175,7 @@ test "a mistaken --out leaves the register, an edition or an update as it was" w
 
 test "an edition whose first five bytes are damaged has to be removed by hand" with scenarios {
   with_tool(() => {
-    damage("holds", each(0..5))
+    damage("holds", :byte(each(0..5)))
     expect_unchanged(
       "build monday.csv -o holds",
       trouble("--out would overwrite holds, which isn't an edition"),
@@ -1295,11 +1295,11 @@ test "of several mistakes, build reports the one that it comes to first" with sc
     (arguments, message) = each(
       ("bad.csv --herds bad.csv -o bad.csv", "--out would overwrite the input bad.csv"),
       (
-        "monday.csv --herds bad.csv -o monday.csv",
+        "today.csv --herds bad.csv -o today.csv",
         "the list of herds: line 2: a herd has to be 4 to 14 digits",
       ),
       ("bad.csv -o bad.csv", "--out would overwrite the input bad.csv"),
-      ("bad.csv -o monday.csv", "the register: line 2: a tag has to be 15 digits"),
+      ("bad.csv -o today.csv", "the register: line 2: a tag has to be 15 digits"),
       ("bad.csv -o holds", "the register: line 2: a tag has to be 15 digits"),
     )
 
@@ -1314,13 +1314,13 @@ test "of several mistakes, diff reports the one that it comes to first" with sce
       ("holds bad.csv --herds bad.csv -o holds", trouble("--out would overwrite the input holds")),
       ("x bad.csv --herds bad.csv -o bad.csv", trouble("x: no such file or folder")),
       (
-        "holds monday.csv --herds bad.csv -o monday.csv",
+        "holds today.csv --herds bad.csv -o today.csv",
         trouble("the list of herds: line 2: a herd has to be 4 to 14 digits"),
       ),
-      ("holds bad.csv -o monday.csv", trouble("the register: line 2: a tag has to be 15 digits")),
-      ("holds monday.csv -o bad.csv", trouble("the edition holds a herd, so give --herds")),
+      ("holds bad.csv -o today.csv", trouble("the register: line 2: a tag has to be 15 digits")),
+      ("holds today.csv -o bad.csv", trouble("the edition holds a herd, so give --herds")),
       (
-        "bad.csv monday.csv -o holds",
+        "bad.csv today.csv -o holds",
         refusal("the edition is damaged, or isn't one that this version can read"),
       ),
     )

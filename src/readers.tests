@@ -1,5 +1,5 @@
 import system { FakeDisk }
-import ./samples { Animal, HerdOf, digits_of, list_named, register_of, tags_to_try }
+import ./samples { Animal, HerdOf, body_start, digits_of, list_named, register_of, tags_to_try }
 
 with Fs, Disk, FileInfo, FileControl = FakeDisk.new()
 
@@ -13,7 +13,7 @@ fn file_of(animals: [Animal], held: [HerdOf]) -> List<u8> {
 // Returns the sound file, and a copy with each byte after its header damaged in turn.
 fn worn_copies(sound: [u8]) -> List<List<u8>> {
   var copies: List<List<u8>> = [copy sound]
-  for at in Int(sound.load_le32(5)) + 4..sound.size {
+  for at in body_start(sound)..sound.size {
     var worn = copy sound
     worn[at] ^= 1
     copies.push(worn)

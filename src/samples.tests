@@ -3,6 +3,7 @@ import random
 import ./herds { Herd, HerdList }
 import ./register { Entry, Register }
 import ./tags { Status, Tag }
+import ./wire
 
 pub const uk = 826_000_000_000_000
 pub const ireland = 372_000_000_000_000
@@ -78,3 +79,7 @@ pub fn expected_answer(
   if registered.get(tag) is some(status) { return status.name }
   if listed.any(digits => tags.show(tag).starts_with(digits)) { "held" } else { unheld }
 }
+
+// Where an edition's filters start. As FORMAT.md says, the u32 after its first five bytes has the
+// position of the seal that ends its header.
+pub fn body_start(file: [u8]) -> Int { Int(file.load_le32("TAGF1".size)) + wire.seal_size }
