@@ -26,7 +26,7 @@ test "anything but 4 to 14 digits isn't a herd" {
   expect parse(each("8260\t", "8.26E+08", "8260-1", "８２６０")) is none
 }
 
-test "nor is a range that no digits name" {
+test "a range that no digits name isn't a herd" {
   (first, last) = each((10, 10), (10, 20), (11, 20), (10, 109), (0, 999_999_999_999))
   expect Herd.of(Range { first, last }) is none
 }

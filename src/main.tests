@@ -151,7 +151,7 @@ test "each argument after the file gets an answer" (first: Argument, rest: List<
   })
 }
 
-test "a misread scan doesn't stop the next" with scenarios {
+test "a misread scan doesn't stop the next one" with scenarios {
   with_tool(() => {
     expect run_command("lookup holds", input: "82?\r\n\r\n826 000000000010\r\n")
       == CommandResult { exit_code: 1, stdout: "\"82?\" invalid\n826000000000010 clear\n" }
@@ -242,7 +242,7 @@ test "after an update, lookup agrees with the new register" (before: Animals, af
   })
 }
 
-test "a day's work" with scenarios {
+test "diff and apply name the editions, and an update applies only once" with scenarios {
   with_tool(() => {
     first = name_of(1, "holds")
     made = run_command("diff holds - -o update", input: tuesday)
@@ -414,7 +414,7 @@ test "a register with just its header is refused" with scenarios {
   with_update(() => expect_refused_by_all("tag,status\n\n", "it has no rows"))
 }
 
-test "so is one that stops before its header ends" with scenarios {
+test "a register that stops before its header ends is refused" with scenarios {
   with_update(
     () => expect_refused_by_all(
       each("", "tag,sta"),
@@ -571,7 +571,7 @@ test "an export with CRLF, a quoted note, an empty line and a repeated row" with
   })
 }
 
-test "an address on two lines is refused at its first" with scenarios {
+test "an address on two lines is refused at its first line" with scenarios {
   with_update(() => {
     text = "tag,status,address\n826012345600002,held,Low Farm\n"
       + "826012345600001,clear,\"Hill Farm\nKendal\"\n"
@@ -696,7 +696,7 @@ test "a wrong herd alone fails a check" with scenarios {
   })
 }
 
-test "forgetting --herds doesn't lift every hold" with scenarios {
+test "diff and check need --herds for an edition that holds a herd" with scenarios {
   with_herds(() => {
     if each(false, true) { damage("holds", :record_of("826012345")) }
     command = each("diff holds tomorrow.csv -o update", "check holds today.csv")
@@ -704,7 +704,7 @@ test "forgetting --herds doesn't lift every hold" with scenarios {
   })
 }
 
-test "nor does forgetting it on a fresh build, whatever is damaged after the header"
+test "a build without --herds doesn't lift a hold, whatever is damaged after the header"
     with scenarios {
   with_herds(() => {
     sound = bytes_of("holds")

@@ -42,12 +42,12 @@ test "stray quotes can't hide a held animal in another's row" {
   expect parse(text) fails :bad_row(2, _)
 }
 
-test "nor can they hide a row that would have been refused" {
+test "stray quotes can't hide a row that would have been refused" {
   text = "tag,status,keeper\n000000000000001,clear,\"\n000000000000002,Held,\"\n"
   expect parse(text) fails :bad_row(2, _)
 }
 
-test "nor can they hide one in the header" {
+test "stray quotes can't hide a row in the header" {
   expect parse("tag,status,\"\n000000000000002,held,\"\n") fails :bad_row(1, _)
 }
 

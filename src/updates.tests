@@ -99,7 +99,7 @@ test "the format, worked by hand" {
   expect decode(encode(update)) == update
 }
 
-test "so are its changes to holds" {
+test "the format of changes to holds, worked by hand" {
   update = Update {
     base: Name { number: 1, fingerprint: [0xaa; 32] },
     next: Name { number: 2, fingerprint: [0xbb; 32] },
