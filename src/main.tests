@@ -3,12 +3,12 @@ import codec
 import sha256
 import server/scenarios {
   CommandResult, HostProcess, becomes_true, check_all_or_nothing, check_concurrent, main_host,
-  read_file_bytes, run_command, start_command, write_file,
+  read_file_bytes, run_command, write_file,
 }
 import ./edition_file { Part }
 import ./samples { Animal, body_start, statuses }
 
-const monday = """
+pub const monday = """
   tag,status
   372000000000001,clear
   372000000000002,held
@@ -18,28 +18,28 @@ const monday = """
   """
 
 // Runs a test's commands on a machine that has Monday's register, and an edition built from it.
-fn with_tool(scene: fn()) {
+pub fn with_tool(scene: fn()) {
   scenarios.run(main, autostart: false, files: [("monday.csv", monday)], () => {
     expect run_command("build monday.csv -o holds").exit_code == 0
     scene()
   })
 }
 
-fn bytes_of(path: Str) -> List<u8> { read_file_bytes(path) else panic("{path} is missing") }
+pub fn bytes_of(path: Str) -> List<u8> { read_file_bytes(path) else panic("{path} is missing") }
 
 fn name_of(number: Int, path: Str) -> Text {
   "edition {number} ({codec.hex(sha256.sha256(bytes_of(path)))[..12]})"
 }
 
 // Flips a bit in that part of the file.
-fn damage(path: Str, part: Part) {
+pub fn damage(path: Str, part: Part) {
   var bytes = bytes_of(path)
   at = part.byte_in(bytes)
   bytes[at] ^= 1
   write_file(path, bytes)
 }
 
-fn trouble(message: Str) -> CommandResult {
+pub fn trouble(message: Str) -> CommandResult {
   CommandResult { exit_code: 2, stderr: "tagfilter: {message}\n" }
 }
 
@@ -57,20 +57,20 @@ fn expect_unchanged(command: Str, expected: CommandResult, input: [u8] = []) {
 }
 
 // A register has to have an animal.
-type Animals = List<Animal> where not it.is_empty()
+pub type Animals = List<Animal> where not it.is_empty()
 
-fn csv_of(animals: [Animal]) -> Text {
+pub fn csv_of(animals: [Animal]) -> Text {
   "tag,status\n" + statuses(animals).map((tag, status) => "{tag},{status.name}\n").join("")
 }
 
 // The lines that `lookup` should print for these animals.
-fn answers_for(animals: [Animal]) -> Text {
+pub fn answers_for(animals: [Animal]) -> Text {
   statuses(animals).map((tag, status) => "{tag} {status.name}").join("\n")
 }
 
 // Looks up the tag that each line starts with, as arguments and then as scans. It expects just
 // those lines, no change to any file, and exit code 0 only if each line says "clear".
-fn expect_lookup(arguments: Str, lines: Str, stderr: Str = "") {
+pub fn expect_lookup(arguments: Str, lines: Str, stderr: Str = "") {
   asked = lines.lines().map(line => line[..15])
   is_all_clear = lines.lines().all(line => line.ends_with(" clear"))
   expected = CommandResult { exit_code: Int(not is_all_clear), stdout: lines + "\n", stderr }
@@ -78,94 +78,10 @@ fn expect_lookup(arguments: Str, lines: Str, stderr: Str = "") {
   expect_unchanged("lookup {arguments}", expected, input: asked.join("\n"))
 }
 
-test "lookup agrees with the register" (animals: Animals) with scenarios {
-  with_tool(() => {
-    expect run_command("build - -o holds", input: csv_of(animals)).exit_code == 0
-    expect_lookup("holds", answers_for(animals))
-  })
-}
-
 test "build says what it made" with scenarios {
   with_tool(() => {
     expect run_command("build monday.csv --out other --edition 9")
       == CommandResult { stdout: "built {name_of(9, "other")}: 5 tags in 2 sections, 58 bytes\n" }
-  })
-}
-
-test "lookup succeeds only if every tag is clear" with scenarios {
-  with_tool(() => {
-    expect run_command("lookup holds 372000000000001")
-      == CommandResult { stdout: "372000000000001 clear\n" }
-
-    (text, answer) = each(
-      ("372000000000002", "held"),
-      ("826000000000021", "unknown"),
-      ("528000000000001", "unknown"),
-    )
-
-    expect run_command("lookup holds {text} 372000000000001")
-      == CommandResult { exit_code: 1, stdout: "{text} {answer}\n372000000000001 clear\n" }
-    expect run_command("lookup holds 37200000000001 372000000000001") == CommandResult {
-      exit_code: 1,
-      stdout: "\"37200000000001\" invalid\n372000000000001 clear\n",
-    }
-
-    expect run_command("lookup holds", input: "\n") == trouble("no tag was given")
-  })
-}
-
-test "a scan that looks like a call for help doesn't pass for clear" with scenarios {
-  with_tool(() => {
-    expect run_command("lookup holds 826000000000011 -h")
-      == CommandResult { exit_code: 1, stdout: "826000000000011 held\n\"-h\" invalid\n" }
-    expect run_command("lookup holds --", input: "826000000000010\n")
-      == CommandResult { exit_code: 1, stdout: "\"--\" invalid\n" }
-  })
-}
-
-// An argument is a clear tag, or a word that may look like an option.
-type Argument = clear_tag | other(dashes: Dashes, word: Word)
-type Dashes = Int where 0 <= it <= 2
-type Word = h | help | version | completions | o | x1
-
-fn Argument.text(self) -> Text {
-  match self {
-    :clear_tag => "826000000000010"
-    :other(dashes, word) => "-".repeat(dashes) + word.name
-  }
-}
-
-test "each argument after the file gets an answer" (first: Argument, rest: List<Argument>)
-    with scenarios {
-  with_tool(() => {
-    given = [first] + rest
-    answers = given.map(one => {
-      if one == :clear_tag { "{one.text()} clear\n" } else { "\"{one.text()}\" invalid\n" }
-    })
-
-    command = each("lookup holds", "lookup holds --", "lookup -- holds")
-    expect run_command("{command} {given.map(one => one.text()).join(" ")}") == CommandResult {
-      exit_code: Int(given.any(one => one != :clear_tag)),
-      stdout: answers.join(""),
-    }
-  })
-}
-
-test "a misread scan doesn't stop the next one" with scenarios {
-  with_tool(() => {
-    expect run_command("lookup holds", input: "82?\r\n\r\n826 000000000010\r\n")
-      == CommandResult { exit_code: 1, stdout: "\"82?\" invalid\n826000000000010 clear\n" }
-  })
-}
-
-test "a damaged section clears nothing, and the others still answer" with scenarios {
-  with_tool(() => {
-    damage("holds", :filter_for(826000000000010))
-    expect run_command("lookup holds 826000000000010 372000000000001")
-      == CommandResult { exit_code: 1, stdout: "826000000000010 damaged\n372000000000001 clear\n" }
-
-    damage("holds", :header)
-    expect run_command("lookup holds 372000000000001") == trouble("holds: its header is damaged")
   })
 }
 
@@ -225,7 +141,7 @@ test "check fails a damaged section, even if no registered tag is in it" with sc
 const tuesday: Text =
   monday.replace("11,held", "11,clear").replace("20,clear", "20,held") + "\n826000000000030,held"
 
-fn with_update(scene: fn()) {
+pub fn with_update(scene: fn()) {
   with_tool(() => {
     expect run_command("diff holds - -o update", input: tuesday).exit_code == 0
     scene()
@@ -263,61 +179,11 @@ test "diff and apply name the editions, and an update applies only once" with sc
 }
 
 // Gives a running `lookup` one line, and returns what it prints for it.
-fn scan(scanner: HostProcess, line: Str) -> Text {
+pub fn scan(scanner: HostProcess, line: Str) -> Text {
   seen = scanner.stdout().size
   scanner.type_text("{line}\n")
   expect becomes_true(1s, () => scanner.stdout().size > seen or scanner.exit_code() is not none)
   scanner.stdout()[seen..]
-}
-
-test "a scanner that's left running sees a new hold" with scenarios {
-  with_update(() => {
-    scanner = start_command("lookup holds")
-    expect scan(scanner, "826000000000020") == "826000000000020 clear\n"
-    expect run_command("apply holds update").exit_code == 0
-    expect scan(scanner, "826000000000020") == "826000000000020 held\n"
-    scanner.close_input()
-    expect scanner.wait_for_exit(1s) == 1
-  })
-}
-
-// What can happen to a reader's file between two scans.
-type Event = nothing | updated(List<Animal>) | rebuilt(Animals) | damaged(at: u8) | garbled
-
-fn Event.happen(self) {
-  match self {
-    :nothing => {}
-    :updated(animals) => {
-      if run_command("diff holds - -o update", input: csv_of(animals)).exit_code == 0 {
-        expect run_command("apply holds update").exit_code == 0
-      }
-    }
-    :rebuilt(animals) => {
-      expect run_command("build - -o holds", input: csv_of(animals)).exit_code == 0
-    }
-    :damaged(at) => damage("holds", :byte(at))
-    :garbled => write_file("holds", monday)
-  }
-}
-
-type Shift = List<(Event, Animal)> where it.size <= 6
-
-test "a running scanner answers as a new lookup would" (shift: Shift) with scenarios {
-  with_tool(() => {
-    scanner = start_command("lookup holds")
-    expect scan(scanner, "826000000000010") == "826000000000010 clear\n"
-    var exit_code = 0, stderr = ""
-    for (event, animal) in shift {
-      event.happen()
-      fresh = run_command("lookup holds {animal.tag()}")
-      expect scan(scanner, "{animal.tag()}") == fresh.stdout
-      (exit_code, stderr) = (max(exit_code, fresh.exit_code), fresh.stderr)
-      if exit_code == 2 { break }
-    }
-
-    scanner.close_input()
-    expect scanner.wait_for_exit(1s) == exit_code and scanner.stderr() == stderr
-  })
 }
 
 test "an update leaves any other edition alone" with scenarios {
@@ -871,7 +737,7 @@ test "info says how many holds an update places and lifts, if any" with scenario
   })
 }
 
-const yard_register = """
+pub const yard_register = """
   tag,status
   724009233582305,clear
   724009233582311,held
@@ -883,7 +749,7 @@ const yard_register = """
 
 // Runs a test's commands on a machine with three copies of an edition. `spare` is sound. In `worn`
 // the Spanish section is damaged, and in `yard` so is herd 8268626593090.
-fn with_spares(scene: fn()) {
+pub fn with_spares(scene: fn()) {
   with_tool(() => {
     write_file("register.csv", yard_register)
     write_file("herds.csv", "herd\n8268626593090\n8268626593091\n")
@@ -898,123 +764,6 @@ fn with_spares(scene: fn()) {
   })
 }
 
-const spare_in_use = "tagfilter: the file is damaged, so the spare is in use\n"
-
-test "a spare settles a damaged section and a damaged herd, and says so once" with scenarios {
-  with_spares(() => {
-    lines = """
-      724009233582305 clear
-      724009233582311 held
-      826862659309005 clear
-      826862659309011 held
-      826862659309006 held
-      826862659309117 clear
-      372123400000009 unknown
-      """
-
-    expect_lookup("--spare spare yard", lines, stderr: spare_in_use)
-    all_clear = "826862659309117 clear\n724009233582314 clear\n826862659309005 clear"
-    expect_lookup("--spare spare yard", all_clear, stderr: spare_in_use)
-    expect_lookup("--spare spare yard", "826862659309117 clear")
-  })
-}
-
-test "a spare that's damaged in the same place settles only the rest" with scenarios {
-  with_spares(() => {
-    unsettled = "724009233582305 damaged\n724009233582311 damaged"
-    expect_lookup("--spare worn yard", unsettled)
-    settled = "826862659309005 clear\n826862659309000 held"
-    expect_lookup("--spare worn yard", "{unsettled}\n{settled}", stderr: spare_in_use)
-  })
-}
-
-test "a section from one file and a herd from the other can hold a tag, but not clear it"
-    with scenarios {
-  with_spares(() => {
-    damage("spare", :filter_for(826862659309005))
-    (spare, file) = each(("spare", "yard"), ("yard", "spare"))
-    expect run_command("lookup spare 826862659309005").stdout == "826862659309005 damaged\n"
-    expect_lookup("--spare {spare} {file}", "826862659309005 damaged")
-    expect_lookup(
-      "--spare {spare} {file}",
-      "826862659309005 damaged\n826862659309006 held",
-      stderr: spare_in_use,
-    )
-  })
-}
-
-test "a spare that's missing or unreadable changes nothing" with scenarios {
-  with_spares(() => {
-    write_file("empty", "")
-    write_file("longer", bytes_of("spare") + [0])
-    write_file("cut", bytes_of("spare")[..30])
-    damage("spare", :header)
-    lines = """
-      724009233582305 damaged
-      826862659309005 damaged
-      826862659309117 clear
-      826862659309118 held
-      """
-
-    spare = each("missing", "card/spare", ".", "register.csv", "empty", "longer", "cut", "spare")
-    expect_lookup("--spare {spare} yard", lines)
-  })
-}
-
-test "a spare doesn't stand in for a file that's missing or unreadable" with scenarios {
-  with_spares(() => {
-    expect run_command("lookup --spare spare missing 724009233582305")
-      == trouble("missing: no such file or folder")
-    damage("yard", :header)
-    expect run_command("lookup --spare spare yard", input: "724009233582305\n")
-      == trouble("yard: its header is damaged")
-  })
-}
-
-test "--spare after the file is taken as a tag" with scenarios {
-  with_spares(() => {
-    expect run_command("lookup yard --spare spare 724009233582305") == CommandResult {
-      exit_code: 1,
-      stdout: "\"--spare\" invalid\n\"spare\" invalid\n724009233582305 damaged\n",
-    }
-  })
-}
-
-test "a spare from before a hold doesn't clear the animal, whatever its number" with scenarios {
-  with_spares(() => {
-    earlier = yard_register.replace("311,held", "311,clear")
-    expect run_command("build - -o stale --edition {each(15, 16, 17)}", input: earlier).exit_code
-      == 0
-    expect run_command("lookup stale 724009233582311 826862659309006").exit_code == 0
-    expect_lookup("--spare stale yard", "724009233582311 damaged\n826862659309006 damaged")
-
-    // Its British section is still right, and the file's own hold lies over that.
-    damage("worn", :filter_for(826862659309005))
-    lines = "826862659309005 clear\n826862659309006 held"
-    expect_lookup("--spare stale worn", lines, stderr: spare_in_use)
-  })
-}
-
-test "a running scanner uses the spare as it is at each scan" with scenarios {
-  with_spares(() => {
-    scanner = start_command("lookup --spare card yard")
-    expect scan(scanner, "724009233582305") == "724009233582305 damaged\n"
-    expect scanner.stderr() == ""
-    for (card, answer) in [("spare", "clear"), ("worn", "damaged"), ("spare", "clear")] {
-      write_file("card", bytes_of(card))
-      expect scan(scanner, "724009233582305") == "724009233582305 {answer}\n"
-    }
-
-    // A new edition arrives, and is damaged too. The card has been left behind.
-    later = yard_register.replace("305,clear", "305,held")
-    expect run_command("build - -o yard --herds herds.csv", input: later).exit_code == 0
-    damage("yard", :filter_for(724009233582305))
-    expect scan(scanner, "724009233582305") == "724009233582305 damaged\n"
-    scanner.close_input()
-    expect scanner.wait_for_exit(1s) == 1 and scanner.stderr() == spare_in_use
-  })
-}
-
 test "a build without --herds leaves a yard's damaged edition as it was" with scenarios {
   with_spares(() => {
     expect_unchanged(
@@ -1022,15 +771,6 @@ test "a build without --herds leaves a yard's damaged edition as it was" with sc
       trouble("the edition holds a herd, so give --herds"),
     )
     expect_lookup("yard", "724009233582305 damaged\n826862659309117 clear\n826862659309118 held")
-  })
-}
-
-test "a lookup sees a whole spare, even while that's being replaced" with scenarios {
-  with_spares(() => {
-    check_concurrent(
-      "lookup --spare worn yard 724009233582305 826862659309005",
-      "build register.csv -o worn --herds herds.csv",
-    )
   })
 }
 
@@ -1075,53 +815,6 @@ test "an option is refused if it's given twice, in any spelling, even with the s
         }
       }
     }
-  })
-}
-
-test "an option that's repeated after lookup's file is still a tag" with scenarios {
-  with_tool(() => {
-    expect run_command("lookup --spare holds holds --spare=a --spare=a")
-      == CommandResult { exit_code: 1, stdout: "\"--spare=a\" invalid\n".repeat(2) }
-  })
-}
-
-test "a newer spare doesn't clear a calf that it holds" with scenarios {
-  with_tool(() => {
-    write_file(
-      "register.csv",
-      "tag,status\n826012345600001,clear\n826012345600002,held\n826012345600009,clear\n",
-    )
-    write_file("herds.csv", "herd\n826012345\n")
-    expect run_command("build register.csv -o card").exit_code == 0
-    sound = bytes_of("card")
-    write_file("yard", sound[..sound.size - 1])
-    expect run_command("diff card register.csv -o update --herds herds.csv").exit_code == 0
-    expect run_command("apply card update").exit_code == 0
-    expect run_command("apply yard update").exit_code == 1
-    expect run_command("lookup card 826012345600005").stdout == "826012345600005 held\n"
-
-    expect_lookup("--spare card yard", "826012345600005 damaged")
-    expect_lookup(
-      "--spare card yard",
-      "826012345600001 clear\n826012345600002 held",
-      stderr: spare_in_use,
-    )
-  })
-}
-
-test "a spare that holds one more herd still settles the other tags" with scenarios {
-  with_spares(() => {
-    write_file("tb.csv", "herd\n7240092335823\n8268626593090\n8268626593091\n")
-    expect run_command("build register.csv -o card --herds tb.csv --edition 17").exit_code == 0
-    lines = """
-      724009233582306 damaged
-      724009233582305 clear
-      724009233582311 held
-      826862659309005 clear
-      826862659309006 held
-      """
-
-    expect_lookup("--spare card yard", lines, stderr: spare_in_use)
   })
 }
 
@@ -1180,41 +873,6 @@ test "an edition whose first five bytes are damaged has to be removed by hand" w
       "build monday.csv -o holds",
       trouble("--out would overwrite holds, which isn't an edition"),
     )
-  })
-}
-
-test "an empty --spare, or a dash, counts as a missing spare" with scenarios {
-  with_spares(() => {
-    write_file("-", bytes_of("spare"))
-    option = each("--spare ''", "--spare=", "--spare -", "--spare=-")
-    expect run_command("lookup {option} spare 724009233582305")
-      == CommandResult { stdout: "724009233582305 clear\n" }
-
-    // Standard input is neither taken for the spare, nor robbed of its scans.
-    expect run_command("lookup {option} yard 724009233582305", input: bytes_of("spare"))
-      == CommandResult { exit_code: 1, stdout: "724009233582305 damaged\n" }
-    scans = "826862659309117\n724009233582305\n826862659309118\n"
-    expect run_command("lookup {option} yard", input: scans) == CommandResult {
-      exit_code: 1,
-      stdout: "826862659309117 clear\n724009233582305 damaged\n826862659309118 held\n",
-    }
-  })
-}
-
-// None of these can name a sound spare.
-type NamePiece = dash | dot | slash | space | equals | letter
-
-fn NamePiece.text(self) -> Str { ["-", ".", "/", " ", "=", "é"][Int(self)] }
-
-test "whatever --spare is given, lookup answers as it would with no spare" (name: List<NamePiece>)
-    with scenarios {
-  with_spares(() => {
-    option = "'--spare={name.map(piece => piece.text()).join("")}'"
-    scans = "724009233582305\n826862659309117\n"
-    for file in ["spare", "yard"] {
-      expect run_command("lookup {option} {file}", input: scans)
-        == run_command("lookup {file}", input: scans)
-    }
   })
 }
 
