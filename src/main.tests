@@ -6,7 +6,7 @@ import server/scenarios {
   read_file_bytes, run_command, write_file,
 }
 import ./edition_file { Part }
-import ./samples { Animal, body_start, statuses }
+import ./samples { Animal, statuses }
 
 pub const monday = """
   tag,status
@@ -43,14 +43,14 @@ pub fn trouble(message: Str) -> CommandResult {
   CommandResult { exit_code: 2, stderr: "tagfilter: {message}\n" }
 }
 
-fn refusal(message: Str) -> CommandResult { CommandResult { ..trouble(message), exit_code: 1 } }
+pub fn refusal(message: Str) -> CommandResult { CommandResult { ..trouble(message), exit_code: 1 } }
 
 type Files = Map<Text, List<u8>>
 
 fn all_files() -> Files { main_host().edit_disk(disk => copy disk.files) }
 
 // Runs a command that has to give this result, and to leave every file as it was.
-fn expect_unchanged(command: Str, expected: CommandResult, input: [u8] = []) {
+pub fn expect_unchanged(command: Str, expected: CommandResult, input: [u8] = []) {
   before = all_files()
   expect run_command(command, input: input) == expected
   expect all_files() == before
@@ -138,7 +138,7 @@ test "check fails a damaged section, even if no registered tag is in it" with sc
 }
 
 // One hold is lifted, another begins, and a held calf is registered outside every range.
-const tuesday: Text =
+pub const tuesday: Text =
   monday.replace("11,held", "11,clear").replace("20,clear", "20,held") + "\n826000000000030,held"
 
 pub fn with_update(scene: fn()) {
@@ -209,16 +209,6 @@ test "damage to either file stops an update, and changes nothing" with scenarios
   })
 }
 
-test "diff doesn't overwrite its inputs" with scenarios {
-  with_tool(() => {
-    input = each("holds", "monday.csv")
-    expect_unchanged(
-      "diff holds monday.csv -o {input}",
-      trouble("--out would overwrite the input {input}"),
-    )
-  })
-}
-
 test "an update that's interrupted leaves the old file or the new one" with scenarios {
   with_update(
     () => check_all_or_nothing(each("apply holds update", "diff holds monday.csv -o update"))
@@ -259,35 +249,13 @@ test "info describes an update, and each section of an edition" with scenarios {
 }
 
 // Each command that reads a register, with an --out that exists and with one that doesn't.
-const register_commands: List<Text> = [
+pub const register_commands: List<Text> = [
   "build -o holds",
   "build -o new",
   "diff holds -o update",
   "diff holds -o new",
   "check holds",
 ]
-
-// Expects each of them to refuse this register, as a file and on standard input.
-fn expect_refused_by_all(text: Str, message: Str, options: Str = "") {
-  write_file("register.csv", text)
-  for command in register_commands {
-    expect_unchanged("{command} register.csv {options}", trouble("the register: {message}"))
-    expect_unchanged("{command} - {options}", trouble("the register: {message}"), input: text)
-  }
-}
-
-test "a register with just its header is refused" with scenarios {
-  with_update(() => expect_refused_by_all("tag,status\n\n", "it has no rows"))
-}
-
-test "a register that stops before its header ends is refused" with scenarios {
-  with_update(
-    () => expect_refused_by_all(
-      each("", "tag,sta"),
-      "it has no rows, and the first line has to name the columns tag and status",
-    )
-  )
-}
 
 // Earlier releases made these from a register with no rows: an edition, and an update that drops
 // the only section of the edition that has 826000000000010 as clear.
@@ -324,125 +292,14 @@ test "an update that drops every section still applies" with scenarios {
   })
 }
 
-test "an export that stopped before its held animal is refused" with scenarios {
-  with_update(() => {
-    cut = "tag,status\n826012345600001,clear\n826012345600003,clear\n"
-    expect_refused_by_all(cut, "expected 3 rows, but found 2", "--rows 3")
-  })
-}
-
-// A line of an export, after its header. A repeated row is the same as an earlier one.
-type ExportLine = row(Animal) | repeated(earlier: u8) | empty
-type Export = List<ExportLine> where it.size <= 8
-type Miscount = Int where -3 <= it <= 3 and it != 0
-
-// Returns the lines after the header, with no tag both held and clear.
-fn lines_of(export: [ExportLine]) -> List<Text> {
-  model = statuses(export.filter_map(line => if line is :row(animal) { animal } else { none }))
-  var lines = List<Text>()
-  for line in export {
-    lines.push(match line {
-      :row(animal) => "{animal.tag()},{model[animal.tag()].name}"
-      :repeated(earlier) if not lines.is_empty() => copy lines[Int(earlier) % lines.size]
-      else => ""
-    })
-  }
-
-  lines
-}
-
-test "a register is used only if it has as many rows as --rows says" (
-  export: Export,
-  miscount: Miscount,
-  ends_in_crlf: Bool,
-) with scenarios {
-  with_update(() => {
-    lines = lines_of(export)
-    text = (["tag,status"] + lines).join(if ends_in_crlf { "\r\n" } else { "\n" })
-    found = lines.count(line => not line.is_empty())
-    stated = if found + miscount >= 1 { found + miscount } else { found + 1 }
-    if found == 0 {
-      expect_refused_by_all(text, "it has no rows", "--rows {stated}")
-    } else {
-      message = "expected {stated.with_noun("row")}, but found {found}"
-      expect_refused_by_all(text, message, "--rows {stated}")
-    }
-  })
-}
-
 // What a command prints and saves, when it starts from the files of `with_update`.
-fn effects_of(command: Str, input: Str) -> (CommandResult, List<List<u8>>) {
+pub fn effects_of(command: Str, input: Str) -> (CommandResult, List<List<u8>>) {
   paths = ["holds", "update"]
   before = paths.map(path => bytes_of(path))
   result = run_command(command, input: input)
   after = paths.map(path => bytes_of(path))
   for i, path in paths { write_file(path, before[i]) }
   (result, after)
-}
-
-test "the right --rows changes nothing" (first: Animal, rest: Export) with scenarios {
-  with_update(() => {
-    lines = lines_of([:row(first)] + rest)
-    text = (["tag,status"] + lines).join("\n")
-    rows = lines.count(line => not line.is_empty())
-    write_file("register.csv", text)
-    for command in ["build -o holds", "diff holds -o update", "check holds"] {
-      plain = effects_of("{command} register.csv", "")
-      expect plain.0.stderr == ""
-      expect effects_of("{command} register.csv --rows {rows}", "") == plain
-      expect effects_of("{command} - --rows {rows}", text) == plain
-    }
-  })
-}
-
-test "--rows takes only a whole number of 1 or more" with scenarios {
-  with_tool(() => {
-    (value, reason) = each(
-      ("0", "must be at least 1"),
-      ("-5", "must be at least 1"),
-      ("5.0", "has to be an integer"),
-      ("five", "has to be an integer"),
-      ("''", "has to be an integer"),
-      ("", "needs a value after it: N"),
-    )
-
-    for command in register_commands {
-      expect run_command("{command} monday.csv --rows {value}")
-        == trouble("--rows {reason} (see --help)")
-    }
-  })
-}
-
-test "stray quotes can't hide a row with two typos, or one after a lone CR" with scenarios {
-  with_update(() => {
-    hidden = each("\nUK826012345600002,Held,", "\r826012345600002,held,")
-    text = "tag,status,note\n826012345600001,clear,\"{hidden}\"\n826012345600003,clear,x\n"
-    expect_refused_by_all(text, "line 2: a cell has a line break in it, or a quote isn't closed")
-  })
-}
-
-test "an export with CRLF, a quoted note, an empty line and a repeated row" with scenarios {
-  with_update(() => {
-    cut = "tag,status,note\r\n826012345600001,clear,\"Hill Farm, \"\"Top\"\" field\"\r\n"
-      + "826012345600003,clear,\r\n"
-    whole = cut + "\r\n826012345600003,clear,again\r\n826012345600002,held,TB\r\n"
-    write_file("whole.csv", whole)
-    expect run_command("build whole.csv -o holds --rows 4")
-      == CommandResult { stdout: "built edition 1 (017884c47ef3): 3 tags in 1 section, 41 bytes\n" }
-    expect run_command("check holds whole.csv --rows 4")
-      == CommandResult { stdout: "passed: 3 tags checked, 0 wrong, 0 cleared while held\n" }
-
-    expect_refused_by_all(cut, "expected 4 rows, but found 2", "--rows 4")
-    expect_refused_by_all(whole, "expected 3 rows, but found 4", "--rows 3")
-  })
-}
-
-test "an address on two lines is refused at its first line" with scenarios {
-  with_update(() => {
-    text = "tag,status,address\n826012345600002,held,Low Farm\n"
-      + "826012345600001,clear,\"Hill Farm\nKendal\"\n"
-    expect_refused_by_all(text, "line 3: a cell has a line break in it, or a quote isn't closed")
-  })
 }
 
 test "--quiet drops the line on standard output, and nothing else" with scenarios {
@@ -462,12 +319,12 @@ test "--quiet drops the line on standard output, and nothing else" with scenario
   })
 }
 
-const two_herds =
+pub const two_herds =
   "reason,herd\r\nTB,826012345\r\n\"import, untested\",372 1234\r\n\r\nagain,826012345\r\n"
 
 // Runs a test's commands on a machine whose edition, `holds`, is built from today.csv and holds the
 // two herds in today-herds.csv. It has tomorrow's register and list too.
-fn with_herds(scene: fn()) {
+pub fn with_herds(scene: fn()) {
   with_tool(() => {
     write_file(
       "today.csv",
@@ -485,47 +342,6 @@ fn with_herds(scene: fn()) {
       "build today.csv -o holds --rows 4 --herds today-herds.csv --herd-rows 3 --quiet"
     ) == CommandResult {}
     scene()
-  })
-}
-
-test "a held herd's calves are held, and its registered animals keep their status" with scenarios {
-  with_herds(() => {
-    expect_lookup(
-      "holds",
-      """
-        826012345600001 clear
-        826012345600002 held
-        826012345600003 clear
-        826012345600004 held
-        826012345000000 held
-        826012345999999 held
-        826012344999999 unknown
-        372123400000009 held
-        372123500000000 unknown
-        826054321000007 clear
-        826054321000008 unknown
-        """,
-    )
-  })
-}
-
-test "an update places and lifts holds, and follows the register" with scenarios {
-  with_herds(() => {
-    expect run_command("diff holds tomorrow.csv -o update --herds tomorrow-herds.csv --quiet")
-      == CommandResult {}
-    expect run_command("apply holds update --quiet") == CommandResult {}
-    expect_lookup(
-      "holds",
-      """
-        826012345600001 clear
-        826012345600003 held
-        826012345600004 clear
-        826054321000007 held
-        826054321000008 held
-        826054322000000 unknown
-        372123400000009 unknown
-        """,
-    )
   })
 }
 
@@ -559,138 +375,6 @@ test "a wrong herd alone fails a check" with scenarios {
       stdout: "herd 8260 isn't held in full\n"
         + "FAILED: 5 tags checked, 0 wrong, 0 cleared while held; 1 herd checked, 1 wrong\n",
     }
-  })
-}
-
-test "diff and check need --herds for an edition that holds a herd" with scenarios {
-  with_herds(() => {
-    if each(false, true) { damage("holds", :record_of("826012345")) }
-    command = each("diff holds tomorrow.csv -o update", "check holds today.csv")
-    expect_unchanged(command, trouble("the edition holds a herd, so give --herds"))
-  })
-}
-
-test "a build without --herds doesn't lift a hold, whatever is damaged after the header"
-    with scenarios {
-  with_herds(() => {
-    sound = bytes_of("holds")
-    match each("sound", "section", "herd", "cut") {
-      "section" => damage("holds", :filter_for(826012345600001))
-      "herd" => damage("holds", :record_of("826012345"))
-      "cut" => write_file("holds", sound[..body_start(sound)])
-      else => {}
-    }
-
-    command = each("build today.csv -o holds", "build - -o ./holds --edition 2 --quiet")
-    expect_unchanged(command, trouble("the edition holds a herd, so give --herds"), input: monday)
-  })
-}
-
-test "a build with just a list's header lifts every hold" with scenarios {
-  with_herds(() => {
-    write_file("herds.csv", "herd\n")
-    expect run_command("build today.csv -o holds --herds herds.csv --quiet") == CommandResult {}
-    expect_lookup("holds", "826012345000000 unknown")
-  })
-}
-
-test "a build replaces an edition that can't be read, or an empty file" with scenarios {
-  with_herds(() => {
-    match each("header", "longer", "empty") {
-      "header" => damage("holds", :header)
-      "longer" => write_file("holds", bytes_of("holds") + [0])
-      else => write_file("holds", "")
-    }
-
-    for out in ["holds", "new"] {
-      expect run_command("build today.csv -o {out} --quiet") == CommandResult {}
-    }
-
-    expect bytes_of("holds") == bytes_of("new")
-  })
-}
-
-test "a build without --herds doesn't lift a hold that's placed while it runs" with scenarios {
-  with_tool(() => {
-    write_file("herds.csv", "herd\n8260\n")
-    expect run_command("diff holds monday.csv -o update --herds herds.csv").exit_code == 0
-    placing = each("apply holds update", "build monday.csv -o holds --herds herds.csv")
-    check_concurrent("build monday.csv -o holds --edition 5", placing)
-  })
-}
-
-test "a list with just its header saves the same files as no list" with scenarios {
-  with_update(() => {
-    write_file("herds.csv", "herd\n")
-    for command in ["build - -o holds", "diff holds - -o update"] {
-      expect effects_of("{command} --herds herds.csv --herd-rows 0", tuesday)
-        == effects_of(command, tuesday)
-    }
-
-    expect run_command("check holds monday.csv --herds herds.csv").stdout
-      == "passed: 5 tags checked, 0 wrong, 0 cleared while held; 0 herds checked, 0 wrong\n"
-  })
-}
-
-test "a list that's refused changes no file" with scenarios {
-  with_update(() => {
-    (text, options, message) = each<(Str, Str, Str)>(
-      (
-        "herd\n826012345\n3721234\n82601234\n",
-        "",
-        "herd 826012345 begins with herd 82601234, so a digit was lost",
-      ),
-      ("", "--herd-rows 0", "the first line has to name the column herd"),
-      ("826012345\n", "", "the first line has to name the column herd"),
-      ("herd\n8260\n826\n", "", "line 3: a herd has to be 4 to 14 digits"),
-      (
-        "herd,note\n8260,\"\n8261,\"\n",
-        "",
-        "line 2: a cell has a line break in it, or a quote isn't closed",
-      ),
-      (two_herds, "--herd-rows 2", "expected 2 rows, but found 3"),
-      (two_herds, "--herd-rows 0", "expected 0 rows, but found 3"),
-      ("herd\n", "--herd-rows 1", "expected 1 row, but found 0"),
-    )
-
-    write_file("herds.csv", text)
-    for command in register_commands {
-      expect_unchanged(
-        "{command} monday.csv --herds herds.csv {options}",
-        trouble("the list of herds: {message}"),
-      )
-    }
-  })
-}
-
-test "--herds has to name a file, and --herd-rows needs it" with scenarios {
-  with_update(() => {
-    write_file("herds.csv", "herd\n")
-    (options, message) = each<(Text, Text)>(
-      ("--herd-rows 0", "--herd-rows needs --herds (see --help)"),
-      ("--herds herds.csv --herd-rows -1", "--herd-rows must be at least 0 (see --help)"),
-      (
-        "--herds -",
-        "--herds: - isn't accepted in place of a file. For a file with that name, write ./- "
-          + "(see --help)",
-      ),
-      ("--herds x", "x: no such file or folder"),
-    )
-
-    for command in register_commands {
-      expect_unchanged("{command} monday.csv {options}", trouble(message))
-    }
-  })
-}
-
-test "--out doesn't overwrite the list" with scenarios {
-  with_tool(() => {
-    write_file("herds.csv", "herd\n8260\n")
-    command = each("build", "diff holds")
-    expect_unchanged(
-      "{command} monday.csv --herds herds.csv -o ./herds.csv",
-      trouble("--out would overwrite the input herds.csv"),
-    )
   })
 }
 
@@ -764,28 +448,6 @@ pub fn with_spares(scene: fn()) {
   })
 }
 
-test "a build without --herds leaves a yard's damaged edition as it was" with scenarios {
-  with_spares(() => {
-    expect_unchanged(
-      "build register.csv -o yard --edition 17",
-      trouble("the edition holds a herd, so give --herds"),
-    )
-    expect_lookup("yard", "724009233582305 damaged\n826862659309117 clear\n826862659309118 held")
-  })
-}
-
-test "a second --herds doesn't lift the first list's holds" with scenarios {
-  with_herds(() => {
-    write_file("bvd.csv", "herd\n3721234\n")
-    command = each(
-      "diff holds today.csv -o update --herds today-herds.csv --herds bvd.csv",
-      "check holds today.csv --herds bvd.csv --herds=today-herds.csv",
-    )
-
-    expect_unchanged(command, trouble("--herds was given twice (see --help)"))
-  })
-}
-
 // The ways to give an option a value.
 fn spellings(option: Str, value: Str) -> List<Text> {
   long: List<Text> = ["{option} {value}", "{option}={value}"]
@@ -815,64 +477,6 @@ test "an option is refused if it's given twice, in any spelling, even with the s
         }
       }
     }
-  })
-}
-
-test "--out replaces just an empty file, or one that starts as its own kind does" (rest: List<u8>)
-    with scenarios {
-  with_tool(() => {
-    (command, kind, own) =
-      each(("build", "an edition", "TAGF"), ("diff holds", "an update", "TAGU"))
-    expect run_command("{command} monday.csv -o fresh --quiet") == CommandResult {}
-    for start in [
-      "",
-      "TAGF",
-      "TAGF1",
-      "TAGF2",
-      "TAGF3",
-      "TAGU",
-      "TAGU1",
-      "TAGU2",
-      "tagu1",
-      monday,
-    ] {
-      before = concat([start, rest])
-      write_file("new", before)
-      if before.is_empty() or before.starts_with("{own}1") or before.starts_with("{own}2") {
-        expect run_command("{command} monday.csv -o new --quiet") == CommandResult {}
-        expect bytes_of("new") == bytes_of("fresh")
-      } else {
-        message = "--out would overwrite new, which isn't {kind}"
-        expect_unchanged("{command} - -o new", trouble(message), input: monday)
-      }
-    }
-  })
-}
-
-test "a mistaken --out leaves the register, an edition or an update as it was" with scenarios {
-  with_spares(() => {
-    expect run_command("diff spare register.csv -o update --herds herds.csv").exit_code == 0
-    (command, out, kind) = each(
-      ("build -", "register.csv", "an edition"),
-      ("build -", "update", "an edition"),
-      ("diff spare -", "yard", "an update"),
-    )
-
-    expect_unchanged(
-      "{command} -o {out} --herds herds.csv",
-      trouble("--out would overwrite {out}, which isn't {kind}"),
-      input: yard_register,
-    )
-  })
-}
-
-test "an edition whose first five bytes are damaged has to be removed by hand" with scenarios {
-  with_tool(() => {
-    damage("holds", :byte(each(0..5)))
-    expect_unchanged(
-      "build monday.csv -o holds",
-      trouble("--out would overwrite holds, which isn't an edition"),
-    )
   })
 }
 
@@ -944,45 +548,5 @@ test "info says which sections and herds are damaged" with scenarios {
 
         """,
     }
-  })
-}
-
-test "of several mistakes, build reports the one that it comes to first" with scenarios {
-  with_herds(() => {
-    write_file("bad.csv", "herd,tag,status\n1,1,held\n")
-    (arguments, message) = each(
-      ("bad.csv --herds bad.csv -o bad.csv", "--out would overwrite the input bad.csv"),
-      (
-        "today.csv --herds bad.csv -o today.csv",
-        "the list of herds: line 2: a herd has to be 4 to 14 digits",
-      ),
-      ("bad.csv -o bad.csv", "--out would overwrite the input bad.csv"),
-      ("bad.csv -o today.csv", "the register: line 2: a tag has to be 15 digits"),
-      ("bad.csv -o holds", "the register: line 2: a tag has to be 15 digits"),
-    )
-
-    expect_unchanged("build {arguments}", trouble(message))
-  })
-}
-
-test "of several mistakes, diff reports the one that it comes to first" with scenarios {
-  with_herds(() => {
-    write_file("bad.csv", "herd,tag,status\n1,1,held\n")
-    (arguments, expected) = each(
-      ("holds bad.csv --herds bad.csv -o holds", trouble("--out would overwrite the input holds")),
-      ("x bad.csv --herds bad.csv -o bad.csv", trouble("x: no such file or folder")),
-      (
-        "holds today.csv --herds bad.csv -o today.csv",
-        trouble("the list of herds: line 2: a herd has to be 4 to 14 digits"),
-      ),
-      ("holds bad.csv -o today.csv", trouble("the register: line 2: a tag has to be 15 digits")),
-      ("holds today.csv -o bad.csv", trouble("the edition holds a herd, so give --herds")),
-      (
-        "bad.csv today.csv -o holds",
-        refusal("the edition is damaged, or isn't one that this version can read"),
-      ),
-    )
-
-    expect_unchanged("diff {arguments}", expected)
   })
 }
