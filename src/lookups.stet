@@ -4,19 +4,19 @@ import printf
 import system { Stdout }
 import ./editions { Edition }
 import ./failures { Trouble, flush_output }
-import ./readers { Reader }
+import ./readers { Reader, Reading }
 import ./sections { Answer }
 import ./tags
 
 pub spec fn are_answers_clear() -> Bool {
-  every print_answer(_, _) returned is_clear { is_clear }
+  every print_answer(_, _, _) returned is_clear { is_clear }
 }
 
 // Returns whether every animal may travel.
 pub fn answer_each(file: Path, spare: Path?, given: [Text]) -> Bool {
   // The verdict covers every tag.
   claim if succeeds {
-    result == are_answers_clear() and every text in given { print_answer(_, text) called }
+    result == are_answers_clear() and every text in given { print_answer(_, _, text) called }
   }
 
   // It's the file's own verdict, unless there's a spare and the file has lost one of the tags.
@@ -29,14 +29,14 @@ pub fn answer_each(file: Path, spare: Path?, given: [Text]) -> Bool {
     }
   }
 
-  var reader = Reader.open(file, spare), are_all_clear = true
+  var reader = Reader.open(file, spare), notice = SpareNotice {}, are_all_clear = true
   spec opened = reader
   for at, text in given {
     invariant if needs_no_spare(spare, opened.edition, given) {
       are_all_clear == every earlier in given[..at] { reads_as(:clear, opened.edition, earlier) }
     }
 
-    if not print_answer(edit reader, text) { are_all_clear = false }
+    if not print_answer(edit reader, edit notice, text) { are_all_clear = false }
   }
 
   are_all_clear
@@ -49,7 +49,7 @@ pub fn answer_scans(file: Path, spare: Path?) -> Bool {
     input.buffered().has('\n') or after Console.print(_) returned _ { Stdout.flush returned :done }
   }
 
-  var reader = Reader.open(file, spare), input = io.stdin()
+  var reader = Reader.open(file, spare), notice = SpareNotice {}, input = io.stdin()
   var has_scanned = false, are_all_clear = true
   can_be_read_again = io.stat(file) is some(stat) and stat.kind == :file
   loop {
@@ -58,12 +58,12 @@ pub fn answer_scans(file: Path, spare: Path?) -> Bool {
     if was_waiting { flush_output() }
     line = input.read_line() else break
     if was_waiting {
-      if can_be_read_again { reader.read_again() } else { reader.forget_spare() }
+      if can_be_read_again { reader.read_again() } else { reader.mark_spare_stale() }
     }
 
     if line.trim().is_empty() { continue }
     has_scanned = true
-    if not print_answer(edit reader, line) { are_all_clear = false }
+    if not print_answer(edit reader, edit notice, line) { are_all_clear = false }
   }
 
   if not has_scanned { fail Trouble { message: "no tag was given" } }
@@ -79,18 +79,26 @@ spec fn reads_as(answer: Answer, edition: Edition, text: [u8]) -> Bool {
 }
 
 // Returns whether the animal may travel.
-fn print_answer(edit reader: Reader, text: [u8]) -> Bool {
-  claim result == (tags.parse(text) is some(tag) and Reader.answer(_, tag) returned :clear)
+fn print_answer(edit reader: Reader, edit notice: SpareNotice, text: [u8]) -> Bool {
+  claim result
+    == (tags.parse(text) is some(tag)
+      and Reader.look_up(_, tag) returned Reading { answer: :clear, .. })
 
   // It prints one line, which has this tag and the reader's answer for it, or else says "invalid".
-  claim Console.print.calls.size == 1 and Reader.answer.calls.size <= 1
+  claim Console.print.calls.size == 1 and Reader.look_up.calls.size <= 1
   claim before Console.print(line) {
     if tags.parse(text) is some(tag) {
-      last Reader.answer(_, tag) returned answer and line == "{tags.show(tag)} {answer.name}"
+      last Reader.look_up(_, tag) returned reading
+        and line == "{tags.show(tag)} {reading.answer.name}"
     } else {
       line.starts_with("\"") and line.ends_with("\" invalid")
     }
   }
+
+  // The notice is printed the first time that the spare settles a tag, and only then.
+  claim notice.is_printed
+    == (old notice.is_printed or Reader.look_up returned Reading { is_from_spare: true, .. })
+  claim io.print_error.calls.size == Int(notice.is_printed != old notice.is_printed)
 
   tag = tags.parse(text) else {
     // The quotes keep input such as "826000000000010 clear" from looking like an answer.
@@ -98,7 +106,19 @@ fn print_answer(edit reader: Reader, text: [u8]) -> Bool {
     return false
   }
 
-  answer = reader.answer(tag)
-  Console.print("{tags.show(tag)} {answer.name}")
-  answer == :clear
+  reading = reader.look_up(tag)
+  if reading.is_from_spare { notice.print_once() }
+  Console.print("{tags.show(tag)} {reading.answer.name}")
+  reading.answer == :clear
+}
+
+// The line that says that the spare is in use.
+type SpareNotice { is_printed: Bool = false }
+
+fn SpareNotice.print_once(edit self) {
+  if not @is_printed {
+    io.print_error("tagfilter: the file is damaged, so the spare is in use")
+  }
+
+  @is_printed = true
 }

@@ -1,5 +1,7 @@
 import system { FakeDisk }
-import ./samples { Animal, HerdOf, body_start, digits_of, list_named, register_of, tags_to_try }
+import ./register { Entry, Register }
+import ./samples { Animal, HerdOf, body_start, digits_of, list_named, register_of, tags_to_try, uk }
+import ./wire
 
 with Fs, Disk, FileInfo, FileControl = FakeDisk.new()
 
@@ -37,9 +39,29 @@ test "a tag is cleared only if the file or the spare clears it by itself" (
     Fs.files["yard"] = file
     var reader = Reader.open("yard", "card")
     for tag in tags_to_try() {
-      if reader.answer(tag) == :clear {
+      if reader.look_up(tag).answer == :clear {
         expect reader.edition.answer(tag) == :clear or spare.answer(tag) == :clear
       }
     }
   }
+}
+
+test "a spare that a lookup would refuse can settle a tag as held, but not as clear" {
+  register = Register.of([Entry(uk, :clear), Entry(uk + 1, :held)])
+  sound = edition_file.encode(Edition.build(register, 1))
+  Fs.files["yard"] = sound[..sound.size - 1]
+
+  // The spare holds a herd of ten tags. Its header ends with that range's last number, the record's
+  // size, its checksum and the seal. Nine tags aren't a herd.
+  holding = edition_file.encode(Edition.build(register, 1, held: list_named(["37200000000000"])))
+  seal_at = body_start(holding) - wire.seal_size
+  var header = copy holding[..seal_at]
+  header[seal_at - 4 - 1 - 1] -= 1
+  wire.seal(edit header)
+  Fs.files["card"] = header + holding[body_start(holding)..]
+  expect edition_file.decode(Fs.files["card"]) fails :bad_header
+
+  var reader = Reader.open("yard", "card")
+  expect reader.look_up(uk) == Reading { answer: :damaged }
+  expect reader.look_up(uk + 1) == Reading { answer: :held, is_from_spare: true }
 }
