@@ -58,8 +58,8 @@ pub fn encode(edition: Edition) -> List<u8> {
 
   var directory = List<u8>(), body = List<u8>()
   directory.put_le32(edition.number)
-  write_sections(edition.sections, edit directory, edit body)
-  if not edition.holds.is_empty() { write_holds(edition.holds, edit directory, edit body) }
+  write_table(edition.sections, edit directory, edit body)
+  if not edition.holds.is_empty() { write_table(edition.holds, edit directory, edit body) }
 
   var out = copy (if edition.holds.is_empty() { magic } else { herds_magic }).bytes
   out.put_le32(u32.of(directory_at + directory.size) else header_is_too_large())
@@ -69,42 +69,51 @@ pub fn encode(edition: Edition) -> List<u8> {
   out + body
 }
 
-fn write_sections(sections: [Section], edit directory: List<u8>, edit body: List<u8>) {
-  spec blocks = section_blocks(sections)
+// A section or a held herd. The header lists it under its range, and the body has its bytes.
+trait Stored {
+  spec is_writable(self) -> Bool
+  spec block(self) -> Block
 
-  proved require editions.are_in_order(sections) and editions.are_intact(sections)
+  encode_block(self) -> (Range, List<u8>)
+    proved require @is_writable()
+    claim result.0 == @block().range and result.1 == @block().bytes
+}
 
-  claim directory == old directory + table_bytes(blocks) and body == old body + contents(blocks)
+Section is Stored {
+  spec fn is_writable(self) -> Bool { @filter is not none }
+  spec fn block(self) -> Block { section_block(self) }
 
-  wire.put_number(edit directory, sections.size)
-  var floor = 0
-  for i, section in sections {
-    invariant directory
-      == old directory + number_bytes(blocks.size) + all_listing_bytes(blocks[..i])
-    invariant body == old body + contents(blocks[..i]) and floor == floor_after(blocks[..i])
-
-    filter = section.filter else panic("only an intact edition is written")
-    write_block(section.range, filter.encode(), floor, edit directory, edit body)
-    floor = section.range.last + 1
+  fn encode_block(self) -> (Range, List<u8>) {
+    filter = @filter else panic("only an intact edition is written")
+    (@range, filter.encode())
   }
 }
 
-fn write_holds(held: [Hold], edit directory: List<u8>, edit body: List<u8>) {
-  spec blocks = hold_blocks(held)
+Hold is Stored {
+  spec fn is_writable(self) -> Bool { @clear is not none }
+  spec fn block(self) -> Block { hold_block(self) }
 
-  proved require holds.are_in_order(held) and holds.are_intact(held)
+  fn encode_block(self) -> (Range, List<u8>) { (@herd.range, @encode()) }
+}
+
+fn write_table<T: Stored>(items: [T], edit directory: List<u8>, edit body: List<u8>) {
+  spec blocks = items.map(item => item.block())
+
+  proved require every item in items { item.is_writable() }
+  proved require every i in 1..blocks.size { blocks[i - 1].range.last < blocks[i].range.first }
 
   claim directory == old directory + table_bytes(blocks) and body == old body + contents(blocks)
 
-  wire.put_number(edit directory, held.size)
+  wire.put_number(edit directory, items.size)
   var floor = 0
-  for i, hold in held {
+  for i, item in items {
     invariant directory
       == old directory + number_bytes(blocks.size) + all_listing_bytes(blocks[..i])
     invariant body == old body + contents(blocks[..i]) and floor == floor_after(blocks[..i])
 
-    write_block(hold.herd.range, hold.encode(), floor, edit directory, edit body)
-    floor = hold.herd.range.last + 1
+    (range, bytes) = item.encode_block()
+    write_block(range, bytes, floor, edit directory, edit body)
+    floor = range.last + 1
   }
 }
 
