@@ -162,7 +162,7 @@ pub fn decode(bytes: [u8]) -> Edition fails Unreadable {
   }
 
   directory = directory_of(bytes)
-  proof filters_read_back(bytes, directory.sections)
+  proof sections_read_back(bytes, directory.sections)
   proof holds_read_back(bytes, directory.herds)
   found = directory.sections.map(listing => Section {
     range: listing.range,

@@ -112,7 +112,7 @@ proof fn block_is_in_place(blocks: [Block], i: Int) {
 }
 
 // Each block is found where its listing says, and passes its checksum.
-proof fn block_reads_back(bytes: [u8], start: Int, blocks: [Block], listing: Listing, i: Int) {
+proof fn block_is_found(bytes: [u8], start: Int, blocks: [Block], listing: Listing, i: Int) {
   require 0 <= start <= bytes.size, bytes[start..].starts_with(contents(blocks))
   require listing.is_for(blocks, i, start)
 
@@ -125,27 +125,8 @@ proof fn block_reads_back(bytes: [u8], start: Int, blocks: [Block], listing: Lis
 spec fn body_at(edition: Edition) -> Int { header_bytes(edition).size + seal_size }
 spec fn records_at(edition: Edition) -> Int { body_at(edition) + filter_bytes(edition).size }
 
-proof fn filter_reads_back(bytes: [u8], edition: Edition, listing: Listing, i: Int) {
-  require is_file_of(bytes, edition)
-  require listing.is_for(section_blocks(edition.sections), i, body_at(edition))
-
-  claim read_filter(bytes, listing) == edition.sections[i].filter
-
-  // The filters come straight after the header.
-  block_reads_back(bytes, body_at(edition), section_blocks(edition.sections), listing, i)
-}
-
-proof fn hold_reads_back(bytes: [u8], edition: Edition, listing: Listing, i: Int) {
-  require is_file_of(bytes, edition)
-  require listing.is_for(hold_blocks(edition.holds), i, records_at(edition))
-
-  claim read_hold(bytes, listing, edition.holds[i].herd) == edition.holds[i]
-
-  // The records come after the filters.
-  block_reads_back(bytes, records_at(edition), hold_blocks(edition.holds), listing, i)
-}
-
-proof fn filters_read_back(bytes: [u8], listings: [Listing]) {
+// In an edition's file, each section is read back from its listing.
+proof fn sections_read_back(bytes: [u8], listings: [Listing]) {
   claim every edition: Edition {
     every i, listing in listings {
       if is_file_of(bytes, edition)
@@ -154,11 +135,12 @@ proof fn filters_read_back(bytes: [u8], listings: [Listing]) {
       }
     }
   } by {
-    // Without this the proof takes a long search.
-    filter_reads_back(bytes, edition, listing, i)
+    // The filters come straight after the header.
+    block_is_found(bytes, body_at(edition), section_blocks(edition.sections), listing, i)
   }
 }
 
+// In an edition's file, each hold is read back from its listing.
 proof fn holds_read_back(bytes: [u8], listings: [Listing]) {
   claim every edition: Edition {
     every i, listing in listings {
@@ -168,7 +150,7 @@ proof fn holds_read_back(bytes: [u8], listings: [Listing]) {
       }
     }
   } by {
-    // As for the filters, one at a time.
-    hold_reads_back(bytes, edition, listing, i)
+    // The records come after the filters.
+    block_is_found(bytes, records_at(edition), hold_blocks(edition.holds), listing, i)
   }
 }
