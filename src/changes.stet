@@ -1,11 +1,10 @@
 // The changes that bring an edition's sections up to date with the register.
 import ./editions {
-  SectionSize, are_in_order, are_intact, build_sections, is_answered, stop_at_borders,
-  tags_per_section,
+  SectionSize, are_intact, build_sections, is_answered, stop_at_borders, tags_per_section,
 }
 import ./lists { Offset, PlainList, list_bytes }
 import ./register { Entry, Register, is_in_order }
-import ./sections { Answer, Filter, Range, Section, compact_in_whole }
+import ./sections { Answer, Filter, Range, Ranged, Section, are_in_order, compact_in_whole }
 import ./tags
 import ./wire { Malformed, number_bytes }
 
@@ -140,7 +139,7 @@ fn addition(section: Section) -> Change {
 pub spec fn fit(changes: [Change], sections: [Section]) -> Bool {
   are_intact(sections)
     and used_by(changes) == sections.size
-    and are_apart(pieces_after(sections, changes))
+    and are_in_order(pieces_after(sections, changes))
 }
 
 pub fn follow(sections: [Section], changes: [Change]) -> List<Section> fails Malformed {

@@ -4,7 +4,7 @@ import ./edition_file
 import ./editions { Edition }
 import ./herds { Herd, HerdList }
 import ./register { Entry, Register }
-import ./sections { Answer, Range, Section }
+import ./sections { Answer, Range, Section, are_in_order }
 import ./holds
 
 const max_examples = 10
@@ -107,7 +107,7 @@ fn is_held_in_full(edition: Edition, herd: Herd, register: Register) -> Bool {
 }
 
 fn overlapping(all: [Section], range: Range) -> [Section] {
-  proved require editions.are_in_order(all)
+  proved require are_in_order(all)
 
   claim every section in result { all.has(section) }
   claim every section in all {

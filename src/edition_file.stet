@@ -4,7 +4,7 @@ import crc
 import ./editions { Edition }
 import ./herds { Herd }
 import ./holds { Hold }
-import ./sections { Filter, Range, Section }
+import ./sections { Filter, Range, Ranged, Section, are_in_order }
 import ./tags
 import ./wire { Malformed, is_sealed_at, number_bytes, seal_size, sealed, u32_bytes }
 
@@ -32,6 +32,10 @@ pub table Unreadable | message: Str {
 // What the header says of a section or a herd. The checksum is kept here and not beside the bytes,
 // so that bytes from another place or another edition don't pass for these.
 data Listing { range: Range, start: Size, end: Size, checksum: u32 }
+
+Listing is Ranged {
+  spec fn covered(self) -> Range { @range }
+}
 
 data Directory { number: u32, sections: List<Listing>, herds: List<Listing>, file_size: Size }
 
@@ -282,12 +286,6 @@ fn read_listing(edit input: wire.Reader, floor: Size, start: Size) -> Listing fa
   range = Range.read(edit input, floor)
   end = start + input.number(0, max_file_size - start)
   Listing { range, start, end, checksum: input.le32() }
-}
-
-spec fn are_in_order(listings: [Listing]) -> Bool {
-  every i in 0..listings.size {
-    every j in i + 1..listings.size { listings[i].range.last < listings[j].range.first }
-  }
 }
 
 spec fn Listing.is_sound_in(self, bytes: [u8]) -> Bool {

@@ -3,19 +3,13 @@
 import ./herds { Herd, HerdList }
 import ./holds { Hold }
 import ./register { Entry, Register, is_in_order }
-import ./sections { Answer, Section, compact_in_whole }
+import ./sections { Answer, Section, are_in_order, compact_in_whole }
 import ./tags { Tag }
 
 // Smaller sections lose fewer tags to one damaged byte, and larger ones waste less on headers.
 pub const tags_per_section = 65_536
 
 pub type SectionSize = Int where 1 <= it <= tags_per_section
-
-pub spec fn are_in_order(sections: [Section]) -> Bool {
-  every i in 0..sections.size {
-    every j in i + 1..sections.size { sections[i].range.last < sections[j].range.first }
-  }
-}
 
 pub spec fn are_intact(sections: [Section]) -> Bool {
   every section in sections { section.filter is not none }
@@ -31,10 +25,10 @@ pub type Edition {
   pub readonly sections: List<Section>,
   pub readonly holds: List<Hold>,
 }
-  claim are_in_order(@sections) and holds.are_in_order(@holds)
+  claim are_in_order(@sections) and are_in_order(@holds)
 
 pub fn Edition.new(number: u32, take sections: List<Section>, take held: List<Hold>) -> Edition {
-  proved require are_in_order(sections) and holds.are_in_order(held)
+  proved require are_in_order(sections) and are_in_order(held)
 
   Edition { number, sections, holds: held }
 }

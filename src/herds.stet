@@ -1,12 +1,16 @@
 // Herds, and the CSV that lists those which are held.
 import csv
 import ./rows
-import ./sections { Range }
+import ./sections { Range, Ranged, are_in_order }
 import ./tags
 
 // All the tags that begin with the same 4 to 14 digits, whether or not they're registered.
 pub type Herd { pub readonly range: Range }
   claim is_herd(@range)
+
+pub Herd is Ranged {
+  spec fn covered(self) -> Range { @range }
+}
 
 // How many tags a herd has, from one with 14 digits to one with 4.
 const herd_sizes: List<Int> = List.filled_by(11, i => Int(10).pow(i + 1))
@@ -53,14 +57,8 @@ pub fn without(all: [Herd], removed: [Herd]) -> List<Herd> {
   all.filter(herd => not gone.has(herd))
 }
 
-pub spec fn are_apart(herds: [Herd]) -> Bool {
-  every i in 0..herds.size {
-    every j in i + 1..herds.size { herds[i].range.last < herds[j].range.first }
-  }
-}
-
 pub type HerdList { pub readonly herds: List<Herd> }
-  claim are_apart(@herds)
+  claim are_in_order(@herds)
 
 pub fn HerdList.empty() -> HerdList { HerdList { herds: [] } }
 

@@ -1,9 +1,9 @@
 // The changes that bring an edition's holds up to date with the list of herds and the register.
 import ./herds { Herd, HerdList, without }
-import ./holds { Hold, are_in_order, are_intact }
+import ./holds { Hold, are_intact }
 import ./lists { Offset, PlainList, list_bytes }
 import ./register { Entry, Register }
-import ./sections { Range }
+import ./sections { Range, are_in_order }
 import ./tags { Tag }
 import ./wire { Malformed, number_bytes }
 

@@ -2,7 +2,7 @@
 import ./herds { Herd, HerdList }
 import ./lists { PlainList, list_bytes }
 import ./register { Entry, Register }
-import ./sections { Answer }
+import ./sections { Answer, Range, Ranged, are_in_order }
 import ./tags { Tag }
 import ./wire { Malformed }
 
@@ -17,10 +17,8 @@ pub type Hold { pub readonly herd: Herd, pub readonly clear: PlainList? }
 pub fn Hold.placed(herd: Herd) -> Hold { Hold { herd, clear: PlainList.of([]) } }
 pub fn Hold.damaged(herd: Herd) -> Hold { Hold { herd, clear: none } }
 
-pub spec fn are_in_order(holds: [Hold]) -> Bool {
-  every i in 0..holds.size {
-    every j in i + 1..holds.size { holds[i].herd.range.last < holds[j].herd.range.first }
-  }
+pub Hold is Ranged {
+  spec fn covered(self) -> Range { @herd.range }
 }
 
 pub spec fn are_intact(holds: [Hold]) -> Bool {

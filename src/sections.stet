@@ -20,6 +20,18 @@ pub spec fn Range.ends_at(self, entries: [Entry]) -> Bool {
 
 pub spec fn Range.is_in_one_country(self) -> Bool { tags.country(@first) == tags.country(@last) }
 
+// Something that's about one range of tags, such as a section or a herd.
+pub trait Ranged {
+  spec covered(self) -> Range
+}
+
+// Whether the ranges rise and don't overlap.
+pub spec fn are_in_order<T: Ranged>(items: [T]) -> Bool {
+  every i in 0..items.size {
+    every j in i + 1..items.size { items[i].covered().last < items[j].covered().first }
+  }
+}
+
 Range is Shown {
   fn text(self) -> Text { "{tags.show(@first)}-{tags.show(@last)}" }
 }
@@ -140,6 +152,10 @@ pub fn Filter.decode(bytes: [u8]) -> Filter fails Malformed {
 
 // A section that was damaged on its way to a reader keeps its range, and has no filter.
 pub data Section { range: Range, filter: Filter? }
+
+pub Section is Ranged {
+  spec fn covered(self) -> Range { @range }
+}
 
 pub type Answer = clear | held | unknown | damaged
 

@@ -4,6 +4,10 @@ part of changes
 // A section of the next edition: an old or added one, and the offsets to flip in it.
 spec data Piece { section: Section, flips: List<Offset> }
 
+Piece is Ranged {
+  spec fn covered(self) -> Range { @section.range }
+}
+
 // How many of the old sections the changes use up.
 spec fn used_by(changes: [Change]) -> Int { changes.count(change => change is not :add(_, _)) }
 
@@ -21,12 +25,6 @@ spec fn pieces_after(sections: [Section], changes: [Change]) -> List<Piece> {
   last = changes.last() else return []
   earlier = changes[..changes.size - 1]
   pieces_after(sections, earlier) + pieces_of(last, sections.get(used_by(earlier)))
-}
-
-spec fn are_apart(pieces: [Piece]) -> Bool {
-  every i in 0..pieces.size {
-    every j in i + 1..pieces.size { pieces[i].section.range.last < pieces[j].section.range.first }
-  }
 }
 
 // Whether `section` has the piece's range, and gives its answers but for the flipped ones.
@@ -49,7 +47,7 @@ spec fn Piece.is_right_about(self, entry: Entry) -> Bool {
 spec fn correct(changes: [Change], sections: [Section], entries: [Entry]) -> Bool {
   pieces = pieces_after(sections, changes)
   used_by(changes) == sections.size
-    and are_apart(pieces)
+    and are_in_order(pieces)
     and every entry in entries {
       any piece in pieces { piece.is_right_about(entry) }
     }
