@@ -1,5 +1,5 @@
 import ./editions { Edition }
-import ./samples { Animal, herd, ireland, register_of, statuses, uk }
+import ./samples { Animal, ireland, register_of, spaced_entries, statuses, uk }
 
 fn read_back(changes: [Change]) -> List<Change> {
   var bytes = List<u8>()
@@ -52,7 +52,7 @@ fn all_held() -> List<Animal> {
 }
 
 test "one hold is one flip, and lifting it restores the edition" {
-  var entries = herd(ireland, 10, 1, 0) + herd(uk, 1000, 1000, 10)
+  var entries = spaced_entries(ireland, 10, 1, 0) + spaced_entries(uk, 1000, 1000, 10)
   entries[15] = Entry(uk + 5000, :clear)
   before = Register.of(entries)
   entries[15] = Entry(uk + 5000, :held)
@@ -60,13 +60,13 @@ test "one hold is one flip, and lifting it restores the edition" {
   changes = plan(edition.sections, Register.of(entries))
   expect changes == [:keep, :flip(PlainList.of([5000]))]
 
-  held = followed(edition, changes, 2)
-  expect followed(held, plan(held.sections, before), 1) == edition
+  with_hold = followed(edition, changes, 2)
+  expect followed(with_hold, plan(with_hold.sections, before), 1) == edition
 }
 
 test "calves born inside a range get their status" {
-  cows = herd(uk, 2000, 1000, 10)
-  calves = herd(uk + 1, 100, 1000, 10)
+  cows = spaced_entries(uk, 2000, 1000, 10)
+  calves = spaced_entries(uk + 1, 100, 1000, 10)
   edition = Edition.build(Register.of(cows), 1)
   changes = plan(edition.sections, Register.of(cows + calves))
   expect changes is [:flip(_)]
@@ -76,41 +76,43 @@ test "calves born inside a range get their status" {
 }
 
 test "a standstill replaces the section in a few bytes" {
-  edition = Edition.build(Register.of(herd(uk, 2000, 1000, 1)), 1)
-  changes = plan(edition.sections, Register.of(herd(uk, 2000, 1000, 100)))
+  edition = Edition.build(Register.of(spaced_entries(uk, 2000, 1000, 1)), 1)
+  changes = plan(edition.sections, Register.of(spaced_entries(uk, 2000, 1000, 100)))
   expect changes is [:drop, :add(_, _)] and byte_count(changes) <= 20
 }
 
 test "a section that's replaced is split as a build would split it" {
-  pilot = Edition.build(Register.of(herd(uk, 2, 299, 0)), 1, section_size: 100)
-  today = Register.of(herd(uk, 300, 1, 100))
+  pilot = Edition.build(Register.of(spaced_entries(uk, 2, 299, 0)), 1, section_size: 100)
+  today = Register.of(spaced_entries(uk, 300, 1, 100))
   expect followed(pilot, plan(pilot.sections, today, section_size: 100), 2).sections
       .map(s => s.range.first)
     == [uk, uk + 100, uk + 200]
 }
 
 test "new tags get their own range, and a range with no tags left is forgotten" {
-  edition = Edition.build(Register.of(herd(ireland, 2, 1, 0) + herd(uk, 2, 1, 0)), 1)
-  today = Register.of(herd(uk, 2, 1, 0) + herd(uk + 10, 1, 1, 100))
+  edition =
+    Edition.build(Register.of(spaced_entries(ireland, 2, 1, 0) + spaced_entries(uk, 2, 1, 0)), 1)
+  today = Register.of(spaced_entries(uk, 2, 1, 0) + spaced_entries(uk + 10, 1, 1, 100))
   updated = followed(edition, plan(edition.sections, today), 2)
   expect [ireland, uk, uk + 2, uk + 9, uk + 10].map(tag => updated.answer(tag))
     == [:unknown, :clear, :unknown, :unknown, :held]
 }
 
 test "neighbors on either side of a border don't share a range" {
-  edition = Edition.build(Register.of(herd(uk + 1, 1, 1, 0)), 1)
-  updated = followed(edition, plan(edition.sections, Register.of(herd(uk - 2, 4, 1, 0))), 2)
+  edition = Edition.build(Register.of(spaced_entries(uk + 1, 1, 1, 0)), 1)
+  updated =
+    followed(edition, plan(edition.sections, Register.of(spaced_entries(uk - 2, 4, 1, 0))), 2)
   expect updated.sections.map(section => (section.range.first, section.range.last))
     == [(uk - 2, uk - 1), (uk, uk), (uk + 1, uk + 1)]
 }
 
 test "changes that don't fit the edition are refused" {
-  edition = Edition.build(Register.of(herd(uk, 2, 1, 0)), 1)
+  edition = Edition.build(Register.of(spaced_entries(uk, 2, 1, 0)), 1)
   expect followed(edition, [], 2) fails Malformed {}
   expect followed(edition, [:keep, :keep], 2) fails Malformed {}
   expect followed(
     edition,
-    [:keep, addition(Section.of(herd(uk + 1, 2, 1, 0)))],
+    [:keep, addition(Section.of(spaced_entries(uk + 1, 2, 1, 0)))],
     2,
   ) fails Malformed {}
 }

@@ -2,10 +2,10 @@
 // list of held herds.
 import ./edition_file
 import ./editions { Edition }
+import ./herd_holds
 import ./herds { Herd, HerdList }
 import ./register { Entry, Register }
 import ./sections { Answer, Range, Section, are_in_order }
-import ./holds
 
 const max_examples = 10
 
@@ -74,7 +74,7 @@ pub fn check_herds(edition: Edition, register: Register, list: HerdList) -> Herd
   }
 
   partial = list.herds.filter(herd => not is_held_in_full(edition, herd, register))
-  unlisted = herds.without(holds.herds_of(edition.holds), list.herds)
+  unlisted = herds.without(herd_holds.herds_of(edition.holds), list.herds)
   var wrong = partial.map(herd => WrongHerd { herd, fault: :not_in_full })
     + unlisted.map(herd => WrongHerd { herd, fault: :not_listed })
 
@@ -92,7 +92,7 @@ fn is_held_in_full(edition: Edition, herd: Herd, register: Register) -> Bool {
   claim result == edition.holds_in_full(herd, register)
 
   (first, last) = (herd.range.first, herd.range.last)
-  hold = holds.find(edition.holds, first) else return false
+  hold = herd_holds.find(edition.holds, first) else return false
   if hold.herd != herd { return false }
   clear = hold.clear else return register.has_all(first, last)
   for offset in clear.offsets {

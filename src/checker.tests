@@ -1,12 +1,13 @@
-import ./holds { Hold }
-import ./samples { herd, ireland, list_named, uk }
+import ./herd_holds { Hold }
+import ./samples { ireland, list_named, spaced_entries, uk }
 import ./tags { Status }
 
 test "wrong answers are counted, and the first ten are named" {
-  edition = Edition.build(Register.of(herd(uk, 30, 1, 0) + herd(uk + 30, 5, 1, 100)), 1)
-  unknown = herd(ireland, 2, 1, 0)
-  newly_held = herd(uk, 20, 1, 100)
-  today = Register.of(unknown + newly_held + herd(uk + 20, 13, 1, 0))
+  edition =
+    Edition.build(Register.of(spaced_entries(uk, 30, 1, 0) + spaced_entries(uk + 30, 5, 1, 100)), 1)
+  unknown = spaced_entries(ireland, 2, 1, 0)
+  newly_held = spaced_entries(uk, 20, 1, 100)
+  today = Register.of(unknown + newly_held + spaced_entries(uk + 20, 13, 1, 0))
   expect check(edition, today)
     == Report { wrong_count: 2 + 20 + 3, examples: unknown + newly_held[..8], cleared_count: 20 }
 }
@@ -17,7 +18,7 @@ fn lines_of(report: HerdReport) -> List<Text> {
 
 test "wrong herds are counted, and the ten with the lowest tags are named" {
   register = Register.of([])
-  edition = Edition.build(register, 1, held: list_named(["1000", "20000", "3000", "5000", "9000"]))
+  edition = Edition.build(register, 1, list: list_named(["1000", "20000", "3000", "5000", "9000"]))
   listed: List<Text> = ["10000", "2000", "3000"] + List.filled_by(8, i => "400{i}")
   report = check_herds(edition, register, list_named(listed))
   expect report.checked_count == 15 and report.wrong_count == 14
@@ -46,16 +47,16 @@ test "a listed herd is right exactly when each of its unregistered tags reads as
   lost_hold: u8?,
 ) {
   built = Edition.build(pen_register(before), 1, 4, pen_list(is_held))
-  var sections = copy built.sections, held = copy built.holds
+  var sections = copy built.sections, holds = copy built.holds
   for at in lost_sections {
     if not sections.is_empty() { sections[Int(at) % sections.size].filter = none }
   }
 
-  if lost_hold is some(at) and not held.is_empty() {
-    held[Int(at) % held.size] = Hold.damaged(held[Int(at) % held.size].herd)
+  if lost_hold is some(at) and not holds.is_empty() {
+    holds[Int(at) % holds.size] = Hold.damaged(holds[Int(at) % holds.size].herd)
   }
 
-  edition = Edition(1, sections, held)
+  edition = Edition(1, sections, holds)
   today = each(before, changed, [some(Status.held); 30])
   expected = [0, 1, 2].filter_map(i => {
     is_full = is_held[i]

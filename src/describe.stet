@@ -1,7 +1,7 @@
 // Says in words what a command made, what's in an edition or an update, and what a check found.
 import ./checker { HerdReport, Report }
 import ./editions { Edition }
-import ./holds { Hold }
+import ./herd_holds { Hold }
 import ./register { Register }
 import ./sections { Filter, Section }
 import ./tags
@@ -57,7 +57,7 @@ pub fn update_line(update: Update, file: [u8]) -> Text {
 }
 
 fn holds_text(update: Update) -> Text {
-  changes = update.holds else return ""
+  changes = update.changes_to_holds else return ""
   if changes.placed.is_empty() and changes.lifted.is_empty() { return "" }
   "{counted(changes.placed.size, "herd hold")} placed, {changes.lifted.size.with_commas()} lifted, "
 }

@@ -2,8 +2,8 @@
 // section's filter and each herd's record. FORMAT.md has the layout.
 import crc
 import ./editions { Edition }
+import ./herd_holds { Hold }
 import ./herds { Herd }
-import ./holds { Hold }
 import ./sections { Filter, Range, Ranged, Section, are_in_order }
 import ./tags
 import ./wire { Malformed, is_sealed_at, number_bytes, seal_size, sealed, u32_bytes }
@@ -305,12 +305,12 @@ fn read_holds(bytes: [u8], listings: [Listing]) -> List<Hold> fails Unreadable {
       and every i, listing in listings { is_read_from(result[i], bytes, listing) }
   }
 
-  var held = List<Hold>()
+  var holds = List<Hold>()
   for listing in listings {
-    held.push(read_hold(bytes, listing, Herd.of(listing.range) else fail :bad_header))
+    holds.push(read_hold(bytes, listing, Herd.of(listing.range) else fail :bad_header))
   }
 
-  held
+  holds
 }
 
 spec fn is_read_from(hold: Hold, bytes: [u8], listing: Listing) -> Bool {

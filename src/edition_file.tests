@@ -1,12 +1,17 @@
 import codec
 import ./register { Entry, Register }
 import ./samples {
-  Animal, HerdOf, digits_of, herd, herd_named, ireland, list_named, register_of, tags_to_try, uk,
+  Animal, HerdOf, digits_of, herd_named, ireland, list_named, register_of, spaced_entries,
+  tags_to_try, uk,
 }
 
 // Three sections: a plain list, and two cascades.
 fn sample() -> Edition {
-  Edition.build(Register.of(herd(ireland, 5, 1, 50) + herd(uk, 120, 1_000_000, 30)), 7, 60)
+  Edition.build(
+    Register.of(spaced_entries(ireland, 5, 1, 50) + spaced_entries(uk, 120, 1_000_000, 30)),
+    7,
+    60,
+  )
 }
 
 // Which sections have lost their filters. All else has to be as it was.
@@ -146,7 +151,7 @@ test "a header that passes its seal but miscounts its sections is refused" {
 }
 
 test "held herds read back as they were written" (animals: List<Animal>, drawn: List<HerdOf>) {
-  edition = Edition.build(register_of(animals), 1, held: list_named(digits_of(drawn)))
+  edition = Edition.build(register_of(animals), 1, list: list_named(digits_of(drawn)))
   bytes = encode(edition)
   expect decode(bytes) == edition
 
@@ -158,7 +163,7 @@ test "held herds read back as they were written" (animals: List<Animal>, drawn: 
 // one.
 fn with_herds() -> Edition {
   register = Register.of([Entry(uk + 1, :clear), Entry(uk + 3, :held), Entry(uk + 4, :clear)])
-  Edition.build(register, 1, held: list_named(["3720", "82600000000000"]))
+  Edition.build(register, 1, list: list_named(["3720", "82600000000000"]))
 }
 
 test "a flipped bit in a herd's record costs just that herd, and none lifts a hold" {
@@ -244,9 +249,9 @@ test "a spare from another edition gives just the sections and herds that are th
   // In the spare, a British tag is clear, and another country's section comes before the rest.
   others = [Entry(ireland, :clear), Entry(uk + 1, :clear)]
   list = list_named(["3720", "8260"])
-  edition = Edition.build(Register.of(others + [Entry(uk + 2, :held)]), 2, held: list)
+  edition = Edition.build(Register.of(others + [Entry(uk + 2, :held)]), 2, list: list)
   later = Register.of([Entry(5, :held)] + others + [Entry(uk + 2, :clear)])
-  spare = encode(Edition.build(later, each(1, 2, 3), held: list))
+  spare = encode(Edition.build(later, each(1, 2, 3), list: list))
   good = encode(edition)
   expect decode_with_spare(with_damage(good, 0b1111), spare) == decode(with_damage(good, 0b1010))
 }
@@ -262,10 +267,10 @@ test "whatever edition the spare is, a tag keeps its answer or reads as damaged"
   other_list = list_named(digits_of(other_drawn else drawn))
   spare = encode(Edition.build(register_of(animals + changed), 1, 3, other_list))
   bytes = with_damage(encode(sound), lost)
-  (alone, mended) = (decode(bytes), decode_with_spare(bytes, spare))
+  (unmended, mended) = (decode(bytes), decode_with_spare(bytes, spare))
   for tag in tags_to_try() {
     expect mended.answer(tag) == sound.answer(tag)
-      or (mended.answer(tag) == :damaged and alone.answer(tag) == :damaged)
+      or (mended.answer(tag) == :damaged and unmended.answer(tag) == :damaged)
   }
 }
 

@@ -1,7 +1,7 @@
 // An edition is everything that a reader knows: sections and held herds, in the order of their
 // tags.
+import ./herd_holds { Hold }
 import ./herds { Herd, HerdList }
-import ./holds { Hold }
 import ./register { Entry, Register, is_in_order }
 import ./sections { Answer, Section, are_in_order, compact_in_whole }
 import ./tags { Tag }
@@ -27,10 +27,10 @@ pub type Edition {
 }
   claim are_in_order(@sections) and are_in_order(@holds)
 
-pub fn Edition.new(number: u32, take sections: List<Section>, take held: List<Hold>) -> Edition {
-  proved require are_in_order(sections) and are_in_order(held)
+pub fn Edition.new(number: u32, take sections: List<Section>, take holds: List<Hold>) -> Edition {
+  proved require are_in_order(sections) and are_in_order(holds)
 
-  Edition { number, sections, holds: held }
+  Edition { number, sections, holds }
 }
 
 pub fn Edition.is_intact(self) -> Bool {
@@ -95,7 +95,7 @@ pub fn Edition.answer(self, tag: Tag) -> Answer {
   claim never panics except ["deep recursion"]
 
   by_section = answer_by(@sections, tag)
-  if holds.find(@holds, tag) is some(hold) { hold.answer(tag, by_section) } else { by_section }
+  if herd_holds.find(@holds, tag) is some(hold) { hold.answer(tag, by_section) } else { by_section }
 }
 
 // The answer that the tag gets if no herd is held.
@@ -115,13 +115,13 @@ pub fn Edition.build(
   register: Register,
   number: u32,
   section_size: SectionSize = tags_per_section,
-  held: HerdList = HerdList.empty(),
+  list: HerdList = HerdList.empty(),
 ) -> Edition {
   // Every registered tag gets exactly the right answer, whichever herds are held.
   claim every entry in register.entries { result.answer(entry.tag()) == Answer.of(entry.status()) }
 
   // Just the listed herds are held, and every other tag of theirs reads as held.
-  claim result.holds_just(held, register) and result.is_intact()
+  claim result.holds_just(list, register) and result.is_intact()
 
   // The sections don't depend on which herds are held.
   claim result.sections == build_sections(register.entries, section_size)
@@ -149,7 +149,7 @@ pub fn Edition.build(
   Edition {
     number,
     sections: build_sections(register.entries, section_size),
-    holds: held.herds.map(herd => Hold.of(herd, register)),
+    holds: list.herds.map(herd => Hold.of(herd, register)),
   }
 }
 
@@ -181,7 +181,7 @@ pub fn build_sections(entries: [Entry], section_size: SectionSize) -> List<Secti
 
 // Holds that agree with the register leave its tags their answers, and hold all the others.
 pub proof fn holds_fit(edition: Edition, list: HerdList, register: Register) {
-  require edition.is_intact(), holds.are_for(edition.holds, list, register)
+  require edition.is_intact(), herd_holds.are_for(edition.holds, list, register)
   require every entry in register.entries { is_answered(entry, edition.sections) }
 
   claim every entry in register.entries { edition.answer(entry.tag()) == Answer.of(entry.status()) }

@@ -1,6 +1,6 @@
 import ./samples {
-  Animal, HerdOf, digits_of, expected_answer, herd, herd_named, ireland, list_named, register_of,
-  statuses, tags_to_try, uk,
+  Animal, HerdOf, digits_of, expected_answer, herd_named, ireland, list_named, register_of,
+  spaced_entries, statuses, tags_to_try, uk,
 }
 
 test "every registered tag gets its status" (animals: List<Animal>) {
@@ -9,7 +9,11 @@ test "every registered tag gets its status" (animals: List<Animal>) {
 }
 
 test "a section ends when it's full, or at a border" {
-  edition = Edition.build(Register.of(herd(ireland, 2, 10, 0) + herd(uk, 4, 10, 0)), 1, 3)
+  edition = Edition.build(
+    Register.of(spaced_entries(ireland, 2, 10, 0) + spaced_entries(uk, 4, 10, 0)),
+    1,
+    3,
+  )
   expect edition.sections.map(section => (section.range.first, section.range.last))
     == [(ireland, ireland + 10), (uk, uk + 20), (uk + 30, uk + 30)]
 
@@ -44,13 +48,13 @@ test "holding herds changes the answers of just their unregistered tags" (
 
 test "the lowest and highest herds, with no registered animal" {
   highest = tags.tag_count - 1
-  edition = Edition.build(Register.of([]), 1, held: list_named(["0000", "99999999999999"]))
+  edition = Edition.build(Register.of([]), 1, list: list_named(["0000", "99999999999999"]))
   expect [0, 99_999_999_999, highest - 9, highest].all(tag => edition.answer(tag) == :held)
   expect [100_000_000_000, highest - 10].all(tag => edition.answer(tag) == :unknown)
 }
 
 test "damage to a section or to a hold shows in a held herd" {
-  sound = Edition.build(Register.of(herd(uk, 2, 2, 0)), 1, held: list_named(["8260"]))
+  sound = Edition.build(Register.of(spaced_entries(uk, 2, 2, 0)), 1, list: list_named(["8260"]))
   tried = [uk, uk + 1, uk + 3]
   expect tried.map(tag => sound.answer(tag)) == [:clear, :held, :held]
 

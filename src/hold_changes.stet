@@ -1,6 +1,6 @@
 // The changes that bring an edition's holds up to date with the list of herds and the register.
+import ./herd_holds { Hold, are_intact }
 import ./herds { Herd, HerdList, without }
-import ./holds { Hold, are_intact }
 import ./lists { Offset, PlainList, list_bytes }
 import ./register { Entry, Register }
 import ./sections { Range, are_in_order }
@@ -11,27 +11,28 @@ import ./wire { Malformed, number_bytes }
 // herd's list of clear ones, or leaves it if it's there.
 pub data HoldChanges { lifted: List<Herd>, placed: List<Herd>, flipped: PlainList }
 
-pub fn plan(held: [Hold], list: HerdList, register: Register) -> HoldChanges {
-  proved require are_in_order(held) and are_intact(held)
+pub fn plan(holds: [Hold], list: HerdList, register: Register) -> HoldChanges {
+  proved require are_in_order(holds) and are_intact(holds)
 
   // Then just the listed herds are held, and each lists just its registered clear tags.
-  claim follow(held, result) returns next and holds.are_for(next, list, register)
+  claim follow(holds, result) returns next and herd_holds.are_for(next, list, register)
 
-  before = holds.herds_of(held)
+  before = herd_holds.herds_of(holds)
   HoldChanges {
     lifted: without(before, list.herds),
     placed: without(list.herds, before),
-    flipped: flips(held, list, register),
+    flipped: flips(holds, list, register),
   }
 }
 
-fn flips(held: [Hold], list: HerdList, register: Register) -> PlainList {
-  proved require are_in_order(held) and are_intact(held)
+fn flips(holds: [Hold], list: HerdList, register: Register) -> PlainList {
+  proved require are_in_order(holds) and are_intact(holds)
 
   claim every herd in list.herds {
     every tag: Tag {
       if herd.range.covers(tag) {
-        result.has(tag) == (was_listed(held, herd, tag) != register.entries.has(Entry(tag, :clear)))
+        result.has(tag)
+          == (was_listed(holds, herd, tag) != register.entries.has(Entry(tag, :clear)))
       }
     }
   }
@@ -41,29 +42,29 @@ fn flips(held: [Hold], list: HerdList, register: Register) -> PlainList {
     invariant every tag: Tag {
       wrong.has(tag) == any done in list.herds[..at] {
         done.range.covers(tag)
-          and was_listed(held, done, tag) != register.entries.has(Entry(tag, :clear))
+          and was_listed(holds, done, tag) != register.entries.has(Entry(tag, :clear))
       }
     }
 
-    wrong.append(current(held, herd).wrong_tags(register).map(tag => Offset(tag)))
+    wrong.append(current(holds, herd).wrong_tags(register).map(tag => Offset(tag)))
   }
 
   PlainList.of(wrong)
 }
 
-pub fn follow(held: [Hold], changes: HoldChanges) -> List<Hold> fails Malformed {
-  proved require are_in_order(held) and are_intact(held)
+pub fn follow(holds: [Hold], changes: HoldChanges) -> List<Hold> fails Malformed {
+  proved require are_in_order(holds) and are_intact(holds)
 
   claim if succeeds { are_in_order(result) and are_intact(result) }
 
   // It holds the herds that are left or placed, unless two of them overlap.
   claim every list: HerdList {
-    if every herd: Herd { list.herds.has(herd) == is_held_after(held, changes, herd) } { succeeds }
+    if every herd: Herd { list.herds.has(herd) == is_held_after(holds, changes, herd) } { succeeds }
   }
 
   claim if succeeds {
     every herd: Herd {
-      is_held_after(held, changes, herd) == any hold in result { hold.herd == herd }
+      is_held_after(holds, changes, herd) == any hold in result { hold.herd == herd }
     }
   }
 
@@ -72,34 +73,34 @@ pub fn follow(held: [Hold], changes: HoldChanges) -> List<Hold> fails Malformed 
     every hold in result {
       every tag: Tag {
         if hold.herd.range.covers(tag) {
-          (hold.lists(tag) != was_listed(held, hold.herd, tag)) == changes.flipped.has(tag)
+          (hold.lists(tag) != was_listed(holds, hold.herd, tag)) == changes.flipped.has(tag)
         }
       }
     }
   }
 
-  kept = without(holds.herds_of(held), changes.lifted)
+  kept = without(herd_holds.herds_of(holds), changes.lifted)
   list = HerdList.of(kept + changes.placed) catch _ { fail Malformed {} }
-  list.herds.map(herd => current(held, herd).with_flips(changes.flipped))
+  list.herds.map(herd => current(holds, herd).with_flips(changes.flipped))
 }
 
-spec fn is_held_after(held: [Hold], changes: HoldChanges, herd: Herd) -> Bool {
+spec fn is_held_after(holds: [Hold], changes: HoldChanges, herd: Herd) -> Bool {
   changes.placed.has(herd)
-    or (not changes.lifted.has(herd) and any hold in held { hold.herd == herd })
+    or (not changes.lifted.has(herd) and any hold in holds { hold.herd == herd })
 }
 
-spec fn was_listed(held: [Hold], herd: Herd, tag: Tag) -> Bool {
-  any hold in held { hold.herd == herd and hold.lists(tag) }
+spec fn was_listed(holds: [Hold], herd: Herd, tag: Tag) -> Bool {
+  any hold in holds { hold.herd == herd and hold.lists(tag) }
 }
 
 // The hold that a herd's flips start from. One that's newly placed starts with no clear tags.
-fn current(held: [Hold], herd: Herd) -> Hold {
-  proved require are_in_order(held) and are_intact(held)
+fn current(holds: [Hold], herd: Herd) -> Hold {
+  proved require are_in_order(holds) and are_intact(holds)
 
   claim result.herd == herd and result.clear is not none
-  claim every tag: Tag { result.lists(tag) == was_listed(held, herd, tag) }
+  claim every tag: Tag { result.lists(tag) == was_listed(holds, herd, tag) }
 
-  if holds.find(held, herd.range.first) is some(hold) and hold.herd == herd {
+  if herd_holds.find(holds, herd.range.first) is some(hold) and hold.herd == herd {
     hold
   } else {
     Hold.placed(herd)

@@ -1,4 +1,6 @@
-import ./samples { Animal, HerdOf, digits_of, herd, herd_named, list_named, register_of, uk }
+import ./samples {
+  Animal, HerdOf, digits_of, herd_named, list_named, register_of, spaced_entries, uk,
+}
 
 fn holds_for(list: HerdList, register: Register) -> List<Hold> {
   list.herds.map(one => Hold.of(one, register))
@@ -10,10 +12,10 @@ test "a plan reads back, and makes the holds that a build would" (
   held_before: List<HerdOf>,
   held_after: List<HerdOf>,
 ) {
-  held = holds_for(list_named(digits_of(held_before)), register_of(before))
+  holds = holds_for(list_named(digits_of(held_before)), register_of(before))
   list = list_named(digits_of(held_after + each<List<HerdOf>>([], held_before)))
-  changes = plan(held, list, register_of(after))
-  expect follow(held, changes) == holds_for(list, register_of(after))
+  changes = plan(holds, list, register_of(after))
+  expect follow(holds, changes) == holds_for(list, register_of(after))
 
   var bytes = List<u8>()
   changes.write(edit bytes)
@@ -23,10 +25,10 @@ test "a plan reads back, and makes the holds that a build would" (
 }
 
 test "a plan names only what changed" {
-  animals = herd(uk, 1000, 1, 0)
-  held = holds_for(list_named(["3720", "5280", "8260"]), Register.of(animals))
+  animals = spaced_entries(uk, 1000, 1, 0)
+  holds = holds_for(list_named(["3720", "5280", "8260"]), Register.of(animals))
   today = Register.of(animals[1..] + [Entry(uk + 5000, :clear), Entry(uk + 5001, :held)])
-  expect plan(held, list_named(["2500", "5280", "8260"]), today) == HoldChanges {
+  expect plan(holds, list_named(["2500", "5280", "8260"]), today) == HoldChanges {
     lifted: [herd_named("3720")],
     placed: [herd_named("2500")],
     flipped: PlainList.of([uk, uk + 5000]),
@@ -34,7 +36,7 @@ test "a plan names only what changed" {
 }
 
 test "a hold can't be placed inside another" {
-  held = [Hold.placed(herd_named("8260"))]
+  holds = [Hold.placed(herd_named("8260"))]
   inside = HoldChanges { lifted: [], placed: [herd_named("82601")], flipped: PlainList.of([]) }
-  expect follow(held, inside) fails Malformed {}
+  expect follow(holds, inside) fails Malformed {}
 }

@@ -13,27 +13,27 @@ pub spec fn are_answers_clear() -> Bool {
 }
 
 // Returns whether every animal may travel.
-pub fn answer_each(file: Path, spare: Path?, given: [Text]) -> Bool {
+pub fn answer_each(file: Path, spare: Path?, texts: [Text]) -> Bool {
   // The verdict covers every tag.
   claim if succeeds {
-    result == are_answers_clear() and every text in given { print_answer(_, _, text) called }
+    result == are_answers_clear() and every text in texts { print_answer(_, _, text) called }
   }
 
   // It's the file's own verdict, unless there's a spare and the file has lost one of the tags.
   claim if succeeds {
     any Reader.open(path, _) returned reader {
       path == file
-        and if needs_no_spare(spare, reader.edition, given) {
-          result == every text in given { reads_as(:clear, reader.edition, text) }
+        and if needs_no_spare(spare, reader.edition, texts) {
+          result == every text in texts { reads_as(:clear, reader.edition, text) }
         }
     }
   }
 
   var reader = Reader.open(file, spare), notice = SpareNotice {}, are_all_clear = true
   spec opened = reader
-  for at, text in given {
-    invariant if needs_no_spare(spare, opened.edition, given) {
-      are_all_clear == every earlier in given[..at] { reads_as(:clear, opened.edition, earlier) }
+  for at, text in texts {
+    invariant if needs_no_spare(spare, opened.edition, texts) {
+      are_all_clear == every earlier in texts[..at] { reads_as(:clear, opened.edition, earlier) }
     }
 
     if not print_answer(edit reader, edit notice, text) { are_all_clear = false }
@@ -70,8 +70,8 @@ pub fn answer_scans(file: Path, spare: Path?) -> Bool {
   are_all_clear
 }
 
-spec fn needs_no_spare(spare: Path?, edition: Edition, given: [Text]) -> Bool {
-  spare is none or every text in given { not reads_as(:damaged, edition, text) }
+spec fn needs_no_spare(spare: Path?, edition: Edition, texts: [Text]) -> Bool {
+  spare is none or every text in texts { not reads_as(:damaged, edition, text) }
 }
 
 spec fn reads_as(answer: Answer, edition: Edition, text: [u8]) -> Bool {

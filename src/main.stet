@@ -208,7 +208,7 @@ fn report(exit_code: u8, message: Str) -> u8 {
 fn run(command: Command) -> u8 {
   match command {
     :build(source, options) => build(source.path(), options)
-    :lookup(file, given, options) => lookup(file.path(), tags_among(given.texts()), options)
+    :lookup(file, rest, options) => lookup(file.path(), tags_among(rest.texts()), options)
     :check(file, source, options) => check(file.path(), source.path(), options)
     :diff(file, source, options) => diff(file.path(), source.path(), options)
     :apply(file, update, options) => apply(file.path(), update.path(), options.quiet)
@@ -233,7 +233,7 @@ fn build(source: Path?, options: Build) -> u8 {
   register = inputs.read_register(out_file.open_apart_from(out, source), options.rows)
 
   list: read HerdList = given else HerdList.empty()
-  edition = Edition.build(register, options.edition, held: list)
+  edition = Edition.build(register, options.edition, list: list)
   bytes = checker.encode_checked(edition, register, list)
   out_file.save(out, bytes, given)
   if not options.quiet { Console.print(describe.built_line(edition, register, bytes)) }
@@ -241,7 +241,7 @@ fn build(source: Path?, options: Build) -> u8 {
 }
 
 // Succeeds only if every tag is clear, so that a script can use it as a gate.
-fn lookup(file: Path, given: [Text], options: Lookup) -> u8 {
+fn lookup(file: Path, texts: [Text], options: Lookup) -> u8 {
   claim never uses files except [files.read]
 
   // It gives 0 exactly when it has answered, and each answer was clear.
@@ -251,10 +251,10 @@ fn lookup(file: Path, given: [Text], options: Lookup) -> u8 {
 
   spare = options.spare_path()
   are_all_clear = {
-    if given.is_empty() {
+    if texts.is_empty() {
       lookups.answer_scans(file, spare)
     } else {
-      lookups.answer_each(file, spare, given)
+      lookups.answer_each(file, spare, texts)
     }
   } catch edition_file.Unreadable(reason) {
     fail inputs.unreadable(file, reason)

@@ -14,11 +14,11 @@ pub fn decode_with_spare(bytes: [u8], spare: [u8]) -> Edition fails Unreadable {
     mend_section(edition.sections[i], listed.sections[i], spare, offered.sections)
   })
 
-  held = List.filled_by(edition.holds.size, i => {
+  holds = List.filled_by(edition.holds.size, i => {
     mend_hold(edition.holds[i], listed.herds[i], spare, offered.herds)
   })
 
-  Edition(edition.number, found, held)
+  Edition(edition.number, found, holds)
 }
 
 fn mend_section(section: Section, listing: Listing, spare: [u8], offered: [Listing]) -> Section {

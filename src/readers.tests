@@ -8,8 +8,8 @@ with Fs, Disk, FileInfo, FileControl = FakeDisk.new()
 type Animals = List<Animal> where it.size <= 10
 type Herds = List<HerdOf> where it.size <= 3
 
-fn file_of(animals: [Animal], held: [HerdOf]) -> List<u8> {
-  edition_file.encode(Edition.build(register_of(animals), 1, 3, list_named(digits_of(held))))
+fn file_of(animals: [Animal], drawn: [HerdOf]) -> List<u8> {
+  edition_file.encode(Edition.build(register_of(animals), 1, 3, list_named(digits_of(drawn))))
 }
 
 // Returns the sound file, and a copy with each byte after its header damaged in turn.
@@ -26,16 +26,16 @@ fn worn_copies(sound: [u8]) -> List<List<u8>> {
 
 test "a tag is cleared only if the file or the spare clears it by itself" (
   animals: Animals,
-  held: Herds,
+  drawn: Herds,
   changed: Animal?,
-  held_in_spare: Herds,
+  drawn_for_spare: Herds,
   wear: u8,
 ) {
   later = if changed is some(animal) { animals + [animal] } else { copy animals }
-  spares = worn_copies(file_of(later, held_in_spare))
+  spares = worn_copies(file_of(later, drawn_for_spare))
   Fs.files["card"] = spares[Int(wear) % spares.size]
   spare = edition_file.decode(Fs.files["card"])
-  for file in worn_copies(file_of(animals, held)) {
+  for file in worn_copies(file_of(animals, drawn)) {
     Fs.files["yard"] = file
     var reader = Reader.open("yard", "card")
     for tag in tags_to_try() {
@@ -53,7 +53,7 @@ test "a spare that a lookup would refuse can settle a tag as held, but not as cl
 
   // The spare holds a herd of ten tags. Its header ends with that range's last number, the record's
   // size, its checksum and the seal. Nine tags aren't a herd.
-  holding = edition_file.encode(Edition.build(register, 1, held: list_named(["37200000000000"])))
+  holding = edition_file.encode(Edition.build(register, 1, list: list_named(["37200000000000"])))
   seal_at = body_start(holding) - wire.seal_size
   var header = copy holding[..seal_at]
   header[seal_at - 4 - 1 - 1] -= 1

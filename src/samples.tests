@@ -9,7 +9,7 @@ pub const uk = 826_000_000_000_000
 pub const ireland = 372_000_000_000_000
 
 // Returns `count` tags that are `spacing` apart, of which about `held_percent` in 100 are held.
-pub fn herd(first: Tag, count: Size, spacing: Int, held_percent: Int) -> List<Entry> {
+pub fn spaced_entries(first: Tag, count: Size, spacing: Int, held_percent: Int) -> List<Entry> {
   var rng = random.new(u64(first))
   List.filled_by(count, i => {
     Entry(first + i * spacing, if rng.below(100) < held_percent { :held } else { :clear })

@@ -102,16 +102,21 @@ pub spec fn Filter.is_compact(self, range: Range, entries: [Entry]) -> Bool {
 
 // Chooses the smaller of a cascade of the rarer status, and a plain list of the commoner one. The
 // cascade is itself a plain list, if that's smaller.
-fn Filter.of(held: [Offset], clear: [Offset]) -> Filter {
-  proved require every offset in held { not clear.has(offset) }
-  proved require are_rising(held) and are_rising(clear)
+fn Filter.of(held_offsets: [Offset], clear_offsets: [Offset]) -> Filter {
+  proved require every offset in held_offsets { not clear_offsets.has(offset) }
+  proved require are_rising(held_offsets) and are_rising(clear_offsets)
 
-  claim every offset in held { result.status_at(offset) == :held }
-  claim every offset in clear { result.status_at(offset) == :clear }
-  claim result.bytes().size <= min(plain_size(held), plain_size(clear))
+  claim every offset in held_offsets { result.status_at(offset) == :held }
+  claim every offset in clear_offsets { result.status_at(offset) == :clear }
+  claim result.bytes().size <= min(plain_size(held_offsets), plain_size(clear_offsets))
 
-  rarer: Status = if held.size <= clear.size { :held } else { :clear }
-  (few, many) = if rarer == :held { (held, clear) } else { (clear, held) }
+  rarer: Status = if held_offsets.size <= clear_offsets.size { :held } else { :clear }
+  (few, many) = if rarer == :held {
+    (held_offsets, clear_offsets)
+  } else {
+    (clear_offsets, held_offsets)
+  }
+
   of_few = Cascade.of(few, many)
   of_many = Cascade.list(PlainList.of(many))
   if of_many.byte_count() < of_few.byte_count() {
@@ -184,9 +189,9 @@ pub fn Section.of(entries: [Entry]) -> Section {
   claim every entry in entries { result.answer(entry.tag()) == Answer.of(entry.status()) }
 
   range = Range { first: entries[0].tag(), last: entries[entries.size - 1].tag() }
-  held = offsets_with(:held, entries, range)
-  clear = offsets_with(:clear, entries, range)
-  Section { range, filter: Filter.of(held, clear) }
+  held_offsets = offsets_with(:held, entries, range)
+  clear_offsets = offsets_with(:clear, entries, range)
+  Section { range, filter: Filter.of(held_offsets, clear_offsets) }
 }
 
 // The rest of the register has no tags in a range that ends at entries of one stretch of it.

@@ -1,4 +1,4 @@
-import ./samples { herd, uk }
+import ./samples { spaced_entries, uk }
 
 fn filter_of(entries: [Entry]) -> Filter {
   require not entries.is_empty()
@@ -24,7 +24,7 @@ fn varint_size(number: Int) -> Int {
 }
 
 test "a section is exact, reads back, and is no larger than either plain list" {
-  entries = herd(uk, each(1, 12, 600), each(1, 1_000_000), each(0, 2, 50, 98, 100))
+  entries = spaced_entries(uk, each(1, 12, 600), each(1, 1_000_000), each(0, 2, 50, 98, 100))
   section = Section.of(entries)
   expect entries.all(entry => section.answer(entry.tag()) == Answer.of(entry.status()))
 
@@ -34,18 +34,20 @@ test "a section is exact, reads back, and is no larger than either plain list" {
 }
 
 test "scattered holds use layers, and a standstill lists the few that are clear" {
-  expect filter_of(herd(uk, 2000, 1000, 10)) is Filter { listed: :held, cascade: :layer(_, _), .. }
-  expect filter_of(herd(uk, 2000, 1000, 100)) is Filter { listed: :clear, cascade: :list(_), .. }
+  expect filter_of(spaced_entries(uk, 2000, 1000, 10))
+    is Filter { listed: :held, cascade: :layer(_, _), .. }
+  expect filter_of(spaced_entries(uk, 2000, 1000, 100))
+    is Filter { listed: :clear, cascade: :list(_), .. }
 }
 
 // This only pays in tiny sections, where a layer's own header counts for much.
 test "the commoner status is listed if that's smaller" {
-  entries = herd(uk, 2, 1, 0) + herd(uk + 1_000_000_000, 1, 1, 100)
+  entries = spaced_entries(uk, 2, 1, 0) + spaced_entries(uk + 1_000_000_000, 1, 1, 100)
   expect filter_of(entries) == Filter { listed: :clear, cascade: :list(PlainList.of([0, 1])) }
 }
 
 test "a flip changes one tag, reads back, and leaves no trace once it's undone" {
-  filter = filter_of(herd(uk, 100, 1000, 10))
+  filter = filter_of(spaced_entries(uk, 100, 1000, 10))
   flips = PlainList.of([0, 7000])
   flipped = filter.with_flips(flips)
   changed = List

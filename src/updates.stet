@@ -27,8 +27,13 @@ Name is Shown {
   fn text(self) -> Text { "edition {@number} ({codec.hex(@fingerprint[..6])})" }
 }
 
-// `holds` is none if neither edition holds a herd.
-pub data Update { base: Name, next: Name, changes: List<Change>, holds: HoldChanges? = none }
+// `changes_to_holds` is none if neither edition holds a herd.
+pub data Update {
+  base: Name,
+  next: Name,
+  changes: List<Change>,
+  changes_to_holds: HoldChanges? = none,
+}
 
 pub type Refusal =
   | damaged_update
@@ -111,15 +116,18 @@ pub fn make(file: [u8], register: Register, given: HerdList? = none) -> List<u8>
   number = edition.number.checked_add(1) else fail Refusal.last_number
   planned = changes.plan(edition.sections, register)
   list = given else HerdList.empty()
-  holds = plan_holds(edition, list, register)
-  next = follow(edition, planned, holds, number) catch _ { panic("a plan fits its edition") }
+  changes_to_holds = plan_holds(edition, list, register)
+  next = follow(edition, planned, changes_to_holds, number) catch _ {
+    panic("a plan fits its edition")
+  }
+
   proof editions.holds_fit(next, list, register)
   next_file = checker.encode_checked(next, register, list)
   bytes = encode(Update {
     base: Name.of(edition, file),
     next: Name.of(next, next_file),
     changes: planned,
-    holds,
+    changes_to_holds,
   })
 
   // Try it just as a reader will.
@@ -151,7 +159,7 @@ pub fn apply(update_file: [u8], file: [u8]) -> List<u8> fails Refusal {
       and update.base == Name { number: edition.number, fingerprint: sha256(file) }
       and update.next != update.base
       and edition.is_intact()
-      and follow(edition, update.changes, update.holds, update.next.number) returns next
+      and follow(edition, update.changes, update.changes_to_holds, update.next.number) returns next
       and edition_file.encode(next) returns next_file
       and update.next.fingerprint == sha256(next_file) {
     succeeds and result == next_file
@@ -171,7 +179,7 @@ pub fn apply(update_file: [u8], file: [u8]) -> List<u8> fails Refusal {
   if found == update.next { fail :already_applied(found) }
   if found != update.base { fail :other_edition(update.base, found) }
 
-  next = follow(edition, update.changes, update.holds, update.next.number) catch _ {
+  next = follow(edition, update.changes, update.changes_to_holds, update.next.number) catch _ {
     fail :wrong_result
   }
 
@@ -180,17 +188,21 @@ pub fn apply(update_file: [u8], file: [u8]) -> List<u8> fails Refusal {
   next_file
 }
 
-fn follow(edition: Edition, planned: [Change], holds: HoldChanges?, number: u32) -> Edition
-    fails Malformed {
+fn follow(
+  edition: Edition,
+  planned: [Change],
+  changes_to_holds: HoldChanges?,
+  number: u32,
+) -> Edition fails Malformed {
   proved require edition.is_intact()
 
-  held = if holds is some(changed) {
+  holds = if changes_to_holds is some(changed) {
     hold_changes.follow(edition.holds, changed)
   } else {
     edition.holds
   }
 
-  Edition(number, changes.follow(edition.sections, planned), held)
+  Edition(number, changes.follow(edition.sections, planned), holds)
 }
 
 fn decode_edition(file: [u8]) -> Edition fails Refusal {
@@ -205,16 +217,16 @@ spec fn body_bytes(update: Update) -> List<u8> {
     + name_bytes(update.base)
     + name_bytes(update.next)
     + changes.bytes_of(update.changes)
-    + if update.holds is some(holds) { holds.bytes() } else { [] }
+    + if update.changes_to_holds is some(changed) { changed.bytes() } else { [] }
 }
 
 fn magic_of(update: Update) -> Str {
-  if update.holds is none { magic } else { herds_magic }
+  if update.changes_to_holds is none { magic } else { herds_magic }
 }
 
 fn encode(update: Update) -> List<u8> {
   claim result == sealed(body_bytes(update))
-  claim result.starts_with("TAGU1") == (update.holds is none)
+  claim result.starts_with("TAGU1") == (update.changes_to_holds is none)
 
   // An update reads back as it was written.
   claim decode(result) == update
@@ -226,7 +238,7 @@ fn encode(update: Update) -> List<u8> {
   }
 
   changes.write(update.changes, edit out)
-  if update.holds is some(holds) { holds.write(edit out) }
+  if update.changes_to_holds is some(changed) { changed.write(edit out) }
   wire.seal(edit out)
   out
 }
@@ -253,14 +265,14 @@ fn read_update(bytes: [u8]) -> Update fails Malformed {
   base = read_name(edit input)
   next = read_name(edit input)
   listed = changes.read(edit input)
-  holds: HoldChanges? = if bytes.starts_with(herds_magic) {
+  changes_to_holds: HoldChanges? = if bytes.starts_with(herds_magic) {
     HoldChanges.read(edit input)
   } else {
     none
   }
 
   input.expect_end()
-  Update { base, next, changes: listed, holds }
+  Update { base, next, changes: listed, changes_to_holds }
 }
 
 fn read_name(edit input: wire.Reader) -> Name fails Malformed {

@@ -1,15 +1,15 @@
 import ./lists { PlainList }
 import ./register { Entry }
 import ./samples {
-  Animal, HerdOf, digits_of, expected_answer, herd, herd_named, ireland, list_named, register_of,
-  statuses, tags_to_try, uk,
+  Animal, HerdOf, digits_of, expected_answer, herd_named, ireland, list_named, register_of,
+  spaced_entries, statuses, tags_to_try, uk,
 }
 import ./sections { Filter, Range }
 
 // Each day holds one more Irish animal, and registers one more British one.
 fn register_on(day: Int) -> Register {
   irish = List.filled_by(9, i => Entry(ireland + i, if i < day { :held } else { :clear }))
-  Register.of(irish + herd(uk, 60 + day, 1_000_000, 30))
+  Register.of(irish + spaced_entries(uk, 60 + day, 1_000_000, 30))
 }
 
 fn built(day: Int, number: u32) -> List<u8> {
@@ -104,7 +104,7 @@ test "the format of changes to holds, worked by hand" {
     base: Name { number: 1, fingerprint: [0xaa; 32] },
     next: Name { number: 2, fingerprint: [0xbb; 32] },
     changes: [:keep],
-    holds: HoldChanges {
+    changes_to_holds: HoldChanges {
       lifted: [herd_named("00000000000002")],
       placed: [herd_named("00000000000003"), herd_named("0000000000001")],
       flipped: PlainList.of([31, 100]),
@@ -157,7 +157,7 @@ test "day after day, holds change just the answers of their herds' unregistered 
 test "an update's size doesn't depend on how many herds are held" {
   sizes = [1, 1000].map(count => {
     listed = ["3720"] + List.filled_by(count - 1, i => "{826_000_000 + i}")
-    file = edition_file.encode(Edition.build(register_on(1), 1, held: list_named(listed)))
+    file = edition_file.encode(Edition.build(register_on(1), 1, list: list_named(listed)))
     make(
       file,
       Register.of(register_on(2).entries.filter(entry => entry.tag() != uk + 61_000_000)),
@@ -169,7 +169,7 @@ test "an update's size doesn't depend on how many herds are held" {
 }
 
 fn holding(listed: [Text]) -> List<u8> {
-  edition_file.encode(Edition.build(register_on(1), 1, held: list_named(listed)))
+  edition_file.encode(Edition.build(register_on(1), 1, list: list_named(listed)))
 }
 
 test "an edition that holds a herd gets no update without a list" {

@@ -14,7 +14,7 @@ spec fn section_block(section: Section) -> Block {
 spec fn hold_block(hold: Hold) -> Block { Block { range: hold.herd.range, bytes: hold.bytes() } }
 
 spec fn section_blocks(sections: [Section]) -> List<Block> { sections.map(section_block) }
-spec fn hold_blocks(held: [Hold]) -> List<Block> { held.map(hold_block) }
+spec fn hold_blocks(holds: [Hold]) -> List<Block> { holds.map(hold_block) }
 
 spec fn contents(blocks: [Block]) -> List<u8> { blocks.flat_map(block => block.bytes) }
 

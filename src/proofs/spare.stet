@@ -3,8 +3,8 @@ part of edition_file
 
 // A spare changes no answer but "damaged".
 pub proof fn a_spare_keeps_other_answers(bytes: [u8], spare: [u8], tag: tags.Tag) {
-  claim if decode(bytes) returns alone and decode_with_spare(bytes, spare) returns mended {
-    alone.answer(tag) == :damaged or mended.answer(tag) == alone.answer(tag)
+  claim if decode(bytes) returns unmended and decode_with_spare(bytes, spare) returns mended {
+    unmended.answer(tag) == :damaged or mended.answer(tag) == unmended.answer(tag)
   }
 }
 
@@ -38,10 +38,10 @@ pub proof fn a_spare_never_misleads(good: [u8], bad: [u8], spare: [u8], tag: tag
       mended.holds[i].herd == sound.holds[i].herd
         and (mended.holds[i].clear is none or mended.holds[i] == sound.holds[i])
     } by {
-      alone = decode(bad).holds[i]
-      prove is_hold_mended(mended.holds[i], alone, listed.herds[i], spare, offered.herds)
-      holds_agree(good, listed.herds, bad, listed.herds, i, i, sound.holds[i], alone)
-      if alone.clear is none
+      unmended = decode(bad).holds[i]
+      prove is_hold_mended(mended.holds[i], unmended, listed.herds[i], spare, offered.herds)
+      holds_agree(good, listed.herds, bad, listed.herds, i, i, sound.holds[i], unmended)
+      if unmended.clear is none
           and offered.herds.find_where(one => listed.herds[i].is_twin_of(one)) is some(at) {
         holds_agree(
           good,
@@ -141,45 +141,48 @@ spec fn Listing.is_twin_of(self, other: Listing) -> Bool {
 
 // Whether `mended` is the file's edition, with each damaged block read from its twin in the spare.
 spec fn is_mended(mended: Edition, bytes: [u8], spare: [u8]) -> Bool {
-  decode(bytes) returns alone
+  decode(bytes) returns unmended
     and directory_of(bytes) returns listed
     and directory_of(spare) returns offered
-    and mended.sections.size == alone.sections.size == listed.sections.size
-    and mended.holds.size == alone.holds.size == listed.herds.size
+    and mended.sections.size == unmended.sections.size == listed.sections.size
+    and mended.holds.size == unmended.holds.size == listed.herds.size
     and every i, section in mended.sections {
-      is_section_mended(section, alone.sections[i], listed.sections[i], spare, offered.sections)
+      is_section_mended(section, unmended.sections[i], listed.sections[i], spare, offered.sections)
     }
     and every i, hold in mended.holds {
-      is_hold_mended(hold, alone.holds[i], listed.herds[i], spare, offered.herds)
+      is_hold_mended(hold, unmended.holds[i], listed.herds[i], spare, offered.herds)
     }
 }
 
 spec fn is_section_mended(
   mended: Section,
-  alone: Section,
+  unmended: Section,
   listing: Listing,
   spare: [u8],
   offered: [Listing],
 ) -> Bool {
-  mended.range == alone.range
-    and if alone.filter is none and offered.find_where(one => listing.is_twin_of(one)) is some(at) {
-      read_filter(spare, offered[at]) returns _ and read_filter(spare, offered[at]) == mended.filter
-    } else {
-      mended == alone
-    }
+  mended.range == unmended.range
+    and if unmended.filter is none
+        and offered.find_where(one => listing.is_twin_of(one)) is some(at) {
+          read_filter(spare, offered[at]) returns _
+            and read_filter(spare, offered[at]) == mended.filter
+        } else {
+          mended == unmended
+        }
 }
 
 spec fn is_hold_mended(
   mended: Hold,
-  alone: Hold,
+  unmended: Hold,
   listing: Listing,
   spare: [u8],
   offered: [Listing],
 ) -> Bool {
-  mended.herd == alone.herd
-    and if alone.clear is none and offered.find_where(one => listing.is_twin_of(one)) is some(at) {
-      is_read_from(mended, spare, offered[at])
-    } else {
-      mended == alone
-    }
+  mended.herd == unmended.herd
+    and if unmended.clear is none
+        and offered.find_where(one => listing.is_twin_of(one)) is some(at) {
+          is_read_from(mended, spare, offered[at])
+        } else {
+          mended == unmended
+        }
 }
