@@ -3,7 +3,7 @@ import splitmix
 import ./lists { Offset }
 import ./wire { Malformed, number_bytes }
 
-// A layer's number and a probe's number are hashed together with the tag, and get six bits each.
+// A layer's number and a probe's number are hashed with the tag's offset, and get six bits each.
 pub const max_layers = 64
 const max_probes = 64
 

@@ -120,8 +120,8 @@ fn overlapping(all: [Section], range: Range) -> [Section] {
   rest[..rest.partition_point(section => section.range.first <= range.last)]
 }
 
-// Reads the bytes back and tests them before anyone can save them. Encoding is proved, so this is a
-// second line of defense, as against a fault in the machine that builds a file for every reader.
+// Reads the bytes back and tests them before anyone can save them. Encoding is proved, so this only
+// guards against a fault in the machine, which would otherwise reach every reader.
 pub fn encode_checked(edition: Edition, register: Register, list: HerdList) -> List<u8> {
   proved require edition.is_intact() and is_exact(edition, register)
   proved require edition.holds_just(list, register)

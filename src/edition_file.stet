@@ -139,7 +139,7 @@ fn write_block(
   body.extend(bytes)
 }
 
-// The format's one limit, which takes over a hundred million sections and herds to reach.
+// It takes over a hundred million sections and herds to reach this limit of the format's.
 pub fn header_is_too_large() -> never { panic("an edition's header can't be over 4 GiB") }
 
 // Damage to a section or a herd costs only that one. So does the loss of the file's end.

@@ -2,7 +2,8 @@
 import ./tags
 import ./wire { Malformed, number_bytes }
 
-// A tag, counted from the first one in its section.
+// A tag, counted from the first one in its section or its herd. `HoldChanges.flipped` spans many
+// herds, so it counts from 0.
 pub type Offset = Int where 0 <= it < tags.tag_count
 
 pub type PlainList { pub readonly offsets: List<Offset> }

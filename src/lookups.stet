@@ -51,6 +51,8 @@ pub fn answer_scans(file: Path, spare: Path?) -> Bool {
 
   var reader = Reader.open(file, spare), notice = SpareNotice {}, input = io.stdin()
   var has_scanned = false, are_all_clear = true
+
+  // An edition that came through a pipe can only be read once.
   can_be_read_again = io.stat(file) is some(stat) and stat.kind == :file
   loop {
     // A scanner may stay open for days, so the files are read again whenever more input arrives.

@@ -223,7 +223,7 @@ fn tags_among(arguments: [Text]) -> [Text] {
 }
 
 fn build(source: Path?, options: Build) -> u8 {
-  // Without --herds, its one way to write a file keeps an edition that holds a herd.
+  // It only writes by `save`, which keeps an edition that holds a herd if there's no --herds.
   claim never uses io.update except [out_file.save]
   claim before out_file.save(_, _, given) { (given is none) == (options.herds is none) }
 

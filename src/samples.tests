@@ -1,4 +1,4 @@
-// Registers for the other tests to use.
+// Registers, herds and helpers that the tests of several modules use.
 import random
 import ./herds { Herd, HerdList }
 import ./register { Entry, Register }
@@ -8,7 +8,7 @@ import ./wire
 pub const uk = 826_000_000_000_000
 pub const ireland = 372_000_000_000_000
 
-// Returns `count` tags that are `spacing` apart, of which about `held_percent` in 100 are held.
+// Returns `count` entries whose tags are `spacing` apart. About `held_percent` in 100 are held.
 pub fn spaced_entries(first: Tag, count: Size, spacing: Int, held_percent: Int) -> List<Entry> {
   var rng = random.new(u64(first))
   List.filled_by(count, i => {
@@ -69,7 +69,8 @@ pub fn tags_to_try() -> List<Tag> {
   })
 }
 
-// The ticket's rule, on digits alone. `unheld` is the tag's answer had no herd ever been held.
+// A model of held herds that works on digits alone. `unheld` is the tag's answer had no herd ever
+// been held.
 pub fn expected_answer(
   tag: Tag,
   registered: Map<Tag, Status>,

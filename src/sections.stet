@@ -36,7 +36,8 @@ Range is Shown {
   fn text(self) -> Text { "{tags.show(@first)}-{tags.show(@last)}" }
 }
 
-// Ranges are written in order, and `floor` is the lowest tag that the one before has left free.
+// In an edition's header, `floor` is the lowest tag that the range before has left free. In an
+// update, it's 0.
 pub spec fn Range.bytes(self, floor: Int) -> List<u8> {
   number_bytes(@first - floor) + number_bytes(@last - @first)
 }
