@@ -1,27 +1,22 @@
 # tagfilter
 
-Builds a tiny file that tells offline readers which registered cattle tags are under a movement
-hold, and which whole herds. Each range of tags gets a cascade of Bloom filters, or a plain list
-where that's smaller. [FORMAT.md](FORMAT.md) has what you need to write another reader.
+A cattle yard has to know whether an animal is under a movement hold before it may travel. But many
+yards have no signal, and their tag readers are too small for the national register. tagfilter turns
+that register into one tiny file, which gives the right answer for every registered tag with no
+connection at all.
 
-Ten million tags, with one in a hundred held, take 179 KB and about 4 seconds to build. A day with
-5,000 changes is a 17 KB update, and the edition grows by about as much until a new `build` is
-handed out. Building takes 16 bytes of memory for each tag. A held herd adds about 10 bytes to the
-file, and each of its clear animals a byte or more, and up to about 30 bytes of memory.
+The office that keeps the register builds that file, which is called an *edition*, and hands it to
+each yard. After that it sends a small *update* each day, which turns one edition into the next. An
+edition is made of *sections*, each of which answers for one range of tags, so damage to one section
+leaves the others working. An edition can also hold whole herds.
 
-## Using it
+## Building an edition and looking up tags
 
-Build it with `stet build -o tmp/tagfilter`, and put that on your PATH. The register is a CSV file
-with the columns `tag` (15 digits) and `status` (`held` or `clear`), or `-` for standard input.
+Build the command with `stet build -o tmp/tagfilter`, and put that on your PATH. The examples on
+this page run as shown, one after another, in an empty folder.
 
-No cell may contain a line feed or a carriage return, even in the header or a column that's ignored,
-so export each address on one line. Otherwise two stray quotes could hide a row. Rows may end in LF
-or CRLF, and a quoted cell may hold commas and doubled quotes.
-
-Give `build`, `diff` and `check` the export's own count of its rows, as `--rows N`, and they refuse
-a register that has fewer or more. The header and empty lines don't count, and a repeated row counts
-each time. **Without `--rows`, a register that's cut off at the end of a row can't be detected,**
-and the held animals that it lost may read as clear. One with no rows is always refused.
+The register is a CSV file with the columns `tag`, which has 15 digits, and `status`, which is
+`held` or `clear`. This builds an edition from a register of two animals, and looks up three tags.
 
 ```console
 $ printf 'tag,status\n826012345600001,clear\n826012345600002,held\n' > monday.csv
@@ -33,8 +28,27 @@ $ tagfilter lookup holds.tags 826012345600001 826012345600002 372000000000001
 372000000000001 unknown
 ```
 
-The next day, the office makes an update. Every reader applies it, and so does the office, to the
-copy from which it will make the next one.
+An edition is named by its number and the start of its fingerprint. Each answer is one of these:
+
+| Answer | Meaning |
+|-|-|
+| `clear` | The animal isn't under a hold. This is the only answer that lets it travel. |
+| `held` | The animal is under a hold. |
+| `unknown` | The tag is outside the file's ranges and its held herds. |
+| `damaged` | This tag's section or held herd is damaged, and no spare has settled it, so get a new copy of the file. |
+| `invalid` | What was given isn't 15 digits. |
+
+**The answers are exact only for registered tags and in held herds.** Read [Limits](#limits) before
+you rely on them.
+
+With no tags, `lookup` answers each line of standard input as it arrives, as from a scanner. It can
+be left running, since each answer comes from the file as it is after that scan.
+
+## Sending a daily update
+
+The next day, the office makes an update with `diff`. Every reader applies it, and so does the
+office, to the copy from which it will make the next one. `check` tests an edition against the
+register, and `info` describes an edition or an update.
 
 ```console
 $ printf 'tag,status\n826012345600001,held\n826012345600002,held\n' > tuesday.csv
@@ -49,6 +63,11 @@ edition 2 (c55965541b98): 1 section, 42 bytes
 826012345600001-826012345600002 held tags in a plain list, 1 flipped, 6 bytes
 ```
 
+The last line describes the edition's only section. A section stores its tags as a plain list, or as
+a cascade of Bloom filters where that's smaller. A Bloom filter is a compact table of bits that
+matches a few tags by mistake, and each layer of a cascade corrects the one before. A *flipped* tag
+is one whose answer an update has reversed.
+
 Updates stay small, so an edition may grow, even past the size of plain lists. When the office wants
 a smaller file, it hands out a fresh build in place of that day's update. `build` numbers an edition
 1 by default, so give `--edition` the number after the one that `info` shows.
@@ -58,50 +77,12 @@ $ tagfilter build tuesday.csv --rows 2 --edition 3 -o holds.tags
 built edition 3 (7a8ebad73ce4): 2 tags in 1 section, 40 bytes
 ```
 
-`--out` replaces only an empty file, or one that starts as the kind being saved does: `TAGF1` or
-`TAGF2` for `build`, and `TAGU1` or `TAGU2` for `diff`. Damage after those five bytes doesn't stop
-it, but **an edition whose first five bytes are damaged must be removed by hand.**
-
-With no tags, `lookup` answers each line of standard input as it arrives, as from a scanner. It can
-be left running, since each answer comes from the file as it is after that scan.
-
-| Answer | Meaning |
-|-|-|
-| `clear` | Not under a hold. This is the only answer that lets an animal travel |
-| `held` | Under a hold |
-| `unknown` | Outside the file's ranges and its held herds |
-| `damaged` | This tag's section or held herd is damaged, and no spare has settled it, so get a new copy of the file |
-| `invalid` | Not 15 digits |
-
-**The answers are exact only for registered tags and in held herds.** Any other tag that falls
-inside a range may read as either clear or held, and if holds are rare, nearly always as clear. That
-includes a calf that's newer than the reader's edition, unless its herd is held.
-
-- **A tag is 15 digits,** as on an electronic ear tag (ISO 11784). A printed number with letters,
-  such as UK123456700001, isn't one.
-- **Files aren't signed.** Their checksums and fingerprints catch accidents, and not forgery.
-- **Editions don't expire.** A reader that has missed its updates goes on giving the old answers.
-
-| Exit code | Meaning |
-|-|-|
-| 0 | Success, which for `lookup` means that every tag is clear |
-| 1 | A tag isn't clear, a check fails, `diff` or `apply` refuses its edition or update, or `info` finds a damaged section, herd or update |
-| 2 | Other trouble, such as a missing file, a bad register or list of herds, a forgotten `--herds`, a repeated option, or an `--out` of another kind |
-| 101 | Some of its standard output was lost, as to a full disk, whatever the answers were. It says so, and a running `lookup` stops. It may have saved its file. A panic also gives 101 |
-| 141 | Its standard output was a pipe that had been closed. It may have saved its file |
-
-`--quiet` drops the line that `build`, `diff` or `apply` prints on standard output, and nothing else.
-An option that's given twice is refused, even with the same value, so all held herds go in one list.
-
 ## Holding whole herds
 
-Give `build`, `diff` and `check` `--herds FILE`, a CSV file whose column `herd` lists every herd now
-held. A herd is the 4 to 14 digits with which its tags begin. A registered tag keeps its register's
-status, and every other tag of a held herd reads `held`, such as a calf born since the export.
-
-The list follows the register's rules for rows, and `--herd-rows N` guards it as `--rows` does, but
-N may be 0. It's refused if one herd begins with another, since then a digit was lost. This places a
-hold:
+A herd is the 4 to 14 digits with which its tags begin. To hold herds, give `build`, `diff` and
+`check` the option `--herds FILE`, which names a CSV file whose column `herd` lists every herd now
+held. A registered tag keeps its register's status, and every other tag of a held herd reads `held`,
+such as a calf born since the register was exported. This places a hold:
 
 ```console
 $ printf 'tag,status\n826012345600001,clear\n826012345600002,held\n' > register.csv
@@ -136,17 +117,14 @@ $ tagfilter lookup holds.tags 826012345600001 826012345600003
 `check` prints the first ten wrong herds after the wrong tags, as `herd 826012345 isn't held in
 full` or `herd 3721234 is held, but isn't listed`, and fails for any of them.
 
-- **A fresh `build` needs `--herds` too,** or it holds no herd. Without it, `build` refuses to
-  replace an edition that holds one, and `diff` and `check` refuse to run on one. Nothing warns you
-  if `--out` is a new name, or a file that starts as an edition but can't be read as one.
-- **Earlier releases refuse an edition that holds a herd,** and an update to or from one. Such a
-  reader keeps its last edition and those old answers, until it gets this release and catches up.
-  Where no herd is held, before or after, the files are byte for byte what those releases made.
+**A fresh `build` needs `--herds` too,** or it holds no herd. Without it, `build` refuses to replace
+an edition that holds one, and `diff` and `check` refuse to run on one.
 
 ## Keeping a spare copy
 
-Give `lookup` `--spare SPARE`, before the file, and it turns to that copy for a tag that would read
-`damaged`. The first time that the spare settles a tag, it says so on standard error.
+A yard can keep a second copy of its edition, as on a memory card. Give `lookup` the option
+`--spare SPARE`, before the file, and it turns to that copy for a tag that would read `damaged`. The
+first time that the spare settles a tag, it says so on standard error.
 
 ```console
 $ mkdir card && cp holds.tags card/holds.tags
@@ -160,8 +138,7 @@ tagfilter: the file is damaged, so the spare is in use
 
 The tag still reads `damaged` if the spare is missing, unreadable or damaged in the same place.
 `--spare ""` and `--spare -` count as a missing spare. The card can be put in while `lookup` is
-running. Neither file is changed, and if the file itself is missing or unreadable, `lookup` stops as
-it would without a spare.
+running, and neither file is ever changed.
 
 **Keep the spare up to date,** by applying each update to it too. One that has missed an update
 could clear an animal that's now held, so a spare from another edition is only used for the sections
@@ -170,11 +147,107 @@ and herds that are the same in both. For the rest, the tag still reads `damaged`
 A spare settles a tag as `clear` only if the spare, looked up by itself, reads `clear` too. So a
 calf stays `damaged` if the spare holds its herd and the file has missed that update.
 
+## Inputs, options and exit codes
+
+**The register** can be given as `-`, for standard input. Columns other than `tag` and `status` are
+ignored. Rows may end in LF or CRLF, and a quoted cell may hold commas and doubled quotes. No cell
+may contain a line feed or a carriage return, even in the header or a column that's ignored, so
+export each address on one line. Otherwise two stray quotes could hide a row.
+
+**`--rows N`** gives `build`, `diff` or `check` the export's own count of its rows, and they refuse
+a register that has fewer or more. The header and empty lines don't count, and a repeated row counts
+each time. A register with no rows is always refused.
+
+**The list of herds** follows the register's rules for rows, and `--herd-rows N` guards it as
+`--rows` does, but N may be 0. It's refused if one herd begins with another, since then a digit was
+lost.
+
+**`--out`,** or `-o`, replaces only an empty file, or one that starts as the kind being saved does.
+That's `TAGF1` or `TAGF2` for `build`, and `TAGU1` or `TAGU2` for `diff`. Damage after those five
+bytes doesn't stop it.
+
+**`--quiet`** drops the line that `build`, `diff` or `apply` prints on standard output, and nothing
+else. An option that's given twice is refused, even with the same value, so all held herds go in one
+list.
+
+| Exit code | Meaning |
+|-|-|
+| 0 | The command succeeded, which for `lookup` means that every tag is clear. |
+| 1 | A tag isn't clear, a check fails, `diff` or `apply` refuses its edition or update, or `info` finds a damaged section, herd or update. |
+| 2 | There was other trouble, such as a missing file, a bad register or list of herds, a forgotten `--herds`, a repeated option, or an `--out` of another kind. |
+| 101 | Some of its standard output was lost, as to a full disk, whatever the answers were. It says so, and a running `lookup` stops. It may have saved its file. A panic also gives 101. |
+| 141 | Its standard output was a pipe that had been closed. It may have saved its file. |
+
+## Limits
+
+**An animal that should be held can read `clear` in these ways.**
+- A tag that isn't registered, and isn't in a held herd, may read as either clear or held if it
+  falls inside a section's range. If holds are rare, it nearly always reads `clear`. That includes a
+  calf that's newer than the reader's edition.
+- For the same reason, a held animal's tag with a mistyped digit may read `clear`.
+- A herd that has lost a digit, such as a leading zero that a spreadsheet dropped, is accepted as
+  another herd. The real herd's calves may then read `clear`.
+- Without `--rows`, a register that's cut off at the end of a row can't be detected, and the held
+  animals that it lost may read `clear`. The same goes for a list of herds without `--herd-rows`.
+- A `build` without `--herds` holds no herd. Nothing warns you of that if `--out` is a new name, or
+  a file that starts as an edition but can't be read as one.
+- Editions don't expire. A reader that has missed its updates goes on giving the old answers.
+- Releases from before herds could be held refuse an edition that holds one, and an update to or
+  from one. Such a reader keeps its last edition and those old answers, until it gets this release
+  and catches up. Where no herd is held, before or after, the files are byte for byte what those
+  releases made.
+- Files aren't signed. Their checksums and fingerprints catch accidents, and not forgery.
+- It takes a CRC-32 checksum to notice damage to more than one byte, or that a spare's section or
+  herd isn't the file's. That misses about one case in four billion, and a tag may then get a wrong
+  answer.
+
+**Some input isn't accepted.**
+- A tag is 15 digits, as on an electronic ear tag (ISO 11784). A printed number with letters, such
+  as UK123456700001, isn't one.
+- A column that's ignored can still get a register refused, for bytes that aren't UTF-8, a quote in
+  an unquoted cell, or a name that's repeated in the header.
+- A carriage return alone doesn't end a scan, so set the scanner to send a line feed.
+
+**Some damage needs a person.**
+- A spare is no help if the file itself is missing or unreadable, as it is when its header is
+  damaged. `lookup` then stops as it would without a spare.
+- An edition whose first five bytes are damaged must be removed by hand before `build` can save
+  under its name.
+
+**`info` leaves something out.** It doesn't count an update's changes to a held herd's clear
+animals, so an update that frees a calf can show no change at all.
+
+**Size and speed grow with the register and the herds.**
+- Ten million tags, with one in a hundred held, take 179 KB and about 4 seconds to build. A day with
+  5,000 changes is a 17 KB update, and the edition grows by about as much until a new `build` is
+  handed out.
+- Building takes 16 bytes of memory for each tag. A held herd adds about 10 bytes to the file. Each
+  of its clear animals adds a byte or more, and takes up to about 30 bytes of memory.
+- Long lists of scans are slower with many herds held. With 100,000 held, ten million scans took 10
+  seconds, against 2 seconds with none.
+- An edition's header can't be over 4 GiB, which takes more than a hundred million sections and
+  herds.
+
 ## How sure it is
 
+The rules that matter most to a yard are *proved*, which means that the compiler has checked them
+for every possible input, and not just for examples. In an undamaged file, every animal that was
+read from the register gets the right answer, after a build and after each update, and a calf that
+isn't registered yet reads as held if its herd is. An update applies only to the edition that it was
+made for. A part of the file that's found to be damaged never clears an animal, and a spare clears
+only those that it would clear by itself.
+
+Other things are *only tested*, on many examples. The main ones are reading the register and the
+list of herds from CSV, the wording of what's printed, and that a crash leaves a whole file. Nothing
+can show that the register itself is right, and the [limits](#limits) above still apply.
+
+The rest of this section is the full account, for programmers.
+
+### What is proved
+
 The proofs run from the tags and herds that were read to a file's bytes, and from those bytes to an
-answer. Reading them from the CSV is only tested. The proofs assume that memory doesn't run out, and
-that there's stack for 64 layers. A *sound* file is one with no damage.
+answer. They assume that memory doesn't run out, and that there's stack for 64 layers. They leave
+out the case in which a checksum matches by chance. A *sound* file is one with no damage.
 
 **Proved of `build`, `diff` and `check`**
 - They don't use a register in which no row was read, or with `--rows N`, one in which more or fewer
@@ -190,7 +263,8 @@ that there's stack for 64 layers. A *sound* file is one with no damage.
 **Proved of held herds,** after a build and after every update
 - Just the listed herds are held, and each of their unregistered tags reads as held.
 - Every registered tag gets its status, whichever herds are held.
-- The sections don't depend on which herds are held, and they alone answer for a tag in no held herd.
+- The sections don't depend on which herds are held, and they alone answer for a tag in no held
+  herd.
 - An edition starts with `TAGF1` exactly when it holds no herd, and an update with `TAGU1` exactly
   when neither of its editions does.
 
@@ -228,10 +302,6 @@ that there's stack for 64 layers. A *sound* file is one with no damage.
 - A tag still gets its answer if reading the spare for it fails. That a bad spare can't stop
   `lookup` in some other way is only tested.
 
-It takes a CRC-32 checksum to notice damage to more than one byte, or that a spare's section or herd
-isn't the file's. That misses about one case in four billion, and a tag may then get a wrong answer.
-The proofs leave that case out.
-
 **Proved of an update**
 - `diff` makes an update for any sound edition, register and list of herds, until the edition
   numbers run out. That edition accepts it, and then gives every registered tag exactly the right
@@ -254,35 +324,57 @@ says. It passes an edition exactly when no answer is wrong, nothing is damaged, 
 herds are held, each in full.
 
 Building an edition, making an update and applying any bytes as one are proved to end without a
-panic, but for one limit: an edition's header can't be over 4 GiB, which takes more than a hundred
-million sections and herds. The compiler checks that `lookup`, `check` and `info` write no file, and
-that the other commands only write by the calls that replace a whole file.
+panic, unless the edition's header would be over its limit of 4 GiB. The compiler checks that
+`lookup`, `check` and `info` write no file, and that the other commands only write by the calls that
+replace a whole file.
 
 **Also checked on every run.** Before it saves, `build` reads its own bytes back, looks up every
 registered tag and checks every herd. `diff` applies its own update, and does the same with the
 result. These checks are proved to pass, and stay in case the machine is at fault. `--out` is proved
 to get its bytes only from the two functions that make these checks.
 
-**Only tested**
-- Reading the register: that a cell with a line break is refused, that every line after the header
-  is either empty or one animal's row, and that the right `--rows` changes nothing.
-- Reading the list of herds, and that a herd's digits stand for just the tags that begin with them.
-- That an update's size doesn't depend on the holds that didn't change.
-- The checker's counts of herds, and that it names the ten with the lowest tags.
-- That the bytes are the ones FORMAT.md describes. An edition is compared with a second reader and
+### What is only tested
+
+Tests check each of these, and no proof does:
+- A cell with a line break is refused, every line after the register's header is either empty or one
+  animal's row, and the right `--rows` changes nothing.
+- The list of herds is read correctly, and a herd's digits stand for just the tags that begin with
+  them.
+- An update's size doesn't depend on the holds that didn't change.
+- The checker's counts of herds are right, and it names the ten with the lowest tags.
+- The bytes are the ones that FORMAT.md describes. An edition is compared with a second reader and
   with a file from the first release, and an update with one that was worked by hand.
-- That sections have the intended number of tags, and that a cascade or an update is as small as the
-  figures above say.
-- That damage to one section or herd leaves the others readable.
-- That each command reads and saves the files that it's given, and that a refused update changes
-  nothing. `--out` is proved to be saved only after the test for whether it's the register or the
-  list, but that test itself isn't proved.
-- That an `--out` of the right kind does get replaced, and that a huge one of another kind is
-  refused without being read.
-- That an option which is given twice is refused.
-- That `lookup` answers every argument and every scan, from the file and the spare as they then are.
-- That a spare which is a pipe, a device or a huge file doesn't hold up a lookup, and that the line
-  about the spare is printed once in a run.
-- What's printed and the exit codes, apart from the answers and the verdict of `lookup`, the verdict
-  of `check` and the codes for lost output, which are proved.
-- That a crash, or two commands at once, leave a whole file.
+- Sections have the intended number of tags, and a cascade or an update is as small as the figures
+  above say.
+- Damage to one section or herd leaves the others readable.
+- Each command reads and saves the files that it's given, and a refused update changes nothing.
+  `--out` is proved to be saved only after the test for whether it's the register or the list, but
+  that test itself isn't proved.
+- An `--out` of the right kind does get replaced, and a huge one of another kind is refused without
+  being read.
+- An option that's given twice is refused.
+- `lookup` answers every argument and every scan, from the file and the spare as they then are.
+- A spare that's a pipe, a device or a huge file doesn't hold up a lookup, and the line about the
+  spare is printed once in a run.
+- What's printed and the exit codes are as this page says. Of those, only the answers and the
+  verdict of `lookup`, the verdict of `check` and the codes for lost output are proved.
+- A crash, or two commands at once, leave a whole file.
+
+## Working on it
+
+[NOTES.md](NOTES.md) has the rules that must always hold, and [FORMAT.md](FORMAT.md) has what you
+need to write another reader. Run `stet prove` for the proofs, and `stet test --scripts` for the
+tests.
+
+| Where | What it has |
+|-|-|
+| src/main.stet | The command line, each command's steps, and the claims about a whole run |
+| `inputs`, `out_file`, `lookups`, `readers` | Reading the inputs, guarding `--out`, answering scans, and using a spare |
+| `register`, `herds`, `rows`, `tags` | The register and the list of herds, and their CSV |
+| `editions`, `sections`, `herd_holds`, `cascade`, `bloom`, `lists` | An edition, and how it answers |
+| `updates`, `changes`, `hold_changes` | Making an update and applying it |
+| `edition_file`, `mending`, `wire` | An edition's bytes, and mending them from a spare |
+| `checker`, `describe`, `failures` | Checking an edition, wording the results, and the ways to fail |
+| src/proofs/ | The longer proofs |
+| src/commands/ | Tests of each command on a simulated machine, with their helpers in src/main.tests |
+| test/ | Scripts that run the built program, including on ten million tags |
