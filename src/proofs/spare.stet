@@ -41,6 +41,8 @@ pub proof fn a_spare_never_misleads(good: [u8], bad: [u8], spare: [u8], tag: tag
       unmended = decode(bad).holds[i]
       prove is_hold_mended(mended.holds[i], unmended, listed.herds[i], spare, offered.herds)
       holds_agree(good, listed.herds, bad, listed.herds, i, i, sound.holds[i], unmended)
+
+      // A record that the file has lost comes from its twin in the spare, which agrees with it too.
       if unmended.clear is none
           and offered.herds.find_where(one => listed.herds[i].is_twin_of(one)) is some(at) {
         holds_agree(
